@@ -1,0 +1,32 @@
+// What a check can say about an advisory.
+import json
+import ./located { Position, Value }
+
+// A numbered label is a mandatory test in section 6.1 of the standard.
+pub table Check | label: Str | is_error: Bool = true {
+  syntax        | "json"
+}
+
+pub data Place { position: Position, pointer: Text }
+
+// Where two values disagree, `place` is the one that's blamed and `related` is the other.
+pub data Finding { check: Check, place: Place, message: Text, related: Place? = none }
+
+pub fn Finding.new(check: Check, value: Value, message: Str, related: Value? = none) -> Finding {
+  Finding { check, place: place_of(value), message, related: related.map(other => place_of(other)) }
+}
+
+fn place_of(value: Value) -> Place {
+  Place { position: value.position(), pointer: value.pointer() }
+}
+
+const max_quoted_bytes = 200
+
+// Quotes a string from the advisory for a message, and shortens it if it's very long.
+pub fn quoted(text: Str) -> Text {
+  json.quote(text.first_bytes(max_quoted_bytes))
+    + if text.size > max_quoted_bytes { "..." } else { "" }
+}
+
+expect quoted("a\"\n") == `"a\"\n"`
+expect quoted("a".repeat(201)) == "\"" + "a".repeat(200) + "\"..."

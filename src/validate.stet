@@ -1,0 +1,16 @@
+// Runs every check on one file.
+import ./findings { Finding, Place }
+import ./located
+
+pub data TooLarge {}
+
+// Returns the findings in the order of their places in the file.
+pub fn validate(file: [u8]) -> List<Finding> {
+  _ = located.parse(file) catch e {
+    :malformed(position, reason) = e else fail TooLarge {}
+    place = Place { position, pointer: "" }
+    return [Finding { check: :syntax, place, message: "the file {reason}" }]
+  }
+
+  []
+}
