@@ -1,0 +1,75 @@
+// A document's version, which is an integer or a semantic version (section 3.1.11).
+
+// A whole number of any length. Without leading zeros, a longer one is larger.
+pub type Number { length: Size, digits: Text }
+
+Number is Ordered
+
+Number is Shown {
+  fn text(self) -> Text { @digits }
+}
+
+pub fn Number.parse(text: Str) -> Number? {
+  if not is_digits(text) or (text.size > 1 and text.starts_with("0")) { return none }
+  Number { length: text.size, digits: text }
+}
+
+pub fn Number.zero() -> Number { Number { length: 1, digits: "0" } }
+
+pub fn Number.next(self) -> Number {
+  digits = if @digits.bytes.find_last_where(digit => digit != '9') is some(at) {
+    "{@digits[..at]}{Char(@digits[at] + 1)}" + "0".repeat(@length - at - 1)
+  } else {
+    "1" + "0".repeat(@length)
+  }
+
+  Number { length: digits.size, digits }
+}
+
+pub table Scheme | description: Str {
+  integer        | "an integer"
+  semantic       | "a semantic version"
+}
+
+// An integer version is all `major`.
+pub data Release { major: Number, minor: Number = Number.zero(), patch: Number = Number.zero() }
+
+Release is Ordered
+
+// Build metadata is dropped, since no comparison may use it.
+pub data Version { scheme: Scheme, release: Release, is_prerelease: Bool = false }
+
+// Whether this is 0 or 0.y.z, which are for the time before the first release.
+pub fn Version.is_initial_development(self) -> Bool { @release.major == Number.zero() }
+
+pub fn parse(text: Str) -> Version? {
+  if Number.parse(text) is some(major) {
+    return Version { scheme: :integer, release: Release { major } }
+  }
+
+  (before_build, build) = text.cut('+')
+  (core, prerelease) = before_build.cut('-')
+  if build is some(names) and not names.split('.').all(is_identifier) { return none }
+  if prerelease is some(names) and not names.split('.').all(is_prerelease_identifier) {
+    return none
+  }
+
+  [major, minor, patch] = core.split('.').list() else return none
+  release = Release {
+    major: try Number.parse(major),
+    minor: try Number.parse(minor),
+    patch: try Number.parse(patch),
+  }
+
+  Version { scheme: :semantic, release, is_prerelease: prerelease is not none }
+}
+
+fn is_digits(text: Str) -> Bool { not text.is_empty() and text.bytes.all(c => c.is_digit()) }
+
+fn is_identifier(text: Str) -> Bool {
+  not text.is_empty() and text.bytes.all(c => c.is_digit() or c.is_letter() or c == '-')
+}
+
+fn is_prerelease_identifier(text: Str) -> Bool {
+  if is_digits(text) { Number.parse(text) is not none } else { is_identifier(text) }
+}
