@@ -3,8 +3,10 @@ import json
 import ./located { Position, Value }
 
 // A numbered label is a mandatory test in section 6.1 of the standard.
-pub table Check | label: Str | is_error: Bool = true {
-  syntax        | "json"
+pub table Check  | label: Str | is_error: Bool = true {
+  syntax         | "json"
+  structure      | "schema"
+  unknown_member | "schema"   | false
 }
 
 pub data Place { position: Position, pointer: Text }

@@ -1,16 +1,19 @@
 // Runs every check on one file.
 import ./findings { Finding, Place }
 import ./located
+import ./structure
 
 pub data TooLarge {}
 
 // Returns the findings in the order of their places in the file.
 pub fn validate(file: [u8]) -> List<Finding> {
-  _ = located.parse(file) catch e {
+  document = located.parse(file) catch e {
     :malformed(position, reason) = e else fail TooLarge {}
     place = Place { position, pointer: "" }
     return [Finding { check: :syntax, place, message: "the file {reason}" }]
   }
 
-  []
+  var found = List<Finding>()
+  _ = structure.check(document, edit found)
+  found.sorted_by(finding => finding.place.position)
 }

@@ -1,0 +1,36 @@
+// Helpers for tests that change the sample advisory and validate it.
+import json
+import ./validate { validate }
+
+const valid: Str = embed "../examples/valid.json"
+
+// Each change is a JSON Pointer and the JSON to put there, or "" to remove what's there. A pointer
+// that ends in /- adds an item to an array.
+pub fn sample(changes: [(Str, Str)]) -> Text {
+  var tree = json.parse(valid).tree()
+  for (pointer, written) in changes {
+    path = pointer.split('/').list()[1..]
+    is_changed = if written.is_empty() {
+      tree.remove_at(path) is not none
+    } else if path.last() == "-" {
+      tree.push_at(path[..path.size - 1], json.parse(written).tree())
+    } else {
+      tree.put_at(path, json.parse(written).tree())
+    }
+
+    expect is_changed
+  }
+
+  tree.json()
+}
+
+// Each finding's label and pointer.
+pub fn faults_in(advisory: Str) -> List<Text> {
+  validate(advisory).map(finding => "{finding.check.label} {finding.place.pointer}")
+}
+
+pub fn faults(changes: [(Str, Str)]) -> List<Text> { faults_in(sample(changes)) }
+
+pub fn messages(changes: [(Str, Str)]) -> List<Text> {
+  validate(sample(changes)).map(finding => finding.message)
+}
