@@ -3,6 +3,7 @@ import json
 import ./validate { validate }
 
 const valid: Str = embed "../examples/valid.json"
+pub const complete: Str = embed "../examples/complete.json"
 
 // Each change is a JSON Pointer and the JSON to put there, or "" to remove what's there. A pointer
 // that ends in /- adds an item to an array.

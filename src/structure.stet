@@ -75,8 +75,17 @@ fn unmet_expectation(value: Value, shape: Shape) -> Text? {
     :object(_) => none
     :string(format) => if format.accepts(try value.text()) { none } else { "{format.expected}" }
     :choice(choice) => {
-      if choice.words.words().has(try value.text()) { return none }
-      choice.words.words().map(word => quoted(word)).join(" or ")
+      if choice.words().has(try value.text()) { return none }
+      choice.words().map(word => quoted(word)).join(" or ")
+    }
+    :identifier(_) => {
+      // Different halves of surrogate pairs all decode to U+FFFD, and would pass for one ID.
+      if json.has_lone_surrogate(value.as_written()) { return "an ID in valid Unicode" }
+      unmet_expectation(value, :string(:text))
+    }
+    :score => {
+      if value.as_written().to_float() is some(score) and 0.0 <= score <= 10.0 { return none }
+      "a score from 0 to 10"
     }
   }
 }
@@ -122,5 +131,10 @@ fn check_object(value: Value, object: Object, edit slots: [Slot?], edit found: L
   if names.size < object.min_members {
     least = object.min_members.with_noun("member", "members")
     found.push(fault(value, "must have at least {least}"))
+  }
+
+  if object is :branch and (names.size > 3 or names.has("branches") == names.has("product")) {
+    problem = `must have either "branches" or "product", and otherwise only "category" and "name"`
+    found.push(fault(value, problem))
   }
 }

@@ -1,4 +1,4 @@
-import ./samples { faults, faults_in, messages, sample }
+import ./samples { complete, faults, faults_in, messages, sample }
 import ./validate { validate }
 
 test "an advisory needs only its document" {
@@ -44,4 +44,51 @@ test "an unknown member is only a warning" {
 test "a repeated name is an error, however it's spelled" {
   advisory = sample([]).replace(`"lang":"en"`, `"lang":"en","l\u0061ng":"de"`)
   expect faults_in(advisory) == ["schema /document/lang"]
+}
+
+test "an advisory with every member that CSAF defines has no findings" {
+  expect faults_in(complete) == []
+}
+
+test "the complete advisory does have every member" {
+  document = located.parse(complete)
+  var found = List<Finding>()
+  advisory = check(document, edit found)
+  for object in Object.all {
+    values = advisory.all(:object(object))
+    absent = object.members().filter(member => values.all(v => v.member(member.name) is none))
+    expect absent == []
+  }
+}
+
+test "a branch has either branches or a product, and nothing else" {
+  vendor = "/product_tree/branches/0"
+  expect faults([("{vendor}/product", `{"name": "n", "product_id": "n"}`)]) == ["schema {vendor}"]
+  expect faults([("{vendor}/branches/-", `{"category": "legacy", "name": "n"}`)])
+    == ["schema {vendor}/branches/1"]
+  expect faults([("{vendor}/note", "1")]) == ["schema {vendor}", "schema {vendor}/note"]
+}
+
+test "a product group has at least two products" {
+  products = "/product_tree/product_groups/0/product_ids"
+  expect faults([(products, `["OS"]`)]) == ["schema {products}"]
+}
+
+test "objects in a set are compared by value" {
+  ids = `[{"system_name": "a", "text": "b"}, {"text": "\u0062", "system_name": "a"}]`
+  expect faults([("/vulnerabilities/0/ids", ids)]) == ["schema /vulnerabilities/0/ids/1"]
+}
+
+test "a base score is from 0 to 10" {
+  (score, is_valid) =
+    each(("0", true), ("1e1", true), ("10.1", false), ("-1", false), ("1e999", false))
+  advisory = complete.replace(`"baseScore": 7.5`, "\"baseScore\": {score}")
+  expect faults_in(advisory).is_empty() == is_valid
+}
+
+test "an ID can't have half a surrogate pair" {
+  advisory = sample([("/product_tree/full_product_names/-", `{"name": "n", "product_id": "HALF"}`)])
+  expect faults_in(advisory.replace("HALF", `\ud83d\ude00`)) == []
+  expect faults_in(advisory.replace("HALF", `\ud83d`))
+    == ["schema /product_tree/full_product_names/1/product_id"]
 }
