@@ -3,10 +3,14 @@ import json
 import ./located { Position, Value }
 
 // A numbered label is a mandatory test in section 6.1 of the standard.
-pub table Check  | label: Str | is_error: Bool = true {
-  syntax         | "json"
-  structure      | "schema"
-  unknown_member | "schema"   | false
+pub table Check     | label: Str | is_error: Bool = true {
+  syntax            | "json"
+  structure         | "schema"
+  unknown_member    | "schema"   | false
+  undefined_product | "6.1.1"
+  redefined_product | "6.1.2"
+  undefined_group   | "6.1.4"
+  redefined_group   | "6.1.5"
 }
 
 pub data Place { position: Position, pointer: Text }

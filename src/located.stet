@@ -189,6 +189,11 @@ pub fn Value.items_of(self, name: Str) -> List<Value> {
   if @member(name) is some(list) and list.kind() is :array { list.children() } else { [] }
 }
 
+// A value that's known to be a string.
+pub data String { text: Str, value: Value }
+
+pub fn Value.string(self) -> String? { String { text: try @text(), value: self } }
+
 // Without a limit, a report on a very deep document would grow with the square of its depth.
 const max_pointer_steps = 24
 

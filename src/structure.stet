@@ -1,9 +1,9 @@
 // Checks a document against the schema, and learns what each of its values stands for.
 import json
 import ./findings { Finding, quoted }
-import ./located { Document, Kind, Value }
+import ./located { Document, Kind, String, Value }
 import ./repeats
-import ./schema { Count, Object, Shape }
+import ./schema { Count, Object, Role, Shape }
 
 // A document in which values can be found by their shapes, wherever they are.
 pub type Advisory { document: read Document, slots: List<Slot?> }
@@ -26,6 +26,10 @@ pub fn Advisory.all(self, shape: Shape) -> List<Value> {
   }
 
   values
+}
+
+pub fn Advisory.identifiers(self, role: Role) -> List<String> {
+  @all(:identifier(role)).filter_map(value => value.string())
 }
 
 pub fn check(document: Document, edit found: List<Finding>) -> Advisory {

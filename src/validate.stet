@@ -1,4 +1,5 @@
 // Runs every check on one file.
+import ./definitions
 import ./findings { Finding, Place }
 import ./located
 import ./structure
@@ -14,6 +15,7 @@ pub fn validate(file: [u8]) -> List<Finding> {
   }
 
   var found = List<Finding>()
-  _ = structure.check(document, edit found)
+  advisory = structure.check(document, edit found)
+  found += definitions.check(advisory)
   found.sorted_by(finding => finding.place.position)
 }
