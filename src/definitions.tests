@@ -60,7 +60,7 @@ test "IDs are compared exactly, once their escapes are decoded" {
 }
 
 test "a product_id in an unknown member defines nothing" {
-  changes = [
+  changes: List<(Text, Text)> = [
     ("/product_tree/extra", `{"product": {"name": "n", "product_id": "X"}}`),
     ("/vulnerabilities/0/product_status/recommended", `["X"]`),
   ]

@@ -9,6 +9,7 @@ pub table Check     | label: Str | is_error: Bool = true {
   unknown_member    | "schema"   | false
   undefined_product | "6.1.1"
   redefined_product | "6.1.2"
+  circular_product  | "6.1.3"
   undefined_group   | "6.1.4"
   redefined_group   | "6.1.5"
 }

@@ -7,7 +7,7 @@ pub const complete: Str = embed "../examples/complete.json"
 
 // Each change is a JSON Pointer and the JSON to put there, or "" to remove what's there. A pointer
 // that ends in /- adds an item to an array.
-pub fn sample(changes: [(Str, Str)]) -> Text {
+pub fn sample(changes: [(Text, Text)]) -> Text {
   var tree = json.parse(valid).tree()
   for (pointer, written) in changes {
     path = pointer.split('/').list()[1..]
@@ -30,8 +30,8 @@ pub fn faults_in(advisory: Str) -> List<Text> {
   validate(advisory).map(finding => "{finding.check.label} {finding.place.pointer}")
 }
 
-pub fn faults(changes: [(Str, Str)]) -> List<Text> { faults_in(sample(changes)) }
+pub fn faults(changes: [(Text, Text)]) -> List<Text> { faults_in(sample(changes)) }
 
-pub fn messages(changes: [(Str, Str)]) -> List<Text> {
+pub fn messages(changes: [(Text, Text)]) -> List<Text> {
   validate(sample(changes)).map(finding => finding.message)
 }

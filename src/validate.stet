@@ -1,4 +1,5 @@
 // Runs every check on one file.
+import ./cycles
 import ./definitions
 import ./findings { Finding, Place }
 import ./located
@@ -17,5 +18,6 @@ pub fn validate(file: [u8]) -> List<Finding> {
   var found = List<Finding>()
   advisory = structure.check(document, edit found)
   found += definitions.check(advisory)
+  found += cycles.check(advisory)
   found.sorted_by(finding => finding.place.position)
 }
