@@ -3,15 +3,16 @@ import json
 import ./located { Position, Value }
 
 // A numbered label is a mandatory test in section 6.1 of the standard.
-pub table Check     | label: Str | is_error: Bool = true {
-  syntax            | "json"
-  structure         | "schema"
-  unknown_member    | "schema"   | false
-  undefined_product | "6.1.1"
-  redefined_product | "6.1.2"
-  circular_product  | "6.1.3"
-  undefined_group   | "6.1.4"
-  redefined_group   | "6.1.5"
+pub table Check        | label: Str | is_error: Bool = true {
+  syntax               | "json"
+  structure            | "schema"
+  unknown_member       | "schema"   | false
+  undefined_product    | "6.1.1"
+  redefined_product    | "6.1.2"
+  circular_product     | "6.1.3"
+  undefined_group      | "6.1.4"
+  redefined_group      | "6.1.5"
+  contradicting_status | "6.1.6"
 }
 
 pub data Place { position: Position, pointer: Text }

@@ -194,6 +194,13 @@ pub data String { text: Str, value: Value }
 
 pub fn Value.string(self) -> String? { String { text: try @text(), value: self } }
 
+// The items of a member that are strings.
+pub fn Value.strings_of(self, name: Str) -> List<String> {
+  from self
+
+  @items_of(name).filter_map(item => item.string())
+}
+
 // Without a limit, a report on a very deep document would grow with the square of its depth.
 const max_pointer_steps = 24
 

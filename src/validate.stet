@@ -3,6 +3,7 @@ import ./cycles
 import ./definitions
 import ./findings { Finding, Place }
 import ./located
+import ./statuses
 import ./structure
 
 pub data TooLarge {}
@@ -19,5 +20,6 @@ pub fn validate(file: [u8]) -> List<Finding> {
   advisory = structure.check(document, edit found)
   found += definitions.check(advisory)
   found += cycles.check(advisory)
+  found += statuses.check(advisory)
   found.sorted_by(finding => finding.place.position)
 }

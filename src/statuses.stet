@@ -1,0 +1,87 @@
+// For one vulnerability, no product is in more than one status group.
+import ./findings { Finding, quoted }
+import ./located { String, Value }
+import ./repeats
+import ./schema { Status }
+import ./structure { Advisory }
+
+type Group = affected | not_affected | fixed | under_investigation
+
+table group_of(status: Status) -> Group? {
+  :first_affected or :known_affected or :last_affected => :affected
+  :known_not_affected                                  => :not_affected
+  :first_fixed or :fixed                               => :fixed
+  :under_investigation                                 => :under_investigation
+  :recommended                                         => none
+}
+
+// One product in one of a vulnerability's status lists.
+data Listing { status: Status, product: String }
+
+pub fn check(advisory: Advisory) -> List<Finding> {
+  advisory.all(:object(:product_status)).flat_map(lists => find_contradictions(listings_in(lists)))
+}
+
+// They're in the order that they're written, so that it's the later of two that's blamed.
+fn listings_in(product_status: Value) -> List<Listing> {
+  Status.all
+    .flat_map(status => product_status.strings_of(status.name)
+      .map(product => Listing { status, product }))
+    .sorted_by(listing => listing.product.value.id)
+}
+
+// Reports each listing whose group differs from the first that its product was given.
+fn find_contradictions(listings: [Listing]) -> List<Finding> {
+  claim result.is_empty() == every a in listings {
+    every b in listings {
+      not (a.product.text == b.product.text and contradict(a.status, b.status))
+    }
+  }
+
+  // Nobody is told that they're safe by an advisory that also knows them to be affected.
+  claim every safe in listings {
+    if result.is_empty() and safe.status is :known_not_affected | :fixed {
+      not listings.any(
+        other => other.product.text == safe.product.text and other.status is :known_affected
+      )
+    }
+  }
+
+  // A recommendation gets a key of its own, so it's never compared with a status in a group.
+  keys = listings.map(listing => (listing.product.text, group_of(listing.status) is none))
+  firsts = repeats.first_positions(keys)
+  var found = List<Finding>()
+  for at, listing in listings {
+    invariant found.is_empty() == every i in 0..at {
+      group_of(listings[i].status) == group_of(listings[firsts[i]].status)
+    }
+
+    first = listings[firsts[at]]
+    if group_of(listing.status) != group_of(first.status) {
+      found.push(contradiction(first, listing))
+    }
+  }
+
+  found
+}
+
+fn contradiction(first: Listing, second: Listing) -> Finding {
+  both = "{first.status.name} and {second.status.name}"
+  message = "product {quoted(first.product.text)} is both {both} for one vulnerability"
+  Finding(:contradicting_status, second.product.value, message, first.product.value)
+}
+
+// The rule in SPEC.md's words. It doesn't use `group_of`, so that it checks that table too.
+spec fn contradict(a: Status, b: Status) -> Bool {
+  a != b
+    and a != :recommended
+    and b != :recommended
+    and not (means_affected(a) and means_affected(b))
+    and not (means_fixed(a) and means_fixed(b))
+}
+
+spec fn means_affected(status: Status) -> Bool {
+  status is :first_affected | :known_affected | :last_affected
+}
+
+spec fn means_fixed(status: Status) -> Bool { status is :fixed | :first_fixed }
