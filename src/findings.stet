@@ -13,6 +13,15 @@ pub table Check        | label: Str | is_error: Bool = true {
   undefined_group      | "6.1.4"
   redefined_group      | "6.1.5"
   contradicting_status | "6.1.6"
+  unsorted_history     | "6.1.14"
+  not_latest_version   | "6.1.16"
+  should_be_draft      | "6.1.17"
+  unreleased_revision  | "6.1.18"
+  prerelease_revision  | "6.1.19"
+  released_prerelease  | "6.1.20"
+  missing_revision     | "6.1.21"
+  repeated_revision    | "6.1.22"
+  mixed_versioning     | "6.1.30"
 }
 
 pub data Place { position: Position, pointer: Text }

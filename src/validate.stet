@@ -2,6 +2,7 @@
 import ./cycles
 import ./definitions
 import ./findings { Finding, Place }
+import ./history
 import ./located
 import ./statuses
 import ./structure
@@ -21,5 +22,6 @@ pub fn validate(file: [u8]) -> List<Finding> {
   found += definitions.check(advisory)
   found += cycles.check(advisory)
   found += statuses.check(advisory)
+  found += history.check(advisory)
   found.sorted_by(finding => finding.place.position)
 }
