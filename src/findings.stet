@@ -3,25 +3,31 @@ import json
 import ./located { Position, Value }
 
 // A numbered label is a mandatory test in section 6.1 of the standard.
-pub table Check        | label: Str | is_error: Bool = true {
-  syntax               | "json"
-  structure            | "schema"
-  unknown_member       | "schema"   | false
-  undefined_product    | "6.1.1"
-  redefined_product    | "6.1.2"
-  circular_product     | "6.1.3"
-  undefined_group      | "6.1.4"
-  redefined_group      | "6.1.5"
-  contradicting_status | "6.1.6"
-  unsorted_history     | "6.1.14"
-  not_latest_version   | "6.1.16"
-  should_be_draft      | "6.1.17"
-  unreleased_revision  | "6.1.18"
-  prerelease_revision  | "6.1.19"
-  released_prerelease  | "6.1.20"
-  missing_revision     | "6.1.21"
-  repeated_revision    | "6.1.22"
-  mixed_versioning     | "6.1.30"
+pub table Check               | label: Str | is_error: Bool = true {
+  syntax                      | "json"
+  structure                   | "schema"
+  unknown_member              | "schema"   | false
+  undefined_product           | "6.1.1"
+  redefined_product           | "6.1.2"
+  circular_product            | "6.1.3"
+  undefined_group             | "6.1.4"
+  redefined_group             | "6.1.5"
+  contradicting_status        | "6.1.6"
+  repeated_score              | "6.1.7"
+  unsorted_history            | "6.1.14"
+  not_latest_version          | "6.1.16"
+  should_be_draft             | "6.1.17"
+  unreleased_revision         | "6.1.18"
+  prerelease_revision         | "6.1.19"
+  released_prerelease         | "6.1.20"
+  missing_revision            | "6.1.21"
+  repeated_revision           | "6.1.22"
+  repeated_cve                | "6.1.23"
+  repeated_involvement        | "6.1.24"
+  remediation_without_product | "6.1.29"
+  mixed_versioning            | "6.1.30"
+  flag_without_product        | "6.1.32"
+  repeated_flag               | "6.1.33"
 }
 
 pub data Place { position: Position, pointer: Text }

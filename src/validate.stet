@@ -6,6 +6,7 @@ import ./history
 import ./located
 import ./statuses
 import ./structure
+import ./vulnerabilities
 
 pub data TooLarge {}
 
@@ -23,5 +24,6 @@ pub fn validate(file: [u8]) -> List<Finding> {
   found += cycles.check(advisory)
   found += statuses.check(advisory)
   found += history.check(advisory)
+  found += vulnerabilities.check(advisory)
   found.sorted_by(finding => finding.place.position)
 }

@@ -1,0 +1,125 @@
+// What a vulnerability says has to name its products, and can't be said twice.
+import ./findings { Check, Finding, quoted }
+import ./instant
+import ./located { Id, String, Value }
+import ./repeats
+import ./structure { Advisory }
+
+pub fn check(advisory: Advisory) -> List<Finding> {
+  vulnerabilities = advisory.all(:object(:vulnerability))
+  groups = products_by_group(advisory)
+  var found = find_repeated_cves(vulnerabilities)
+  for vulnerability in vulnerabilities {
+    found += find_repeated_scores(vulnerability)
+    found += find_repeated_flags(vulnerability, groups)
+    found += find_repeated_involvements(vulnerability)
+  }
+
+  found
+    + find_without_products(advisory.all(:object(:remediation)), :remediation_without_product)
+    + find_without_products(advisory.all(:object(:flag)), :flag_without_product)
+}
+
+fn products_by_group(advisory: Advisory) -> Map<Text, List<String>> {
+  var groups = Map<Text, List<String>>()
+  for group in advisory.all(:object(:product_group)) {
+    id = group.member("group_id")?.text() else continue
+    groups[id] = group.strings_of("product_ids")
+  }
+
+  groups
+}
+
+fn find_without_products(statements: [Value], check: Check) -> List<Finding> {
+  statements
+    .filter(each => each.member("product_ids") is none and each.member("group_ids") is none)
+    .map(
+      each => Finding(check, each, `this applies to no product: add "product_ids" or "group_ids"`)
+    )
+}
+
+fn find_repeated_cves(vulnerabilities: [Value]) -> List<Finding> {
+  cves = vulnerabilities.filter_map(vulnerability => vulnerability.member("cve")?.string())
+  repeats.find(cves.map(cve => cve.text)).map(repeat => {
+    cve = cves[repeat.again]
+    message = "{quoted(cve.text)} is used by more than one vulnerability"
+    Finding(:repeated_cve, cve.value, message, cves[repeat.first].value)
+  })
+}
+
+fn find_repeated_involvements(vulnerability: Value) -> List<Finding> {
+  dated = vulnerability.items_of("involvements").filter_map(involvement => {
+    party = try involvement.member("party")?.string()
+    (party, try instant.parse(try involvement.member("date")?.text()))
+  })
+
+  repeats.find(dated.map(((party, date)) => (party.text, date))).map(repeat => {
+    party = dated[repeat.again].0
+    message = "party {quoted(party.text)} has more than one involvement with this date"
+    Finding(:repeated_involvement, party.value, message, dated[repeat.first].0.value)
+  })
+}
+
+// For each product, the first score or flag that covers it, and the reference by which it does.
+type Coverage { first: Map<Text, (Id, Value)> = Map() }
+
+// If another statement covers the product already, returns that one's reference.
+fn Coverage.add(edit self, product: Str, statement: Value, take reference: Value) -> Value? {
+  (first_statement, first_reference) = @first.get_or_insert(product, (statement.id, reference))
+  if first_statement == statement.id { none } else { first_reference }
+}
+
+fn find_repeated_scores(vulnerability: Value) -> List<Finding> {
+  var found = List<Finding>()
+  for (member, version) in [("cvss_v2", "2.0"), ("cvss_v3", "3.0"), ("cvss_v3", "3.1")] {
+    var coverage = Coverage {}
+    for score in vulnerability.items_of("scores") {
+      if score.member(member)?.member("version")?.text() != version { continue }
+      for product in score.strings_of("products") {
+        earlier = coverage.add(product.text, score, product.value) else continue
+        message = "product {quoted(product.text)} has more than one CVSS {version} score"
+        found.push(Finding(:repeated_score, product.value, message, earlier))
+      }
+    }
+  }
+
+  found
+}
+
+// Every label that CSAF 2.0 gives a flag is a VEX justification, and a product may have only one.
+fn find_repeated_flags(vulnerability: Value, groups: Map<Text, List<String>>) -> List<Finding> {
+  flags = vulnerability.items_of("flags")
+  if flags.size < 2 { return [] }  // This saves going through a large group for nothing.
+
+  var found = List<Finding>(), coverage = Coverage {}
+  for flag in flags {
+    for product in flag.strings_of("product_ids") {
+      if add_flag(edit coverage, flag, product.value, [product]) is some(f) { found.push(f) }
+    }
+
+    for group in flag.strings_of("group_ids") {
+      products = groups.get(group.text) else continue  // An undefined group has its own finding.
+      if add_flag(edit coverage, flag, group.value, products) is some(f) { found.push(f) }
+    }
+  }
+
+  found
+}
+
+// A reference gets one finding, however many of its products have been flagged before.
+fn add_flag(
+  edit coverage: Coverage,
+  flag: Value,
+  take reference: Value,
+  products: [String],
+) -> Finding? {
+  var finding: Finding? = none
+  for product in products {
+    if coverage.add(product.text, flag, reference) is some(earlier) and finding is none {
+      message = "product {quoted(product.text)} has more than one flag"
+      finding = Finding(:repeated_flag, reference, message, earlier)
+    }
+  }
+
+  finding
+}

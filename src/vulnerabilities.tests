@@ -1,0 +1,60 @@
+import ./samples { faults, messages }
+
+const first = "/vulnerabilities/0"
+
+fn list(name: Str, items: [Text]) -> (Text, Text) {
+  ("{first}/{name}", "[" + items.join(",") + "]")
+}
+
+fn score(version: Str, product: Str) -> Text {
+  cvss = `{"version": "V", "vectorString": "v", "baseScore": 0, "baseSeverity": "NONE"}`
+  "\{\"products\": [\"{product}\"], \"cvss_v{version[..1]}\": {cvss.replace("V", version)}}"
+}
+
+fn flag(references: Str) -> Text { "\{\"label\": \"component_not_present\", {references}}" }
+
+test "a product has one score for each CVSS version" {
+  scores = [score("2.0", "OS"), score("3.0", "OS"), score("3.1", "OS"), score("3.1", "GW-1.0")]
+  expect faults([list("scores", scores)]) == []
+  expect faults([list("scores", scores + [scores[each(0..4)]])])
+    == ["6.1.7 {first}/scores/4/products/0"]
+}
+
+test "a CVE is used once" {
+  expect faults([("/vulnerabilities/-", `{"cve": "CVE-2026-10002"}`)]) == []
+  expect faults([("/vulnerabilities/-", `{"cve": "CVE-2026-10001"}`)])
+    == ["6.1.23 /vulnerabilities/1/cve"]
+}
+
+test "a party has one involvement at any one time" {
+  open = `{"party": "vendor", "status": "open", "date": "2026-03-02T10:00:00Z"}`
+  done = `{"party": "vendor", "status": "completed", "date": "2026-03-02T11:00:00+01:00"}`
+  expect faults([list("involvements", [open, done])]) == ["6.1.24 {first}/involvements/1/party"]
+  expect faults([list("involvements", [open, done.replace("+01", "-01")])]) == []
+  expect faults([list("involvements", [open, done.replace("vendor", "user")])]) == []
+
+  undated = `{"party": "vendor", "status": "open"}`
+  expect faults([list("involvements", [undated, undated.replace("open", "disputed")])]) == []
+}
+
+test "a remediation or a flag names products, but a threat needn't" {
+  expect faults([("{first}/remediations/0/group_ids", "")]) == ["6.1.29 {first}/remediations/0"]
+  expect faults([list("flags", [`{"label": "component_not_present"}`])])
+    == ["6.1.32 {first}/flags/0"]
+  expect faults([list("threats", [`{"category": "impact", "details": "d"}`])]) == []
+}
+
+test "a product has one flag, counting the flags of its groups" {
+  both_ways = flag(`"product_ids": ["GW-1.0"], "group_ids": ["OLD"]`)
+  expect faults([list("flags", [both_ways, flag(`"product_ids": ["OS"]`)])]) == []
+  expect faults([list("flags", [both_ways, flag(`"product_ids": ["OS", "GW-1.0:OS"]`)])])
+    == ["6.1.33 {first}/flags/1/product_ids/1"]
+  expect messages([list("flags", [both_ways, flag(`"group_ids": ["OLD"]`)])])
+    == [`product "GW-1.0" has more than one flag`]
+}
+
+test "another vulnerability may score and flag the same product" {
+  (scored, flagged) = (score("3.1", "OS"), flag(`"product_ids": ["OS"]`))
+  second = ("/vulnerabilities/-", "\{\"scores\": [{scored}], \"flags\": [{flagged}]}")
+  expect faults([list("scores", [scored]), list("flags", [flagged]), second]) == []
+}
