@@ -15,6 +15,7 @@ pub table Check               | label: Str | is_error: Bool = true {
   contradicting_status        | "6.1.6"
   repeated_score              | "6.1.7"
   unsorted_history            | "6.1.14"
+  missing_source_language     | "6.1.15"
   not_latest_version          | "6.1.16"
   should_be_draft             | "6.1.17"
   unreleased_revision         | "6.1.18"
@@ -24,8 +25,11 @@ pub table Check               | label: Str | is_error: Bool = true {
   repeated_revision           | "6.1.22"
   repeated_cve                | "6.1.23"
   repeated_involvement        | "6.1.24"
+  repeated_hash_algorithm     | "6.1.25"
+  same_language               | "6.1.28"
   remediation_without_product | "6.1.29"
   mixed_versioning            | "6.1.30"
+  range_as_version            | "6.1.31"
   flag_without_product        | "6.1.32"
   repeated_flag               | "6.1.33"
 }

@@ -3,9 +3,11 @@ import ./cycles
 import ./definitions
 import ./findings { Finding, Place }
 import ./history
+import ./identification
 import ./located
 import ./statuses
 import ./structure
+import ./translation
 import ./vulnerabilities
 
 pub data TooLarge {}
@@ -25,5 +27,7 @@ pub fn validate(file: [u8]) -> List<Finding> {
   found += statuses.check(advisory)
   found += history.check(advisory)
   found += vulnerabilities.check(advisory)
+  found += identification.check(advisory)
+  found += translation.check(advisory)
   found.sorted_by(finding => finding.place.position)
 }

@@ -1,0 +1,23 @@
+import ./samples { faults }
+
+const branch = "/product_tree/branches/0/branches/0/branches/0"
+
+test "a product version isn't a range" {
+  name = ("{branch}/name", each(`"<=4.2"`, `">4"`, `"Prior to 4.2"`, `"all versions"`))
+  expect faults([name]) == ["6.1.31 {branch}/name"]
+  expect faults([name, ("{branch}/category", `"product_version_range"`)]) == []
+}
+
+test "a version may have a range's word inside a longer one" {
+  expect faults([("{branch}/name", each(`"2.0-small"`, `"after-eight"`))]) == []
+}
+
+test "a file has one hash for each algorithm" {
+  helper = "{branch}/product/product_identification_helper"
+  md5 = `{"algorithm": "md5", "value": "d41d8cd98f00b204e9800998ecf8427e"}`
+  file = "\{\"filename\": \"f\", \"file_hashes\": [{md5}]}"
+  two_files = (helper, "\{\"hashes\": [{file}, {file}]}")
+  expect faults([two_files]) == []
+  expect faults([two_files, ("{helper}/hashes/1/file_hashes/-", md5.replace("d41", "000"))])
+    == ["6.1.25 {helper}/hashes/1/file_hashes/1/algorithm"]
+}
