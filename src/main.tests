@@ -2,6 +2,7 @@
 import server/scenarios { CommandResult, run_command }
 
 const valid: Str = embed "../examples/valid.json"
+const faulty: Str = embed "../examples/faulty.json"
 
 fn with_tool(scene: fn()) {
   scenarios.run(main, autostart: false, files: [("good", valid), ("cut", "\{\n  \"a\": ]")], scene)
@@ -36,5 +37,33 @@ test "naming no file is a mistake, and not a pass" with scenarios {
   with_tool(() => {
     expect run_command("").exit_code == 2
     expect run_command("--help").stdout.contains("Profiles")
+  })
+}
+
+test "the report locates and explains each finding, in the file's order" with scenarios {
+  report = """
+    <stdin>:52:27: warning: CSAF 2.0 has no "known_unaffected" here, so its contents aren't checked [schema]
+      at /vulnerabilities/0/product_status/known_unaffected
+    <stdin>:53:27: error: product "GW-1.0" is both first_affected and fixed for one vulnerability [6.1.6]
+      at /vulnerabilities/0/product_status/fixed/1
+      see /vulnerabilities/0/product_status/first_affected/0 (50:26)
+    <stdin>:54:23: error: product "GW-1.2" isn't defined [6.1.1]
+      at /vulnerabilities/0/product_status/recommended/0
+    <stdin>: invalid, 2 errors, 1 warning
+
+    """
+
+  with_tool(() => {
+    expect run_command("-", input: faulty) == CommandResult { exit_code: 1, stdout: report }
+  })
+}
+
+test "a warning doesn't fail an advisory, and can't forge a line or an escape" with scenarios {
+  input = valid.replace(`"lang"`, `"\u001b[2J\u009b\nx: valid"`)
+  with_tool(() => {
+    run = run_command("-", input: input)
+    expect run.exit_code == 0
+    expect run.stdout.lines().size == 3 and run.stdout.ends_with("<stdin>: valid, 1 warning\n")
+    expect not run.stdout.chars.any(c => c != '\n' and c.is_unsafe_to_print())
   })
 }
