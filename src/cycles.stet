@@ -20,6 +20,7 @@ fn dependencies_of(relationship: Value) -> List<Dependency> {
 
 // Reports each reference that's on a cycle, and not those that only lead to one.
 fn find_circular(dependencies: [Dependency]) -> List<Finding> {
+  claim every finding in result { finding.check.is_error }
   claim every chain: [Int] {
     if is_cycle(dependencies, chain) { not result.is_empty() }
   }

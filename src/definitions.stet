@@ -20,6 +20,7 @@ pub fn check(advisory: Advisory) -> List<Finding> {
 }
 
 fn find_redefined(namespace: Namespace, defined: [String]) -> List<Finding> {
+  claim every finding in result { finding.check.is_error }
   claim result.is_empty() == every j in 0..defined.size {
     every i in 0..j { defined[i].text != defined[j].text }
   }
@@ -32,6 +33,7 @@ fn find_redefined(namespace: Namespace, defined: [String]) -> List<Finding> {
 }
 
 fn find_undefined(namespace: Namespace, defined: [String], used: [String]) -> List<Finding> {
+  claim every finding in result { finding.check.is_error }
   claim result.is_empty() == every id in used {
     any known in defined { known.text == id.text }
   }

@@ -32,6 +32,7 @@ fn listings_in(product_status: Value) -> List<Listing> {
 
 // Reports each listing whose group differs from the first that its product was given.
 fn find_contradictions(listings: [Listing]) -> List<Finding> {
+  claim every finding in result { finding.check.is_error }
   claim result.is_empty() == every a in listings {
     every b in listings {
       not (a.product.text == b.product.text and contradict(a.status, b.status))
