@@ -18,3 +18,21 @@
 5. No advisory passes whose revision history is out of order, has a gap, or disagrees with its
    version.
 6. The exit code is 0 only if every file was read and has no error. No input crashes the command.
+
+## Other rules
+- IDs are compared exactly, once JSON's escapes are decoded. Case and whitespace count. An ID with
+  half a surrogate pair is an error. Products and groups may have the same ID.
+- A status belongs to the ID that's listed, and doesn't pass between a relationship and its parts.
+- Of two values that conflict, the later is blamed. Every reference on a cycle is reported.
+- A fault in the structure doesn't stop the other checks, which pass over the malformed value. But
+  the history's order, gaps and latest version wait until all its dates and numbers are well formed
+  and of one kind.
+- Revisions are ordered by their dates in UTC, and those with the same date by their numbers. Two
+  that differ only in build metadata aren't repeats.
+- A final or interim document with a pre-release version fails 6.1.17 too, but only 6.1.20 is shown.
+- Involvements have the same date if they name the same instant. Those with no date never conflict.
+- A version's name is a range if it has `<` or `>`, or one of the words after, all, before, earlier,
+  later, prior and versions, set off by whitespace.
+- A byte-order mark is ignored. A file of 1 GiB or more can't be checked, which is exit code 2.
+- The report shows the first 200 bytes of a quoted string and the last 24 steps of a pointer, and
+  replaces control characters.
