@@ -23,7 +23,8 @@
 - IDs are compared exactly, once JSON's escapes are decoded. Case and whitespace count. An ID with
   half a surrogate pair is an error. Products and groups may have the same ID.
 - A status belongs to the ID that's listed, and doesn't pass between a relationship and its parts.
-- Of two values that conflict, the later is blamed. Every reference on a cycle is reported.
+- Of two definitions or statuses that conflict, the later in the file is blamed. Every reference on
+  a cycle is reported.
 - A fault in the structure doesn't stop the other checks, which pass over the malformed value. But
   the history's order, gaps and latest version wait until all its dates and numbers are well formed
   and of one kind.

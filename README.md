@@ -67,5 +67,5 @@ findings, all other checks, the report and the exit code. The product rules and 
 are compared with plain models. The standard's own test files weren't available. Indexes and
 arithmetic that aren't proved safe are checked at run time.
 
-A million products, or branches a million deep, take 1 to 4 seconds (files of 50 to 180 MB), and
+A million products, or branches a million deep, take under 4 seconds (files of 50 to 180 MB), and
 10 to 22 times the file's size in memory.
