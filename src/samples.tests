@@ -30,6 +30,14 @@ pub fn faults_in(advisory: Str) -> List<Text> {
   validate(advisory).map(finding => "{finding.check.label} {finding.place.pointer}")
 }
 
+// The same, each followed by the pointer of the value that it conflicts with, if there is one.
+pub fn faults_and_causes_in(advisory: Str) -> List<Text> {
+  validate(advisory).map(finding => {
+    cause = if finding.related is some(other) { " see {other.pointer}" } else { "" }
+    "{finding.check.label} {finding.place.pointer}{cause}"
+  })
+}
+
 pub fn faults(changes: [(Text, Text)]) -> List<Text> { faults_in(sample(changes)) }
 
 pub fn messages(changes: [(Text, Text)]) -> List<Text> {

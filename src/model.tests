@@ -1,0 +1,287 @@
+// A plain model of the rules about products. A plan is written out as an advisory, and its faults
+// are worked out from the plan alone, with none of the validator's code.
+import json
+import ./samples { sample }
+
+// With so few IDs, random advisories often define one twice, or not at all. Products and groups
+// use the same ones, which must not be mixed up.
+type Id = a | b | c | d
+type Home = listed | nested(depth: u8) | related(Id, Id)
+type Statement = remediation | threat | flag | score_2_0 | score_3_0 | score_3_1
+
+table Status          | group: Str? {
+  first_affected      | "affected"
+  known_affected      | "affected"
+  last_affected       | "affected"
+  known_not_affected  | "not affected"
+  fixed               | "fixed"
+  first_fixed         | "fixed"
+  under_investigation | "under investigation"
+  recommended         | none
+}
+
+data Group { id: Id, products: Set<Id> }
+data Remark { statement: Statement, products: Set<Id>, groups: Set<Id> }
+data Vulnerability { statuses: Map<Status, Set<Id>>, remarks: List<Remark> }
+type Vulnerabilities = List<Vulnerability> where it.size <= 3
+
+pub type Plan {
+  definitions: List<(Id, Home)>,
+  groups: List<Group>,
+  vulnerabilities: Vulnerabilities,
+  is_tree_last: Bool,
+}
+
+type Role =
+  | product_definition
+  | group_definition
+  | part(of: Id)
+  | group_member
+  | status(owner: Text, Status)
+  | product_use(owner: Text, Statement, remark: Text)
+  | group_use(owner: Text, Statement, remark: Text)
+
+// One ID in the advisory. An owner is a vulnerability's pointer.
+data Mention { id: Id, role: Role, pointer: Text }
+
+// Notes each ID as it's written, and the faults that need no other part of the advisory.
+type Writer { mentions: List<Mention> = [], faults: List<Text> = [] }
+
+fn object(members: [Text]) -> Text { "\{" + members.join(",") + "}" }
+fn member(name: Str, value: Str) -> Text { "\"{name}\":{value}" }
+
+// An empty array is left out, as CSAF allows none.
+fn array_member(name: Str, items: [Text]) -> List<Text> {
+  if items.is_empty() { [] } else { [member(name, "[" + items.join(",") + "]")] }
+}
+
+// The report shows a pointer's last 24 steps.
+fn shortened(pointer: Str) -> Text {
+  steps = pointer.split('/').list()[1..]
+  if steps.size <= 24 { "{pointer}" } else { ".../" + steps.last_items(24).join("/") }
+}
+
+fn Writer.id(edit self, id: Id, role: Role, pointer: Str) -> Text {
+  @mentions.push(Mention { id, role, pointer: shortened(pointer) })
+  json.quote(id.name)
+}
+
+fn Writer.ids(edit self, name: Str, ids: [Id], role: Role, parent: Str) -> List<Text> {
+  var items = List<Text>()
+  for at, id in ids { items.push(@id(id, role, "{parent}/{name}/{at}")) }
+  array_member(name, items)
+}
+
+fn Writer.product(edit self, id: Id, pointer: Str) -> Text {
+  object([`"name":"n"`, member("product_id", @id(id, :product_definition, "{pointer}/product_id"))])
+}
+
+fn Writer.tree(edit self, plan: Plan) -> Text {
+  var branches = List<Text>(), listed = List<Text>(), related = List<Text>(), groups = List<Text>()
+  for (id, home) in plan.definitions {
+    :nested(depth) = home else continue
+    pointer = "/product_tree/branches/{branches.size}" + "/branches/0".repeat(depth)
+    start = `{"category":"legacy","name":"n",`
+    leaf = start + member("product", @product(id, "{pointer}/product")) + "}"
+    branches.push((start + `"branches":[`).repeat(depth) + leaf + "]}".repeat(depth))
+  }
+
+  for (id, home) in plan.definitions {
+    if home is :listed {
+      listed.push(@product(id, "/product_tree/full_product_names/{listed.size}"))
+    }
+  }
+
+  for (id, home) in plan.definitions {
+    :related(component, host) = home else continue
+    pointer = "/product_tree/relationships/{related.size}"
+    var members: List<Text> = [`"category":"installed_on"`]
+    members.push(member("full_product_name", @product(id, "{pointer}/full_product_name")))
+    for (name, part) in [("product_reference", component), ("relates_to_product_reference", host)] {
+      members.push(member(name, @id(part, :part(id), "{pointer}/{name}")))
+    }
+
+    related.push(object(members))
+  }
+
+  for at, group in plan.groups {
+    pointer = "/product_tree/product_groups/{at}"
+    id = member("group_id", @id(group.id, :group_definition, "{pointer}/group_id"))
+    groups.push(object([id] + @ids("product_ids", group.products.keys(), :group_member, pointer)))
+    if group.products.size == 0 { @faults.push("schema {pointer}") }
+    if group.products.size == 1 { @faults.push("schema {pointer}/product_ids") }
+  }
+
+  // A product that's never mentioned keeps the tree from being empty.
+  listed.push(`{"name":"n","product_id":"spare"}`)
+  object(
+    array_member("branches", branches)
+      + array_member("full_product_names", listed)
+      + array_member("relationships", related)
+      + array_member("product_groups", groups)
+  )
+}
+
+table Statement.list_name(self) -> Str {
+  :remediation => "remediations"
+  :threat      => "threats"
+  :flag        => "flags"
+  else         => "scores"
+}
+
+// A flag's date keeps it from being a copy of another.
+fn Statement.other_members(self, position: Int) -> Text {
+  cvss = `"vectorString":"v","baseScore":0,"baseSeverity":"NONE"}`
+  match self {
+    :remediation => `"category":"workaround","details":"d"`
+    :threat => `"category":"impact","details":"d"`
+    :flag => `"label":"component_not_present","date":"2026-03-02T10:00:00.` + "{position}Z\""
+    :score_2_0 => `"cvss_v2":{"version":"2.0",` + cvss
+    :score_3_0 => `"cvss_v3":{"version":"3.0",` + cvss
+    :score_3_1 => `"cvss_v3":{"version":"3.1",` + cvss
+  }
+}
+
+fn Writer.remark(edit self, remark: Remark, owner: Str, position: Int) -> Text {
+  Remark { statement, products, groups } = remark
+  pointer = "{owner}/{statement.list_name()}/{position}"
+  product_use = Role.product_use(owner, statement, pointer)
+  var members: List<Text> = [statement.other_members(position)]
+  if statement.list_name() == "scores" {
+    if products.is_empty() { @faults += ["schema {pointer}", "schema {pointer}"] }
+    return object(members + @ids("products", products.keys(), product_use, pointer))
+  }
+
+  members += @ids("product_ids", products.keys(), product_use, pointer)
+  members += @ids("group_ids", groups.keys(), :group_use(owner, statement, pointer), pointer)
+  if products.is_empty() and groups.is_empty() {
+    if statement is :remediation { @faults.push("6.1.29 {pointer}") }
+    if statement is :flag { @faults.push("6.1.32 {pointer}") }
+  }
+
+  object(members)
+}
+
+fn Writer.vulnerability(edit self, vulnerability: Vulnerability, owner: Str) -> Text {
+  var members: List<Text> = [`"title":"t"`], lists = List<Text>()
+  for status, products in vulnerability.statuses {
+    lists += @ids(status.name, products.keys(), :status(owner, status), "{owner}/product_status")
+  }
+
+  if not lists.is_empty() { members.push(member("product_status", object(lists))) }
+  for name in ["remediations", "threats", "flags", "scores"] {
+    var items = List<Text>()
+    for remark in vulnerability.remarks {
+      if remark.statement.list_name() == name { items.push(@remark(remark, owner, items.size)) }
+    }
+
+    members += array_member(name, items)
+  }
+
+  object(members)
+}
+
+fn Writer.advisory(edit self, plan: Plan) -> Text {
+  document = member("document", json.parse(sample([])).at("document").json())
+  tree = member("product_tree", @tree(plan))
+  var items = List<Text>()
+  for at, each in plan.vulnerabilities { items.push(@vulnerability(each, "/vulnerabilities/{at}")) }
+  members = [document, tree] + array_member("vulnerabilities", items)
+  object(if plan.is_tree_last { members.reversed() } else { members })
+}
+
+pub fn Plan.written(self) -> Text {
+  var writer = Writer {}
+  writer.advisory(self)
+}
+
+fn Plan.parts_of(self, product: Id) -> List<Id> {
+  @definitions.flat_map(((defined, home)) => {
+    if defined == product and home is :related(part, host) { [part, host] } else { List<Id>() }
+  })
+}
+
+// The product, its parts, their parts and so on.
+fn Plan.contents_of(self, product: Id) -> Set<Id> {
+  var contents = Set.of([product])
+  for _ in Id.all {
+    contents.extend(contents.keys().flat_map(part => @parts_of(part)))
+  }
+
+  contents
+}
+
+// The products that a mention gives a statement. Of a group's definitions, the last one counts.
+fn Plan.covered_by(self, mention: Mention) -> List<Id> {
+  if mention.role is :product_use(_, _, _) { return [mention.id] }
+  @groups.last_where(group => group.id == mention.id)?.products.keys() else []
+}
+
+// Which vulnerability a mention is in, and in what.
+fn Mention.remark(self) -> (Text, Statement, Text)? {
+  match @role {
+    :product_use(owner, statement, remark) | :group_use(owner, statement, remark) =>
+      (owner, statement, remark)
+    else => none
+  }
+}
+
+// The first mention by which another score or flag covers a product that this one does.
+fn Plan.covered_before(self, mention: Mention, earlier: [Mention]) -> Mention? {
+  (owner, statement, remark) = try mention.remark()
+  if statement is :remediation | :threat { return none }
+  rivals =
+    earlier.filter(each => each.remark() is some((o, s, _)) and o == owner and s == statement)
+  for product in @covered_by(mention) {
+    first = rivals.first_where(rival => @covered_by(rival).has(product)) else continue
+    if first.remark()?.2 != remark { return first }
+  }
+
+  none
+}
+
+// The first listing of the product for its vulnerability, if that's in another status group.
+fn contradicted(mention: Mention, earlier: [Mention]) -> Mention? {
+  :status(owner, status) = mention.role else return none
+  first = try earlier.first_where(each => {
+    each.id == mention.id and each.role is :status(o, s) and o == owner and s.group is not none
+  })
+
+  if first.role is :status(_, s) and status.group is not none and s.group != status.group {
+    return first
+  }
+
+  none
+}
+
+// Each is a label, a pointer, and the pointer of any value that it conflicts with.
+pub fn Plan.expected_faults(self) -> List<Text> {
+  var writer = Writer {}
+  _ = writer.advisory(self)
+  var faults = copy writer.faults
+  for at, mention in writer.mentions {
+    Mention { id, role, pointer } = mention
+    earlier = writer.mentions[..at]
+    if role is :product_definition | :group_definition {
+      first = earlier.first_where(each => each.id == id and each.role == role) else continue
+      label = if role is :product_definition { "6.1.2" } else { "6.1.5" }
+      faults.push("{label} {pointer} see {first.pointer}")
+    } else if role is :group_use(_, _, _) {
+      if not @groups.any(group => group.id == id) { faults.push("6.1.4 {pointer}") }
+    } else if not @definitions.any(definition => definition.0 == id) {
+      faults.push("6.1.1 {pointer}")
+    }
+
+    if role is :part(whole) and @contents_of(id).has(whole) { faults.push("6.1.3 {pointer}") }
+    if contradicted(mention, earlier) is some(first) {
+      faults.push("6.1.6 {pointer} see {first.pointer}")
+    }
+
+    if @covered_before(mention, earlier) is some(first) {
+      label = if mention.remark()?.1 == :flag { "6.1.33" } else { "6.1.7" }
+      faults.push("{label} {pointer} see {first.pointer}")
+    }
+  }
+
+  faults
+}
