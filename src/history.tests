@@ -1,4 +1,5 @@
-import ./samples { faults, messages }
+import time
+import ./samples { faults, faults_and_causes_in, messages, sample }
 
 // The changes that give the sample this status, version, and revisions with numbers and dates.
 fn tracking(status: Str, current: Str, revisions: [(Text, Text)]) -> List<(Text, Text)> {
@@ -78,5 +79,204 @@ test "every history of up to three revisions matches the standard's rules" {
     written: List<(Text, Text)> = revisions.map(((number, date)) => ("{number}", day(date)))
     changes = tracking(if is_draft { "draft" } else { "final" }, "{current}", written)
     expect faults(changes).is_empty() == is_valid
+  }
+}
+
+// The rest of this file is a model, which starts from a valid history and may then make slips in
+// it.
+
+type Part = major | minor | patch
+type Suffix = plain | build_a | build_b | prerelease
+
+data Name { is_semantic: Bool, release: (i128, i128, i128), suffix: Suffix = :plain }
+
+// A time is in half seconds. The same one can be spelled with different offsets.
+data Entry { name: Name, time: Int, offset: Offset, has_bad_number: Bool, has_bad_date: Bool }
+
+table Offset | hours: Int | written: Str {
+  utc        | 0          | "Z"
+  ahead      | 9          | "+09:00"
+  behind     | -9         | "-09:00"
+}
+
+// These make numbers that sort differently as text, or that don't fit in 64 bits.
+table Jump | size: i128 {
+  one      | 1
+  eight    | 8
+  nine     | 9
+  huge     | 99_999_999_999_999_999_999
+}
+
+data Update { part: Part, jump: Jump, is_later: Bool, offset: Offset }
+
+type Rename = add(Part, Jump) | subtract(Part) | suffix(Suffix) | other_scheme
+
+type Slip =
+  | drop(u8)
+  | repeat(u8)
+  | swap_with_first(u8)
+  | redate(u8, like: u8)
+  | rename(u8, Rename)
+  | rename_version(Rename)
+  | spoil_number(u8)
+  | spoil_date(u8)
+
+type Slips = List<Slip> where it.size <= 3
+type Status = draft | interim | final
+
+data Story {
+  status: Status,
+  is_semantic: Bool,
+  starts_at_zero: Bool,
+  is_long: Bool,
+  updates: List<Update>,
+  slips: Slips,
+}
+
+data History { status: Status, current: Name, entries: List<Entry> }
+
+fn Name.written(self) -> Text {
+  (major, minor, patch) = @release
+  if not @is_semantic { return "{major}" }
+  "{major}.{minor}.{patch}" + match @suffix {
+    :plain => ""
+    :build_a => "+a"
+    :build_b => "+b-1"
+    :prerelease => "-rc.1+a"
+  }
+}
+
+fn Name.rename(edit self, rename: Rename) {
+  (major, minor, patch) = @release
+  match rename {
+    :add(:major, jump) => @release = (major + jump.size, 0, 0)
+    :add(:minor, jump) => @release = (major, minor + jump.size, 0)
+    :add(:patch, jump) => @release = (major, minor, patch + jump.size)
+    :subtract(:major) => @release.0 = max(major - 1, 0)
+    :subtract(:minor) => @release.1 = max(minor - 1, 0)
+    :subtract(:patch) => @release.2 = max(patch - 1, 0)
+    :suffix(suffix) => @suffix = suffix
+    :other_scheme => @is_semantic = not @is_semantic
+  }
+
+  if not @is_semantic {
+    self = Name { is_semantic: false, release: (@release.0, 0, 0) }
+  }
+}
+
+fn Entry.written(self) -> (Text, Text) {
+  local = time.format(Moment.from_ms(1_772_409_590_000 + @time * 500) + 1h * @offset.hours)
+  date = if @has_bad_date { "2026-02-30T00:00:00Z" } else { local.replace("Z", @offset.written) }
+  (if @has_bad_number { "0{@name.written()}" } else { @name.written() }, date)
+}
+
+fn Story.history(self) -> History {
+  var name = Name {
+    is_semantic: @is_semantic,
+    release: (if @starts_at_zero { 0 } else { 1 }, 0, 0),
+  }
+
+  var entry = Entry { name, time: 0, offset: :utc, has_bad_number: false, has_bad_date: false }
+  var entries: List<Entry> = [entry]
+  major = Update { part: :major, jump: :one, is_later: false, offset: :utc }
+  for update in List.filled(if @is_long { 8 } else { 0 }, major) + @updates {
+    is_major = update.part is :major or not @is_semantic
+    name.rename(if is_major { :add(:major, :one) } else { :add(update.part, update.jump) })
+    entry = Entry { ..entry, name, time: entry.time + Int(update.is_later), offset: update.offset }
+    entries.push(entry)
+  }
+
+  var history = History { status: @status, current: name, entries }
+  for slip in @slips { history.make(slip) }
+  history
+}
+
+fn History.make(edit self, slip: Slip) {
+  size = @entries.size
+  match slip {
+    :drop(at) => if size > 1 { @entries.remove(at % size) }
+    :repeat(at) => @entries.push(@entries[at % size])
+    :swap_with_first(at) => @entries.swap(0, at % size)
+    :redate(at, like) => @entries[at % size].time = @entries[like % size].time
+    :rename(at, rename) => @entries[at % size].name.rename(rename)
+    :rename_version(rename) => @current.rename(rename)
+    :spoil_number(at) => @entries[at % size].has_bad_number = true
+    :spoil_date(at) => @entries[at % size].has_bad_date = true
+  }
+}
+
+const version_at = "/document/tracking/version"
+
+fn revision_at(at: Int) -> Text { "/document/tracking/revision_history/{at}" }
+fn number_at(at: Int) -> Text { "{revision_at(at)}/number" }
+
+// The faults that don't depend on the revisions' order.
+fn History.naming_faults(self) -> List<Text> {
+  var found = List<Text>()
+  is_draft = @status is :draft
+  if not is_draft and @current.suffix is :prerelease {
+    found.push("6.1.20 {version_at}")
+  } else if not is_draft and @current.release.0 == 0 {
+    found.push("6.1.17 {version_at}")
+  }
+
+  for at, entry in @entries {
+    if entry.has_bad_date { found.push("schema {revision_at(at)}/date") }
+    if entry.has_bad_number {
+      found.push("schema {number_at(at)}")
+      continue
+    }
+
+    if entry.name.suffix is :prerelease { found.push("6.1.19 {number_at(at)}") }
+    if not is_draft and entry.name.release.0 == 0 { found.push("6.1.18 {number_at(at)}") }
+    if entry.name.is_semantic != @current.is_semantic {
+      found.push("6.1.30 {number_at(at)} see {version_at}")
+    }
+
+    first = @entries[..at].find_where(each => each.name == entry.name and not each.has_bad_number)
+    if first is some(other) { found.push("6.1.22 {number_at(at)} see {number_at(other)}") }
+  }
+
+  found
+}
+
+fn History.order_faults(self) -> List<Text> {
+  var found = List<Text>()
+  can_be_ordered = @entries.all(each => {
+    not each.has_bad_date
+      and not each.has_bad_number
+      and each.name.is_semantic == @current.is_semantic
+  })
+
+  if not can_be_ordered { return [] }
+  keys = List.filled_by(@entries.size, at => (@entries[at].time, @entries[at].name.release, at))
+  for key in keys {
+    (_, release, at) = key
+    if keys.filter(other => other < key).max() is some(previous) and previous.1 > release {
+      found.push("6.1.14 {number_at(at)} see {number_at(previous.2)}")
+    }
+
+    starts_its_major =
+      not keys.any(each => each.1.0 == release.0 and (each.1, each.2) < (release, at))
+    if starts_its_major and release.0 > 1 and not keys.any(each => each.1.0 == release.0 - 1) {
+      found.push("6.1.21 {number_at(at)}")
+    }
+
+    if keys.max() == key and release != @current.release {
+      found.push("6.1.16 {version_at} see {number_at(at)}")
+    }
+  }
+
+  found
+}
+
+test "a history has just the findings that a plain model says, in their places" (story: Story) {
+  history = story.history()
+  revisions = history.entries.map(entry => entry.written())
+  advisory = sample(tracking(history.status.name, history.current.written(), revisions))
+  found = faults_and_causes_in(advisory)
+  expect found.sorted() == (history.naming_faults() + history.order_faults()).sorted()
+  if story.slips.is_empty() and (story.status is :draft or not story.starts_at_zero) {
+    expect found == []
   }
 }
