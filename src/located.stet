@@ -34,14 +34,41 @@ type Entry {
   parent: Id,
   step: Step,
   position: Position,
-  start: Size,  // The value is written at source[start..end].
-  end: Size,
-  after: Id,   // The entry that follows all of this one's descendants.
-  text: Text,  // A string's decoded contents.
+  written: Str,  // The value as it is in the file.
+  after: Id,     // The entry that follows all of this one's descendants, or 0 until that's known.
+  text: Text,    // A string's decoded contents.
 }
 
-pub type Document { source: Str, entries: List<Entry> }
+pub type Document { entries: List<Entry> }
+  claim @entries.size > 0 and is_tree(@entries)
+  claim every id in 0..@entries.size { is_closed(@entries, id) }
+
 pub type Value { document: read Document, pub readonly id: Id }
+  claim @id < @document.entries.size
+
+// Each value but the root is a member of an earlier object, or an item of an earlier array. All
+// that's between the two is inside that parent too.
+spec fn is_tree(entries: [Entry]) -> Bool {
+  every id in 1..entries.size {
+    entries[id].parent < id
+      and is_step_of(entries[entries[id].parent].kind, entries[id].step)
+      and every between in entries[id].parent + 1..id {
+        entries[between].parent >= entries[id].parent
+      }
+  }
+}
+
+spec fn is_step_of(parent: Kind, step: Step) -> Bool {
+  (parent is :object and step is :member(_)) or (parent is :array and step is :item(_))
+}
+
+// The entry's `after` is where its descendants end.
+spec fn is_closed(entries: [Entry], id: Int) -> Bool {
+  0 <= id < entries.size
+    and id < entries[id].after <= entries.size
+    and (every inside in id + 1..entries[id].after { entries[inside].parent >= id })
+    and (entries[id].after == entries.size or entries[entries[id].after].parent < id)
+}
 
 pub type ParseError = malformed(Position, reason: Text) | too_large
 
@@ -50,9 +77,11 @@ const separators = ascii_set(" \t\r\n,:")
 const literal_bytes = ascii_set_where(c => c is 'a'..='z' | '0'..='9' | 'E' | '+' | '-' | '.')
 
 pub fn parse(file: [u8]) -> Document {
+  claim never panics
+  claim terminates
+
   check_syntax(file)
-  source = without_mark(file).utf8() else panic("valid JSON is UTF-8")
-  Document { source, entries: list_entries(source) }
+  read_document(without_mark(file).utf8() else fail unreadable(Position {}))
 }
 
 fn without_mark(file: [u8]) -> [u8] { file.strip_prefix(byte_order_mark) else file }
@@ -62,13 +91,20 @@ fn check_syntax(file: [u8]) {
   _ = json.parse_with(file, options) catch e {
     if e.cause is :too_large { fail ParseError.too_large }
     var position = Position {}
-    position.advance(without_mark(file[..e.offset else 0]))
+    position.advance(without_mark(file.first_items(e.offset else 0)))
     fail ParseError.malformed(position, "{e.reason}")
   }
 }
 
+fn unreadable(position: Position) -> ParseError { :malformed(position, "can't be read as JSON") }
+
 fn Position.advance(edit self, bytes: [u8]) {
-  for byte in bytes {
+  require @line >= 1, @column >= 1, @line <= 1 << 60, @column <= 1 << 60
+  claim 1 <= @line <= old @line + bytes.size and 1 <= @column <= old @column + bytes.size
+
+  for at, byte in bytes {
+    invariant 1 <= @line <= old @line + at and 1 <= @column <= old @column + at
+
     if byte == '\n' {
       self = Position { line: @line + 1 }
     } else if byte is not 0x80..=0xBF {  // These bytes continue a character.
@@ -77,47 +113,110 @@ fn Position.advance(edit self, bytes: [u8]) {
   }
 }
 
-// An array or an object whose end hasn't been reached.
-type Open { id: Id, item_count: Size = 0 }
-
-// The source has to be valid JSON.
-fn list_entries(source: Str) -> List<Entry> {
-  var entries = List<Entry>(), open = List<Open>()
+// This lets some mistakes by, such as a missing comma, which are for `check_syntax` to find. But it
+// doesn't rely on that check: given any text, it makes a whole tree or fails.
+fn read_document(source: Str) -> Document {
+  var builder = Builder {}
   var name: Text? = none  // A member's name, until its value is reached.
-  var position = Position {}, start = 0, end = 0
+  var position = Position {}, start: Size = 0, end: Size = 0
   loop {
+    invariant start <= end <= source.size
+    invariant 1 <= position.line <= start + 1 and 1 <= position.column <= start + 1
+    decreases source.size - end
+
     previous = start
     start = source.skip(end, separators)
-    if start == source.size { return entries }
     position.advance(source.bytes[previous..start])
-    end = token_end(source, start)
+    if start == source.size { break }
+    end = token_end(source, start) else fail unreadable(position)
 
     kind = kind_starting_with(source[start]) else {
-      closed = open.pop() else panic("brackets are balanced")
-      entries[closed.id].end = end
-      entries[closed.id].after = entries.size
+      builder.close(source, end) else fail unreadable(position)
       continue
     }
 
-    text = if kind is :string { decode(source[start..end]) } else { "" }
-    var parent: Id = 0, step = Step.root
-    if edit open.last() is some(container) {
-      parent = container.id
-      if entries[parent].kind is :array {
-        step = :item(container.item_count)
-        container.item_count += 1
-      } else if name.take() is some(member_name) {
-        step = :member(member_name)
+    written = source.slice(start, end) else fail unreadable(position)
+    text = if kind is :string { json.unquote(written) else fail unreadable(position) } else { "" }
+    if name is none and builder.is_in_object() {
+      name = text
+    } else {
+      entry = Entry { kind, parent: 0, step: :root, position, written, after: 0, text }
+      builder.add(entry, name.take(), start) else fail unreadable(position)
+    }
+  }
+
+  builder.finish() else fail unreadable(position)
+}
+
+// An array or an object whose end hasn't been reached, and where it starts in the file.
+type Open { id: Id, start: Size, item_count: Size = 0 }
+
+// A document that's still being read. `open` leads from the root to the innermost open value.
+type Builder { entries: List<Entry> = [], open: List<Open> = [] }
+  claim is_tree(@entries)
+  claim every depth in 0..@open.size {
+    @open[depth].id < @entries.size
+      and @open[depth].item_count <= @entries.size
+      and @entries[@open[depth].id].after == 0
+      and @entries[@open[depth].id].kind is :array | :object
+      and if depth == 0 {
+        @open[depth].id == 0
       } else {
-        name = text
-        continue
+        @open[depth].id > 0 and @entries[@open[depth].id].parent == @open[depth - 1].id
       }
+  }
+  claim every id in 0..@entries.size {
+    if @entries[id].after == 0 {
+      @open.size > 0
+        and id <= @open[@open.size - 1].id
+        and every inside in id + 1..@entries.size { @entries[inside].parent >= id }
+    } else {
+      is_closed(@entries, id)
+        and (@entries[id].after < @entries.size or @open.size == 0 or @open[@open.size - 1].id < id)
+    }
+  }
+
+fn Builder.is_in_object(self) -> Bool {
+  @open.last() is some(container) and @entries[container.id].kind is :object
+}
+
+// Returns none for a second root, or a member with no name.
+fn Builder.add(edit self, take entry: Entry, take name: Text?, start: Size) -> ()? {
+  id = @entries.size
+  if edit @open.last() is some(container) {
+    entry.parent = container.id
+    entry.step = if @entries[container.id].kind is :array {
+      :item(container.item_count)
+    } else {
+      :member(try name)
     }
 
-    id = entries.size
-    entries.push(Entry { kind, parent, step, position, start, end, after: id + 1, text })
-    if kind is :array | :object { open.push(Open { id }) }
+    container.item_count += 1
+  } else if id > 0 {
+    return none
   }
+
+  is_container = entry.kind is :array | :object
+  entry.after = if is_container { 0 } else { id + 1 }
+  @entries.push(entry)
+  if is_container { @open.push(Open { id, start }) }
+  ()
+}
+
+// Returns none if nothing is open.
+fn Builder.close(edit self, source: Str, end: Size) -> ()? {
+  from source
+
+  Open { id, start, .. } = try @open.last()
+  @entries[id].written = try source.slice(start, end)
+  @entries[id].after = @entries.size
+  _ = @open.pop()
+  ()
+}
+
+fn Builder.finish(take self) -> Document? {
+  if @entries.is_empty() or not @open.is_empty() { return none }
+  Document { entries: @entries }
 }
 
 // Returns none for a closing bracket.
@@ -131,28 +230,37 @@ table kind_starting_with(byte: u8) -> Kind? {
   else       => :number
 }
 
-fn token_end(source: [u8], start: Size) -> Size {
-  if literal_bytes.has(source[start]) { return source.skip(start, literal_bytes) }
+// Returns none for a string that never ends.
+fn token_end(source: [u8], start: Size) -> Size? {
+  require start < source.size
+  claim if result is some(end) { start < end <= source.size }
+
+  if literal_bytes.has(source[start]) { return source.skip(start + 1, literal_bytes) }
   if source[start] != '"' { return start + 1 }
   var at = start + 1
-  while source[at] != '"' {
+  while at < source.size {
+    if source[at] == '"' { return at + 1 }
     at += if source[at] == '\\' { 2 } else { 1 }
   }
 
-  at + 1
+  none
 }
 
-fn decode(quoted: Str) -> Text { json.unquote(quoted) else panic("the syntax was checked") }
-
 pub fn Document.size(self) -> Size { @entries.size }
-pub fn Document.value(self, id: Id) -> Value { Value { document: self, id } }
+
+pub fn Document.value(self, id: Id) -> Value {
+  require id < @size()
+
+  Value { document: self, id }
+}
+
 pub fn Document.root(self) -> Value { @value(0) }
 
 fn Value.entry(self) -> read Entry { @document.entries[@id] }
 
 pub fn Value.kind(self) -> Kind { @entry().kind }
 pub fn Value.position(self) -> Position { @entry().position }
-pub fn Value.as_written(self) -> Str { @document.source[@entry().start..@entry().end] }
+pub fn Value.as_written(self) -> Str { @entry().written }
 
 // Returns none if this isn't a string.
 pub fn Value.text(self) -> Str? {

@@ -53,3 +53,23 @@ test "a syntax error is located, however deep it is" {
   )
   expect parse(['[', '[', '"', 0xFF, '"', ']', ']']) fails :malformed(_, _)
 }
+
+test "the reader refuses what makes no tree, even without the syntax check" {
+  source = each("", "]", "[", "[]]", "1 2", `"a`, `"a\`, `"\x"`, `{"a": [}`, "é", "[é]")
+  expect read_document(source) fails :malformed(_, _)
+}
+
+const tokens: List<Text> = ["[", "]", "\{", "}", ",", `"a":`, `"é\\"`, "-1.5e+3", "\""]
+
+test "every run of up to six tokens is read as std/json reads it, or refused as that refuses it" {
+  set_time_limit(120s)
+  for length in 0..=6 {
+    for code in 0..tokens.size.pow(length) {
+      source =
+        List.filled_by(length, at => tokens[code / tokens.size.pow(at) % tokens.size]).join("")
+      expected = json.parse(source).root().json() catch _ { "refused" }
+      actual = rewritten(parse(source).root()) catch _ { "refused" }
+      expect actual == expected
+    }
+  }
+}
