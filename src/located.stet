@@ -272,10 +272,29 @@ pub fn Value.name(self) -> Str? {
   if @entry().step is :member(name) { name[..] } else { none }
 }
 
+// Whether this is one of an object's members or an array's items.
+pub spec fn Value.is_child_of(self, parent: Value) -> Bool {
+  @document == parent.document and @id > 0 and @entry().parent == parent.id
+}
+
 // An object's members or an array's items.
 pub fn Value.children(self) -> List<Value> {
+  claim never panics
+  claim terminates
+  claim every child: Value { result.has(child) == child.is_child_of(self) }
+  claim are_in_order(result)
+
   var children = List<Value>(), id = @id + 1
   while id < @entry().after {
+    invariant @id < id <= @entry().after and children.size < id
+    invariant id == @entry().after or @document.entries[id].parent == @id
+    invariant every child: Value {
+      children.has(child) == (child.is_child_of(self) and child.id < id)
+    }
+
+    invariant are_in_order(children)
+    decreases @document.entries.size - id
+
     children.push(@document.value(id))
     id = @document.entries[id].after
   }
@@ -283,9 +302,22 @@ pub fn Value.children(self) -> List<Value> {
   children
 }
 
+// They're in the order that they're written, and none is there twice.
+pub spec fn are_in_order(values: [Value]) -> Bool {
+  every j in 0..values.size {
+    every i in 0..j { values[i].id < values[j].id }
+  }
+}
+
 // Returns the first member with this name.
 pub fn Value.member(self, name: Str) -> Value? {
   from self
+  claim if result is some(member) { member.is_child_of(self) and member.name() == name }
+  claim every child: Value {
+    if child.is_child_of(self) and child.name() == name {
+      result is some(first) and first.id <= child.id
+    }
+  }
 
   try @children().first_where(child => child.name() == name)
 }
@@ -293,8 +325,14 @@ pub fn Value.member(self, name: Str) -> Value? {
 // The items of a member, which has none if it's missing or isn't an array.
 pub fn Value.items_of(self, name: Str) -> List<Value> {
   from self
+  claim every item: Value { result.has(item) == item.is_item_of(self, name) }
+  claim are_in_order(result)
 
   if @member(name) is some(list) and list.kind() is :array { list.children() } else { [] }
+}
+
+pub spec fn Value.is_item_of(self, object: Value, name: Str) -> Bool {
+  object.member(name) is some(list) and list.kind() is :array and @is_child_of(list)
 }
 
 // A value that's known to be a string.
@@ -305,6 +343,10 @@ pub fn Value.string(self) -> String? { String { text: try @text(), value: self }
 // The items of a member that are strings.
 pub fn Value.strings_of(self, name: Str) -> List<String> {
   from self
+  claim every string: String {
+    result.has(string)
+      == (string.value.is_item_of(self, name) and string.value.text() == string.text)
+  }
 
   @items_of(name).filter_map(item => item.string())
 }
