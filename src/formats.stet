@@ -99,8 +99,10 @@ fn is_language_tag(text: Str) -> Bool {
 
 // Each subtag is one to eight letters or digits.
 fn is_public_tag(subtags: [Str]) -> Bool {
+  require not subtags.is_empty()
+
   if not is_run(subtags[0], letters, 2) { return false }
-  var at = 1
+  var at: Size = 1
   if subtags[0].size <= 3 {
     at = skip(subtags, at, 3, extended => is_run(extended, letters, 3, 3))
   }
@@ -122,7 +124,9 @@ fn is_public_tag(subtags: [Str]) -> Bool {
 }
 
 // Returns the position after a run of at most `most` subtags that fit.
-fn skip(subtags: [Str], start: Int, most: Int, fits: fn(Str) -> Bool) -> Int {
+fn skip(subtags: [Str], start: Size, most: Size, fits: fn(Str) -> Bool) -> Size {
+  claim result >= start
+
   var at = start
   while at < subtags.size and at - start < most and fits(subtags[at]) { at += 1 }
   at

@@ -43,7 +43,7 @@ pub type Document { entries: List<Entry> }
   claim @entries.size > 0 and is_tree(@entries)
   claim every id in 0..@entries.size { is_closed(@entries, id) }
 
-pub type Value { document: read Document, pub readonly id: Id }
+pub type Value { pub readonly document: read Document, pub readonly id: Id }
   claim @id < @document.entries.size
 
 // Each value but the root is a member of an earlier object, or an item of an earlier array. All

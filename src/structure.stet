@@ -1,12 +1,14 @@
 // Checks a document against the schema, and learns what each of its values stands for.
 import json
 import ./findings { Finding, quoted }
+import ./formats { Format }
 import ./located { Document, Kind, String, Value }
 import ./repeats
 import ./schema { Count, Object, Role, Shape }
 
 // A document in which values can be found by their shapes, wherever they are.
 pub type Advisory { document: read Document, slots: List<Slot?> }
+  claim @slots.size == @document.size()
 
 // What the schema expects of a value. One that's in an unknown or mistyped part has no slot.
 data Slot { shape: Shape, count: Count = :one }
@@ -77,7 +79,7 @@ fn shown(value: Value) -> Text {
 fn unmet_expectation(value: Value, shape: Shape) -> Text? {
   match shape {
     :object(_) => none
-    :string(format) => if format.accepts(try value.text()) { none } else { "{format.expected}" }
+    :string(format) => unmet_format(try value.text(), format)
     :choice(choice) => {
       if choice.words().has(try value.text()) { return none }
       choice.words().map(word => quoted(word)).join(" or ")
@@ -85,13 +87,17 @@ fn unmet_expectation(value: Value, shape: Shape) -> Text? {
     :identifier(_) => {
       // Different halves of surrogate pairs all decode to U+FFFD, and would pass for one ID.
       if json.has_lone_surrogate(value.as_written()) { return "an ID in valid Unicode" }
-      unmet_expectation(value, :string(:text))
+      unmet_format(try value.text(), :text)
     }
     :score => {
       if value.as_written().to_float() is some(score) and 0.0 <= score <= 10.0 { return none }
       "a score from 0 to 10"
     }
   }
+}
+
+fn unmet_format(text: Str, format: Format) -> Text? {
+  if format.accepts(text) { none } else { "{format.expected}" }
 }
 
 fn check_array(array: Value, count: Count, edit found: List<Finding>) {
@@ -101,16 +107,19 @@ fn check_array(array: Value, count: Count, edit found: List<Finding>) {
   }
 
   if not count.is_unique { return }
-  for repeat in repeats.find(items.map(item => canonical_json(item))) {
+  spellings = items.map(item => json.normalize(item.as_written())) catch _ {
+    found.push(fault(array, "has an item that can't be read as JSON"))
+    return
+  }
+
+  for repeat in repeats.find(spellings) {
     found.push(fault(items[repeat.again], "is already in the list", items[repeat.first]))
   }
 }
 
-fn canonical_json(value: Value) -> Text {
-  json.normalize(value.as_written()) catch _ { panic("the syntax was checked") }
-}
-
 fn check_object(value: Value, object: Object, edit slots: [Slot?], edit found: List<Finding>) {
+  proved require value.kind() is :object and slots.size == value.document.size()
+
   children = value.children()
   names = children.map(child => child.name() else panic("an object's children have names"))
   for repeat in repeats.find(names) {

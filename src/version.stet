@@ -2,6 +2,9 @@
 
 // A whole number of any length. Without leading zeros, a longer one is larger.
 pub type Number { length: Size, digits: Text }
+  claim @length == @digits.size > 0
+  claim every digit in @digits.bytes { '0' <= digit <= '9' }
+  claim @length == 1 or @digits[0] != '0'
 
 Number is Ordered
 
