@@ -17,6 +17,17 @@ type Files = List<cli.FileOrDash> where it.size > 0
 Options is cli.Cli { files as "FILE" }
 
 fn main() -> u8 {
+  // No input crashes the command. The exceptions are all parts of `json.normalize`, which std
+  // doesn't prove. It's only given text that std/json has accepted.
+  claim never panics except [
+    json.Compacted.of,
+    json.Compacted.close_object,
+    json.Compacted.with_members_sorted,
+    json.CompactedMember.name_in,
+    json.add_normal_number,
+    json.decimal_sum,
+  ]
+
   options = cli.read<Options>("csaf-validate") catch e { return cli.report(e) }
   var exit_code: u8 = 0
   for file in options.files {

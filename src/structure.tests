@@ -92,3 +92,31 @@ test "an ID can't have half a surrogate pair" {
   expect faults_in(advisory.replace("HALF", `\ud83d`))
     == ["schema /product_tree/full_product_names/1/product_id"]
 }
+
+// The program's proof that it can't crash leaves out `json.normalize`, which compares these items.
+test "any two copies of a value in a set are found" (item: json.Sample) {
+  compact = item.tree().json()
+  advisory = sample([("/document/tracking/aliases", `["ITEMS"]`)])
+  expect repeats_in(advisory.replace(`"ITEMS"`, "{compact}, {json.pretty(compact)}")) == 1
+}
+
+test "so are copies of the oddest values" {
+  nines = "9".repeat(400)
+  item = each(
+    "1e{nines}",
+    "-0.{nines}E-{nines}",
+    "0e+{nines}",
+    "10e9223372036854775807",
+    "0.01e-9223372036854775808",
+    `"\ud83d\u0000"`,
+    `{"": {}, "\udc00": [], "": 1}`,
+    `{"b": 1, "a": `.repeat(20_000) + "1" + "}".repeat(20_000),
+  )
+
+  advisory = sample([("/document/tracking/aliases", `["ITEMS"]`)])
+  expect repeats_in(advisory.replace(`"ITEMS"`, "{item}, {item}")) == 1
+}
+
+fn repeats_in(advisory: Str) -> Int {
+  validate(advisory).count(finding => finding.message == "this item is already in the list")
+}
