@@ -57,3 +57,11 @@ pub fn quoted(text: Str) -> Text {
 
 expect quoted("a\"\n") == `"a\"\n"`
 expect quoted("a".repeat(201)) == "\"" + "a".repeat(200) + "\"..."
+
+pub spec fn reports(found: [Finding], check: Check) -> Bool {
+  any finding in found { finding.check == check }
+}
+
+pub spec fn has_error(found: [Finding]) -> Bool {
+  any finding in found { finding.check.is_error }
+}

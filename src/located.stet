@@ -277,6 +277,14 @@ pub spec fn Value.is_child_of(self, parent: Value) -> Bool {
   @document == parent.document and @id > 0 and @entry().parent == parent.id
 }
 
+pub spec fn Value.parent(self) -> Value? {
+  claim if result is some(parent) { @is_child_of(parent) and parent.id < @id } else { @id == 0 }
+  claim result?.kind()
+    == if @id == 0 { none } else if @name() is none { Kind.array } else { Kind.object }
+
+  if @id == 0 { none } else { @document.value(@entry().parent) }
+}
+
 // An object's members or an array's items.
 pub fn Value.children(self) -> List<Value> {
   claim never panics

@@ -137,6 +137,10 @@ pub fn Choice.words(self) -> List<Str> {
 
 pub fn Object.members(self) -> [Member] { members_by_object[Int(self)] }
 
+pub fn Object.member(self, name: Str) -> read Member? {
+  @members().first_where(member => member.name == name)
+}
+
 const members_by_object: List<List<Member>> = Object.all.map(object => list_members(object))
 
 const text = Shape.string(:text)

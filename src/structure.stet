@@ -1,27 +1,55 @@
 // Checks a document against the schema, and learns what each of its values stands for.
 import json
-import ./findings { Finding, quoted }
+import ./findings { Finding, has_error, quoted }
 import ./formats { Format }
+import ./instant
 import ./located { Document, Kind, String, Value }
 import ./repeats
 import ./schema { Count, Object, Role, Shape }
+import ./version
 
 // A document in which values can be found by their shapes, wherever they are.
-pub type Advisory { document: read Document, slots: List<Slot?> }
+pub type Advisory { pub readonly document: read Document, slots: List<Slot?> }
   claim @slots.size == @document.size()
+  claim every id in 0..@slots.size { @slots[id] == slot_of(@document.value(id)) }
 
 // What the schema expects of a value. One that's in an unknown or mistyped part has no slot.
-data Slot { shape: Shape, count: Count = :one }
+pub data Slot { shape: Shape, count: Count = :one }
 
-fn Slot.kind(self) -> Kind {
+pub fn Slot.kind(self) -> Kind {
   if @count is :one { @shape.kind() } else { :array }
+}
+
+// What the schema expects of a value, going down from the root.
+pub spec fn slot_of(value: Value) -> Slot? {
+  decreases value.id
+
+  parent = value.parent() else return Slot { shape: :object(:advisory) }
+  (try slot_of(parent)).inner(parent, value)
+}
+
+pub spec fn has_shape(value: Value, shape: Shape) -> Bool {
+  slot_of(value) == Slot { shape } and value.kind() == shape.kind()
 }
 
 // Returns the values that the schema gives this shape, in the order that they're written. One of
 // the wrong JSON type is left out, as it has been reported already.
 pub fn Advisory.all(self, shape: Shape) -> List<Value> {
+  claim every value: Value {
+    result.has(value) == (value.document == @document and has_shape(value, shape))
+  }
+
+  claim located.are_in_order(result)
+
   var values = List<Value>()
   for id, slot in @slots {
+    invariant every value: Value {
+      values.has(value)
+        == (value.document == @document and value.id < id and has_shape(value, shape))
+    }
+
+    invariant located.are_in_order(values)
+
     if slot == Slot { shape } and @document.value(id).kind() == shape.kind() {
       values.push(@document.value(id))
     }
@@ -31,35 +59,141 @@ pub fn Advisory.all(self, shape: Shape) -> List<Value> {
 }
 
 pub fn Advisory.identifiers(self, role: Role) -> List<String> {
+  claim every id: String {
+    result.has(id)
+      == (id.value.document == @document
+        and has_shape(id.value, :identifier(role))
+        and id.value.text() == id.text)
+  }
+
+  claim located.are_in_order(result.map(id => id.value))
+
   @all(:identifier(role)).filter_map(value => value.string())
+}
+
+// The part of the schema's demands that the rules depend on. The other checks pass over a value
+// that doesn't meet them, so it has to be an error here.
+pub spec fn is_well_formed(value: Value) -> Bool {
+  slot = slot_of(value) else return true
+  if value.kind() != slot.kind() { return false }
+  if slot.count is not :one { return not value.children().is_empty() }
+  match slot.shape {
+    :object(object) => has_required(value, object) and has_distinct_names(value)
+    :string(:version) => value.text() is some(text) and version.parse(text) is not none
+    :string(:date_time) => value.text() is some(text) and instant.parse(text) is not none
+    else => true
+  }
+}
+
+spec fn has_required(value: Value, object: Object) -> Bool {
+  every member in object.members() {
+    not member.is_required or value.member(member.name) is not none
+  }
+}
+
+// No member is hidden by an earlier one with its name.
+spec fn has_distinct_names(value: Value) -> Bool {
+  every child: Value {
+    if child.is_child_of(value) { child.name() is some(name) and value.member(name) == child }
+  }
+}
+
+spec fn is_about_structure(found: [Finding]) -> Bool {
+  every finding in found { finding.check is :structure | :unknown_member }
 }
 
 pub fn check(document: Document, edit found: List<Finding>) -> Advisory {
   from document
+  claim result.document == document
+  claim if is_about_structure(old found) { is_about_structure(found) }
+  claim has_error(found) or every id in 0..document.size() { is_well_formed(document.value(id)) }
 
   var slots = List<Slot?>.filled(document.size(), none)
   slots[0] = Slot { shape: :object(:advisory) }
 
   // A value comes after its parent, which has filled in its slot by then.
   for id in 0..document.size() {
+    invariant slots.size == document.size()
+    invariant every each in 0..slots.size {
+      slots[each]
+        == if document.value(each).parent() is some(parent) and parent.id >= id {
+          none
+        } else {
+          slot_of(document.value(each))
+        }
+    }
+
+    invariant if is_about_structure(old found) { is_about_structure(found) }
+    invariant has_error(found) or every done in 0..id { is_well_formed(document.value(done)) }
+
     slot = slots[id] else continue
     value = document.value(id)
-    if value.kind() != slot.kind() {
-      found.push(fault(value, "must be {slot.kind().description}, not {value.kind().description}"))
-    } else if slot.count is not :one {
-      check_array(value, slot.count, edit found)
-      for item in value.children() { slots[item.id] = Slot { shape: slot.shape } }
-    } else if slot.shape is :object(object) {
-      check_object(value, object, edit slots, edit found)
-    } else if unmet_expectation(value, slot.shape) is some(expected) {
-      found.push(fault(value, "must be {expected}, not {shown(value)}"))
-    }
+    check_value(value, slot, edit found)
+    fill_slots(value, slot, edit slots)
   }
 
   Advisory { document, slots }
 }
 
+fn check_value(value: Value, slot: Slot, edit found: List<Finding>) {
+  proved require slot_of(value) == slot
+  claim only_adds(old found, found)
+  claim has_error(found) or is_well_formed(value)
+
+  if value.kind() != slot.kind() {
+    found.push(fault(value, "must be {slot.kind().description}, not {value.kind().description}"))
+  } else if slot.count is not :one {
+    check_array(value, slot.count, edit found)
+  } else if slot.shape is :object(object) {
+    check_object(value, object, edit found)
+  } else if unmet_expectation(value, slot.shape) is some(expected) {
+    found.push(fault(value, "must be {expected}, not {shown(value)}"))
+  }
+}
+
+spec fn only_adds(earlier: [Finding], found: [Finding]) -> Bool {
+  (not has_error(earlier) or has_error(found))
+    and (not is_about_structure(earlier) or is_about_structure(found))
+}
+
+// Fills in the slots of the value's children.
+fn fill_slots(value: Value, slot: Slot, edit slots: [Slot?]) {
+  proved require slot_of(value) == slot and slots.size == value.document.size()
+  claim every id in 0..slots.size {
+    slots[id]
+      == if value.document.value(id).is_child_of(value) {
+        slot_of(value.document.value(id))
+      } else {
+        (old slots)[id]
+      }
+  }
+
+  children = value.children()
+  for at, child in children {
+    invariant every id in 0..slots.size {
+      slots[id]
+        == if children[..at].has(value.document.value(id)) {
+          slot_of(value.document.value(id))
+        } else {
+          (old slots)[id]
+        }
+    }
+
+    slots[child.id] = slot.inner(value, child)
+  }
+}
+
+fn Slot.inner(self, value: Value, child: Value) -> Slot? {
+  if value.kind() != @kind() { return none }
+  if @count is not :one { return Slot { shape: @shape } }
+  :object(object) = @shape else return none
+  member = try object.member(try child.name())
+  Slot { shape: member.shape, count: member.count }
+}
+
 fn fault(value: Value, problem: Str, related: Value? = none) -> Finding {
+  claim result.check is :structure
+
   subject = if value.name() is some(name) {
     quoted(name)
   } else if value.id == 0 {
@@ -101,6 +235,9 @@ fn unmet_format(text: Str, format: Format) -> Text? {
 }
 
 fn check_array(array: Value, count: Count, edit found: List<Finding>) {
+  claim only_adds(old found, found)
+  claim has_error(found) or array.children().size >= count.min_items
+
   items = array.children()
   if items.size < count.min_items {
     found.push(fault(array, "must have at least {count.min_items.with_noun("item", "items")}"))
@@ -117,30 +254,25 @@ fn check_array(array: Value, count: Count, edit found: List<Finding>) {
   }
 }
 
-fn check_object(value: Value, object: Object, edit slots: [Slot?], edit found: List<Finding>) {
-  proved require value.kind() is :object and slots.size == value.document.size()
+fn check_object(value: Value, object: Object, edit found: List<Finding>) {
+  proved require value.kind() is :object
+  claim only_adds(old found, found)
+  claim has_error(found) or (has_required(value, object) and has_distinct_names(value))
 
   children = value.children()
   names = children.map(child => child.name() else panic("an object's children have names"))
-  for repeat in repeats.find(names) {
-    found.push(fault(children[repeat.again], "appears twice in one object", children[repeat.first]))
-  }
-
+  check_names_differ(value, children, names, edit found)
+  spec checked = found
   for at, child in children {
-    if object.members().first_where(member => member.name == names[at]) is some(member) {
-      slots[child.id] = Slot { shape: member.shape, count: member.count }
-    } else if not object.is_open() {
+    invariant only_adds(checked, found)
+
+    if object.member(names[at]) is none and not object.is_open() {
       message = "CSAF 2.0 has no {quoted(names[at])} here, so its contents aren't checked"
       found.push(Finding(:unknown_member, child, message))
     }
   }
 
-  for member in object.members() {
-    if member.is_required and not names.has(member.name) {
-      found.push(fault(value, "must have {quoted(member.name)}"))
-    }
-  }
-
+  check_required(value, object, names, edit found)
   if names.size < object.min_members {
     least = object.min_members.with_noun("member", "members")
     found.push(fault(value, "must have at least {least}"))
@@ -149,5 +281,35 @@ fn check_object(value: Value, object: Object, edit slots: [Slot?], edit found: L
   if object is :branch and (names.size > 3 or names.has("branches") == names.has("product")) {
     problem = `must have either "branches" or "product", and otherwise only "category" and "name"`
     found.push(fault(value, problem))
+  }
+}
+
+spec fn are_names_of(names: [Str], children: [Value]) -> Bool {
+  names.size == children.size and every at in 0..names.size { children[at].name() == names[at] }
+}
+
+fn check_names_differ(value: Value, children: [Value], names: [Str], edit found: List<Finding>) {
+  proved require children == value.children() and are_names_of(names, children)
+  claim only_adds(old found, found)
+  claim has_error(found) or has_distinct_names(value)
+
+  found += repeats.find(names).map(repeat => {
+    fault(children[repeat.again], "appears twice in one object", children[repeat.first])
+  })
+}
+
+fn check_required(value: Value, object: Object, names: [Str], edit found: List<Finding>) {
+  proved require are_names_of(names, value.children())
+  claim only_adds(old found, found)
+  claim has_error(found) or has_required(value, object)
+
+  for at, member in object.members() {
+    invariant only_adds(old found, found)
+    invariant has_error(found)
+      or every done in object.members()[..at] { not done.is_required or names.has(done.name) }
+
+    if member.is_required and not names.has(member.name) {
+      found.push(fault(value, "must have {quoted(member.name)}"))
+    }
   }
 }
