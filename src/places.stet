@@ -1,0 +1,93 @@
+// Where the standard puts the values that the rules are about. These paths are only for claims, and
+// are written without the schema's table, so that they check it.
+part proofs/places
+
+import ./located { Value }
+import ./schema { Object, Shape }
+import ./structure { Slot, has_shape, slot_of }
+
+// If the value is an object's member with this name, returns the object.
+pub spec fn holder(value: Value?, name: Str) -> Value? {
+  claim if result is some(object) { value is some(member) and object.id < member.id }
+
+  if value?.name() == name { value?.parent() } else { none }
+}
+
+// If the value is an item of an object's member with this name, returns the object.
+pub spec fn lister(value: Value?, name: Str) -> Value? {
+  claim if result is some(object) { value is some(item) and object.id < item.id }
+
+  if value?.name() is none { holder(value?.parent(), name) } else { none }
+}
+
+spec fn is_root(value: Value?) -> Bool { value?.id == 0 }
+spec fn is_document(value: Value?) -> Bool { is_root(holder(value, "document")) }
+pub spec fn is_tracking(value: Value?) -> Bool { is_document(holder(value, "tracking")) }
+spec fn is_tree(value: Value?) -> Bool { is_root(holder(value, "product_tree")) }
+spec fn is_group(value: Value?) -> Bool { is_tree(lister(value, "product_groups")) }
+pub spec fn is_relationship(value: Value?) -> Bool { is_tree(lister(value, "relationships")) }
+spec fn is_vulnerability(value: Value?) -> Bool { is_root(lister(value, "vulnerabilities")) }
+spec fn is_score(value: Value?) -> Bool { is_vulnerability(lister(value, "scores")) }
+
+pub spec fn is_product_status(value: Value?) -> Bool {
+  is_vulnerability(holder(value, "product_status"))
+}
+
+spec fn is_branch(value: Value?) -> Bool {
+  decreases if value is some(branch) { branch.id + 1 } else { 0 }
+
+  lister(value, "branches") is some(outer) and (is_tree(outer) or is_branch(outer))
+}
+
+spec fn is_product(value: Value?) -> Bool {
+  is_branch(holder(value, "product"))
+    or is_tree(lister(value, "full_product_names"))
+    or is_relationship(holder(value, "full_product_name"))
+}
+
+spec fn is_statement(value: Value?) -> Bool {
+  is_vulnerability(lister(value, "flags"))
+    or is_vulnerability(lister(value, "remediations"))
+    or is_vulnerability(lister(value, "threats"))
+}
+
+pub spec fn defines_product(value: Value) -> Bool { is_product(holder(value, "product_id")) }
+
+pub spec fn uses_product(value: Value) -> Bool {
+  is_group(lister(value, "product_ids"))
+    or is_relationship(holder(value, "product_reference"))
+    or is_relationship(holder(value, "relates_to_product_reference"))
+    or is_product_status(lister(value, "first_affected"))
+    or is_product_status(lister(value, "known_affected"))
+    or is_product_status(lister(value, "last_affected"))
+    or is_product_status(lister(value, "known_not_affected"))
+    or is_product_status(lister(value, "first_fixed"))
+    or is_product_status(lister(value, "fixed"))
+    or is_product_status(lister(value, "under_investigation"))
+    or is_product_status(lister(value, "recommended"))
+    or is_score(lister(value, "products"))
+    or is_statement(lister(value, "product_ids"))
+}
+
+pub spec fn defines_group(value: Value) -> Bool { is_group(holder(value, "group_id")) }
+pub spec fn uses_group(value: Value) -> Bool { is_statement(lister(value, "group_ids")) }
+
+// The schema's table finds these values at these paths, and nowhere else.
+pub proof fn schema_agrees(value: Value) {
+  claim has_shape(value, :identifier(:product_definition))
+    == (defines_product(value) and value.kind() is :string)
+  claim has_shape(value, :identifier(:product_use))
+    == (uses_product(value) and value.kind() is :string)
+  claim has_shape(value, :identifier(:group_definition))
+    == (defines_group(value) and value.kind() is :string)
+  claim has_shape(value, :identifier(:group_use)) == (uses_group(value) and value.kind() is :string)
+  claim has_shape(value, :object(:relationship))
+    == (is_relationship(value) and value.kind() is :object)
+  claim has_shape(value, :object(:product_status))
+    == (is_product_status(value) and value.kind() is :object)
+  claim has_shape(value, :object(:tracking)) == (is_tracking(value) and value.kind() is :object)
+
+  shapes_follow_the_table(value)
+  objects_agree(value)
+  identifiers_agree(value)
+}
