@@ -9,6 +9,8 @@ import ./structure { Advisory }
 data Dependency { product: Str, part: String }
 
 pub fn check(advisory: Advisory) -> List<Finding> {
+  claim every finding in result { finding.check is :circular_product }
+
   find_circular(advisory.all(:object(:relationship)).flat_map(each => dependencies_of(each)))
 }
 

@@ -34,6 +34,12 @@ pub table Check               | label: Str | is_error: Bool = true {
   repeated_flag               | "6.1.33"
 }
 
+pub spec fn Check.is_about_history(self) -> Bool {
+  self is :unsorted_history | :not_latest_version | :should_be_draft | :unreleased_revision
+    or self is :prerelease_revision | :released_prerelease | :missing_revision | :repeated_revision
+    or self is :mixed_versioning
+}
+
 pub data Place { position: Position, pointer: Text }
 
 // Where two values disagree, `place` is the one that's blamed and `related` is the other.
@@ -64,4 +70,18 @@ pub spec fn reports(found: [Finding], check: Check) -> Bool {
 
 pub spec fn has_error(found: [Finding]) -> Bool {
   any finding in found { finding.check.is_error }
+}
+
+pub proof fn reports_only(found: [Finding], check: Check) {
+  require every finding in found { finding.check == check }
+  claim every other: Check {
+    reports(found, other) == (other == check and not found.is_empty())
+  }
+
+  if not found.is_empty() { prove found[0].check == check }
+}
+
+pub proof fn reports_join(a: [Finding], b: [Finding], check: Check) {
+  about reports(a + b, check)
+  claim reports(a + b, check) == (reports(a, check) or reports(b, check))
 }

@@ -11,10 +11,14 @@ data Label { version: Version, written: String }
 data Revision { number: Label, date: Instant }
 
 pub fn check(advisory: Advisory) -> List<Finding> {
+  claim every finding in result { finding.check.is_about_history() }
+
   advisory.all(:object(:tracking)).flat_map(tracking => check_tracking(tracking))
 }
 
 fn check_tracking(tracking: Value) -> List<Finding> {
+  claim every finding in result { finding.check.is_about_history() }
+
   items = tracking.items_of("revision_history")
   current = read_label(tracking, "version")
   numbers = items.filter_map(item => read_label(item, "number"))
@@ -54,6 +58,8 @@ fn read_revision(item: Value) -> Revision? {
 fn Label.quoted(self) -> Text { quoted(@written.text) }
 
 fn find_repeated(numbers: [Label]) -> List<Finding> {
+  claim every finding in result { finding.check is :repeated_revision }
+
   repeats.find(numbers.map(number => number.written.text)).map(repeat => {
     number = numbers[repeat.again]
     message = "revision {number.quoted()} is listed more than once"
@@ -62,6 +68,8 @@ fn find_repeated(numbers: [Label]) -> List<Finding> {
 }
 
 fn check_revision_number(number: Label, is_released: Bool) -> List<Finding> {
+  claim every finding in result { finding.check is :prerelease_revision | :unreleased_revision }
+
   var found = List<Finding>()
   if number.version.is_prerelease {
     message = "the revision history can't list the pre-release {number.quoted()}"
@@ -89,6 +97,8 @@ fn check_released_version(current: Label) -> List<Finding> {
 }
 
 fn find_mixed(labels: [Label]) -> List<Finding> {
+  claim every finding in result { finding.check is :mixed_versioning }
+
   first = labels.first() else return []
   labels.filter(label => label.version.scheme != first.version.scheme).map(label => {
     this = "{label.quoted()} is {label.version.scheme.description}"
@@ -98,6 +108,8 @@ fn find_mixed(labels: [Label]) -> List<Finding> {
 }
 
 fn find_unsorted(by_date: [Revision]) -> List<Finding> {
+  claim every finding in result { finding.check is :unsorted_history }
+
   var found = List<Finding>()
   for at in 1..by_date.size {
     (earlier, later) = (by_date[at - 1].number, by_date[at].number)
@@ -113,6 +125,8 @@ fn find_unsorted(by_date: [Revision]) -> List<Finding> {
 // Major versions start at 0 or 1, and skip none. They're taken in the order of their numbers, so
 // that a revision with a wrong date isn't also said to be missing.
 fn find_gaps(numbers: [Label]) -> List<Finding> {
+  claim every finding in result { finding.check is :missing_revision }
+
   var found = List<Finding>(), expected = Number.zero().next()
   for number in numbers.sorted_by(number => number.version.release) {
     major = number.version.release.major

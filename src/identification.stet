@@ -5,6 +5,10 @@ import ./repeats
 import ./structure { Advisory }
 
 pub fn check(advisory: Advisory) -> List<Finding> {
+  claim every finding in result {
+    finding.check is :range_as_version | :repeated_hash_algorithm
+  }
+
   advisory.all(:object(:branch)).filter_map(branch => check_version_name(branch))
     + advisory.all(:object(:hashes)).flat_map(hashes => find_repeated_algorithms(hashes))
 }

@@ -19,6 +19,8 @@ table group_of(status: Status) -> Group? {
 data Listing { status: Status, product: String }
 
 pub fn check(advisory: Advisory) -> List<Finding> {
+  claim every finding in result { finding.check is :contradicting_status }
+
   advisory.all(:object(:product_status)).flat_map(lists => find_contradictions(listings_in(lists)))
 }
 
@@ -32,7 +34,10 @@ fn listings_in(product_status: Value) -> List<Listing> {
 
 // Reports each listing whose group differs from the first that its product was given.
 fn find_contradictions(listings: [Listing]) -> List<Finding> {
-  claim every finding in result { finding.check.is_error }
+  claim every finding in result {
+    finding.check is :contradicting_status and finding.check.is_error
+  }
+
   claim result.is_empty() == every a in listings {
     every b in listings {
       not (a.product.text == b.product.text and contradict(a.status, b.status))

@@ -5,7 +5,7 @@ import ./formats { Format }
 import ./instant
 import ./located { Document, Kind, String, Value }
 import ./repeats
-import ./schema { Count, Object, Role, Shape }
+import ./schema { Count, Object, Shape }
 import ./version
 
 // A document in which values can be found by their shapes, wherever they are.
@@ -56,19 +56,6 @@ pub fn Advisory.all(self, shape: Shape) -> List<Value> {
   }
 
   values
-}
-
-pub fn Advisory.identifiers(self, role: Role) -> List<String> {
-  claim every id: String {
-    result.has(id)
-      == (id.value.document == @document
-        and has_shape(id.value, :identifier(role))
-        and id.value.text() == id.text)
-  }
-
-  claim located.are_in_order(result.map(id => id.value))
-
-  @all(:identifier(role)).filter_map(value => value.string())
 }
 
 // The part of the schema's demands that the rules depend on. The other checks pass over a value

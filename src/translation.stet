@@ -4,6 +4,8 @@ import ./located { Value }
 import ./structure { Advisory }
 
 pub fn check(advisory: Advisory) -> List<Finding> {
+  claim every finding in result { finding.check is :missing_source_language | :same_language }
+
   advisory.all(:object(:document)).filter_map(document => check_languages(document))
 }
 

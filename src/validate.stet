@@ -1,10 +1,11 @@
 // Runs every check on one file.
 import ./cycles
 import ./definitions
-import ./findings { Finding, Place }
+import ./findings { Finding, Place, has_error, reports }
 import ./history
 import ./identification
-import ./located
+import ./located { Document }
+import ./rules
 import ./statuses
 import ./structure
 import ./translation
@@ -14,11 +15,31 @@ pub data TooLarge {}
 
 // Returns the findings in the order of their places in the file.
 pub fn validate(file: [u8]) -> List<Finding> {
+  // What can't be read never passes.
+  claim if located.parse(file) fails { fails or has_error(result) }
+  claim if located.parse(file) returns document { succeeds and judges(result, document) }
+
   document = located.parse(file) catch e {
     :malformed(position, reason) = e else fail TooLarge {}
     place = Place { position, pointer: "" }
     return [Finding { check: :syntax, place, message: "the file {reason}" }]
   }
+
+  check(document)
+}
+
+// Each of these tests is reported exactly when the document breaks its rule.
+pub spec fn judges(found: [Finding], document: Document) -> Bool {
+  reports(found, :undefined_product)
+      == rules.uses_undefined(document, :product_use, :product_definition)
+    and reports(found, :redefined_product) == rules.defines_twice(document, :product_definition)
+    and reports(found, :undefined_group)
+      == rules.uses_undefined(document, :group_use, :group_definition)
+    and reports(found, :redefined_group) == rules.defines_twice(document, :group_definition)
+}
+
+fn check(document: Document) -> List<Finding> {
+  claim judges(result, document)
 
   var found = List<Finding>()
   advisory = structure.check(document, edit found)

@@ -6,6 +6,11 @@ import ./repeats
 import ./structure { Advisory }
 
 pub fn check(advisory: Advisory) -> List<Finding> {
+  claim every finding in result {
+    finding.check is :repeated_cve | :repeated_score | :repeated_flag | :repeated_involvement
+      or finding.check is :remediation_without_product | :flag_without_product
+  }
+
   vulnerabilities = advisory.all(:object(:vulnerability))
   groups = products_by_group(advisory)
   var found = find_repeated_cves(vulnerabilities)
@@ -31,6 +36,8 @@ fn products_by_group(advisory: Advisory) -> Map<Text, List<String>> {
 }
 
 fn find_without_products(statements: [Value], check: Check) -> List<Finding> {
+  claim every finding in result { finding.check == check }
+
   statements
     .filter(each => each.member("product_ids") is none and each.member("group_ids") is none)
     .map(
@@ -39,6 +46,8 @@ fn find_without_products(statements: [Value], check: Check) -> List<Finding> {
 }
 
 fn find_repeated_cves(vulnerabilities: [Value]) -> List<Finding> {
+  claim every finding in result { finding.check is :repeated_cve }
+
   cves = vulnerabilities.filter_map(vulnerability => vulnerability.member("cve")?.string())
   repeats.find(cves.map(cve => cve.text)).map(repeat => {
     cve = cves[repeat.again]
@@ -48,6 +57,8 @@ fn find_repeated_cves(vulnerabilities: [Value]) -> List<Finding> {
 }
 
 fn find_repeated_involvements(vulnerability: Value) -> List<Finding> {
+  claim every finding in result { finding.check is :repeated_involvement }
+
   dated = vulnerability.items_of("involvements").filter_map(involvement => {
     party = try involvement.member("party")?.string()
     (party, try instant.parse(try involvement.member("date")?.text()))
@@ -70,6 +81,8 @@ fn Coverage.add(edit self, product: Str, statement: Value, take reference: Value
 }
 
 fn find_repeated_scores(vulnerability: Value) -> List<Finding> {
+  claim every finding in result { finding.check is :repeated_score }
+
   var found = List<Finding>()
   for (member, version) in [("cvss_v2", "2.0"), ("cvss_v3", "3.0"), ("cvss_v3", "3.1")] {
     var coverage = Coverage {}
@@ -88,6 +101,8 @@ fn find_repeated_scores(vulnerability: Value) -> List<Finding> {
 
 // Every label that CSAF 2.0 gives a flag is a VEX justification, and a product may have only one.
 fn find_repeated_flags(vulnerability: Value, groups: Map<Text, List<String>>) -> List<Finding> {
+  claim every finding in result { finding.check is :repeated_flag }
+
   flags = vulnerability.items_of("flags")
   if flags.size < 2 { return [] }  // This saves going through a large group for nothing.
 
@@ -113,6 +128,8 @@ fn add_flag(
   take reference: Value,
   products: [String],
 ) -> Finding? {
+  claim if result is some(made) { made.check is :repeated_flag }
+
   var finding: Finding? = none
   for product in products {
     if coverage.add(product.text, flag, reference) is some(earlier) and finding is none {
