@@ -4,7 +4,7 @@ part proofs/places
 
 import ./located { Value }
 import ./schema { Object, Shape }
-import ./structure { Slot, has_shape, slot_of }
+import ./structure { Slot, fits_its_slot, has_shape, is_well_formed, slot_of }
 
 // If the value is an object's member with this name, returns the object.
 pub spec fn holder(value: Value?, name: Str) -> Value? {
@@ -26,7 +26,7 @@ pub spec fn is_tracking(value: Value?) -> Bool { is_document(holder(value, "trac
 spec fn is_tree(value: Value?) -> Bool { is_root(holder(value, "product_tree")) }
 spec fn is_group(value: Value?) -> Bool { is_tree(lister(value, "product_groups")) }
 pub spec fn is_relationship(value: Value?) -> Bool { is_tree(lister(value, "relationships")) }
-spec fn is_vulnerability(value: Value?) -> Bool { is_root(lister(value, "vulnerabilities")) }
+pub spec fn is_vulnerability(value: Value?) -> Bool { is_root(lister(value, "vulnerabilities")) }
 spec fn is_score(value: Value?) -> Bool { is_vulnerability(lister(value, "scores")) }
 
 pub spec fn is_product_status(value: Value?) -> Bool {
@@ -90,4 +90,25 @@ pub proof fn schema_agrees(value: Value) {
   shapes_follow_the_table(value)
   objects_agree(value)
   identifiers_agree(value)
+}
+
+// In a well-formed document, a lookup by name misses nothing in these objects.
+pub proof fn lookups_agree(object: Value, name: Str) {
+  require is_well_formed(object.document)
+  require is_vulnerability(object)
+    or is_product_status(object)
+    or is_relationship(object)
+    or is_product(object)
+    or is_tracking(object)
+  claim object.kind() is :object
+  claim every value: Value {
+    (object.member(name) == value) == (holder(value, name) == object)
+  }
+
+  claim every value: Value {
+    value.is_item_of(object, name) == (lister(value, name) == object)
+  }
+
+  objects_agree(object)
+  members_are_found(object, name)
 }

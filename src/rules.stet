@@ -1,8 +1,8 @@
 // What it is for a document to break each of the rules in NOTES.md. These are only for claims, and
 // use none of the checks' code. They're about the JSON itself, by way of the standard's paths.
 import ./located { Document, Value }
-import ./places
-import ./schema { Role }
+import ./places { holder, lister }
+import ./schema { Role, Status }
 
 pub spec fn is_id(document: Document, value: Value, role: Role) -> Bool {
   value.document == document and value.kind() is :string and match role {
@@ -35,3 +35,46 @@ pub spec fn defines_twice(document: Document, definition: Role) -> Bool {
     }
   }
 }
+
+pub spec fn contradicts_itself(document: Document) -> Bool {
+  opaque
+
+  any first: Listing {
+    any second: Listing {
+      is_in(document, first) and is_in(document, second) and conflict(first, second)
+    }
+  }
+}
+
+// A vulnerability gives a product a status.
+pub data Listing { vulnerability: Value, status: Status, product: Value }
+
+pub spec fn is_in(document: Document, listing: Listing) -> Bool {
+  listing.vulnerability.document == document
+    and places.is_vulnerability(listing.vulnerability)
+    and holder(lister(listing.product, listing.status.name), "product_status")
+      == listing.vulnerability
+    and listing.product.kind() is :string
+}
+
+pub spec fn conflict(a: Listing, b: Listing) -> Bool {
+  a.vulnerability == b.vulnerability
+    and a.product.text() == b.product.text()
+    and contradict(a.status, b.status)
+}
+
+// The rule in SPEC.md's words. It doesn't use `statuses.group_of`, so that it checks that table
+// too.
+pub spec fn contradict(a: Status, b: Status) -> Bool {
+  a != b
+    and a != :recommended
+    and b != :recommended
+    and not (means_affected(a) and means_affected(b))
+    and not (means_fixed(a) and means_fixed(b))
+}
+
+spec fn means_affected(status: Status) -> Bool {
+  status is :first_affected | :known_affected | :last_affected
+}
+
+spec fn means_fixed(status: Status) -> Bool { status is :fixed | :first_fixed }

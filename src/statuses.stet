@@ -1,7 +1,11 @@
 // For one vulnerability, no product is in more than one status group.
-import ./findings { Finding, quoted }
+part proofs/statuses
+
+import ./findings { Finding, quoted, reports }
 import ./located { String, Value }
+import ./places
 import ./repeats
+import ./rules { contradict }
 import ./schema { Status }
 import ./structure { Advisory }
 
@@ -20,16 +24,50 @@ data Listing { status: Status, product: String }
 
 pub fn check(advisory: Advisory) -> List<Finding> {
   claim every finding in result { finding.check is :contradicting_status }
+  claim if structure.is_well_formed(advisory.document) {
+    reports(result, :contradicting_status) == rules.contradicts_itself(advisory.document)
+  }
 
-  advisory.all(:object(:product_status)).flat_map(lists => find_contradictions(listings_in(lists)))
+  all_lists = advisory.all(:object(:product_status))
+  var found = List<Finding>()
+  for at, lists in all_lists {
+    invariant every finding in found { finding.check is :contradicting_status }
+    invariant found.is_empty() == every done in 0..at { not has_conflict(all_lists[done]) }
+
+    found += check_lists(lists)
+  }
+
+  proof findings.reports_only(found, :contradicting_status)
+  prove if structure.is_well_formed(advisory.document) {
+    found.is_empty() != rules.contradicts_itself(advisory.document)
+  } by {
+    conflicts_are_in_lists(advisory.document, all_lists)
+  }
+
+  found
+}
+
+fn check_lists(product_status: Value) -> List<Finding> {
+  claim every finding in result { finding.check is :contradicting_status }
+  claim result.is_empty() != has_conflict(product_status)
+
+  find_contradictions(listings_in(product_status))
 }
 
 // They're in the order that they're written, so that it's the later of two that's blamed.
 fn listings_in(product_status: Value) -> List<Listing> {
-  Status.all
-    .flat_map(status => product_status.strings_of(status.name)
-      .map(product => Listing { status, product }))
-    .sorted_by(listing => listing.product.value.id)
+  claim every listing: Listing { result.has(listing) == listing.is_in(product_status) }
+
+  var listings = List<Listing>()
+  for at, status in Status.all {
+    invariant every listing: Listing {
+      listings.has(listing) == (listing.is_in(product_status) and Int(listing.status) < at)
+    }
+
+    listings += product_status.strings_of(status.name).map(product => Listing { status, product })
+  }
+
+  listings.sorted_by(listing => listing.product.value.id)
 }
 
 // Reports each listing whose group differs from the first that its product was given.
@@ -76,18 +114,3 @@ fn contradiction(first: Listing, second: Listing) -> Finding {
   message = "product {quoted(first.product.text)} is both {both} for one vulnerability"
   Finding(:contradicting_status, second.product.value, message, first.product.value)
 }
-
-// The rule in SPEC.md's words. It doesn't use `group_of`, so that it checks that table too.
-spec fn contradict(a: Status, b: Status) -> Bool {
-  a != b
-    and a != :recommended
-    and b != :recommended
-    and not (means_affected(a) and means_affected(b))
-    and not (means_fixed(a) and means_fixed(b))
-}
-
-spec fn means_affected(status: Status) -> Bool {
-  status is :first_affected | :known_affected | :last_affected
-}
-
-spec fn means_fixed(status: Status) -> Bool { status is :fixed | :first_fixed }

@@ -60,7 +60,15 @@ pub fn Advisory.all(self, shape: Shape) -> List<Value> {
 
 // The part of the schema's demands that the rules depend on. The other checks pass over a value
 // that doesn't meet them, so it has to be an error here.
-pub spec fn is_well_formed(value: Value) -> Bool {
+pub spec fn is_well_formed(document: Document) -> Bool {
+  opaque
+
+  every id in 0..document.size() { fits_its_slot(document.value(id)) }
+}
+
+pub spec fn fits_its_slot(value: Value) -> Bool {
+  opaque
+
   slot = slot_of(value) else return true
   if value.kind() != slot.kind() { return false }
   if slot.count is not :one { return not value.children().is_empty() }
@@ -93,7 +101,7 @@ pub fn check(document: Document, edit found: List<Finding>) -> Advisory {
   from document
   claim result.document == document
   claim if is_about_structure(old found) { is_about_structure(found) }
-  claim has_error(found) or every id in 0..document.size() { is_well_formed(document.value(id)) }
+  claim has_error(found) or is_well_formed(document)
 
   var slots = List<Slot?>.filled(document.size(), none)
   slots[0] = Slot { shape: :object(:advisory) }
@@ -111,7 +119,7 @@ pub fn check(document: Document, edit found: List<Finding>) -> Advisory {
     }
 
     invariant if is_about_structure(old found) { is_about_structure(found) }
-    invariant has_error(found) or every done in 0..id { is_well_formed(document.value(done)) }
+    invariant has_error(found) or every done in 0..id { fits_its_slot(document.value(done)) }
 
     slot = slots[id] else continue
     value = document.value(id)
@@ -125,7 +133,7 @@ pub fn check(document: Document, edit found: List<Finding>) -> Advisory {
 fn check_value(value: Value, slot: Slot, edit found: List<Finding>) {
   proved require slot_of(value) == slot
   claim only_adds(old found, found)
-  claim has_error(found) or is_well_formed(value)
+  claim has_error(found) or fits_its_slot(value)
 
   if value.kind() != slot.kind() {
     found.push(fault(value, "must be {slot.kind().description}, not {value.kind().description}"))

@@ -36,6 +36,11 @@ pub spec fn judges(found: [Finding], document: Document) -> Bool {
     and reports(found, :undefined_group)
       == rules.uses_undefined(document, :group_use, :group_definition)
     and reports(found, :redefined_group) == rules.defines_twice(document, :group_definition)
+    and if structure.is_well_formed(document) {
+      reports(found, :contradicting_status) == rules.contradicts_itself(document)
+    } else {
+      has_error(found)
+    }
 }
 
 fn check(document: Document) -> List<Finding> {
@@ -43,6 +48,7 @@ fn check(document: Document) -> List<Finding> {
 
   var found = List<Finding>()
   advisory = structure.check(document, edit found)
+  spec structural = found
   found += definitions.check(advisory)
   found += cycles.check(advisory)
   found += statuses.check(advisory)
@@ -50,5 +56,14 @@ fn check(document: Document) -> List<Finding> {
   found += vulnerabilities.check(advisory)
   found += identification.check(advisory)
   found += translation.check(advisory)
+  prove if has_error(structural) { has_error(found) }
+  prove judges(found, document)
+  in_file_order(found)
+}
+
+fn in_file_order(take found: List<Finding>) -> List<Finding> {
+  claim has_error(result) == has_error(old found)
+  claim every label: findings.Check { reports(result, label) == reports(old found, label) }
+
   found.sorted_by(finding => finding.place.position)
 }

@@ -133,3 +133,17 @@ proof fn identifiers_agree(value: Value) {
   if origin_of(value) is some(origin) { identifiers_in_table(origin) }
   objects_agree(if value.name() is none { value.parent()?.parent() } else { value.parent() })
 }
+
+proof fn members_are_found(object: Value, name: Str) {
+  require is_well_formed(object.document), object_at(object) is not none
+  claim object.kind() is :object
+  claim every value: Value {
+    (object.member(name) == value) == (holder(value, name) == object)
+  }
+
+  claim every value: Value {
+    value.is_item_of(object, name) == (lister(value, name) == object)
+  }
+
+  prove fits_its_slot(object.document.value(object.id))
+}
