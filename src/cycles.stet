@@ -1,24 +1,66 @@
 // No product is defined in terms of itself, directly or through other relationships.
-import ./components { Edge, Route }
-import ./findings { Finding, quoted }
-import ./located { String, Value }
-import ./repeats
-import ./structure { Advisory }
+part proofs/cycles
 
-// A relationship defines `product` in terms of two parts, so it makes two of these.
-data Dependency { product: Str, part: String }
+import ./components { Edge, Route }
+import ./findings { Finding, quoted, reports }
+import ./located { Document, Value }
+import ./places
+import ./repeats
+import ./rules { Dependency }
+import ./structure { Advisory }
 
 pub fn check(advisory: Advisory) -> List<Finding> {
   claim every finding in result { finding.check is :circular_product }
+  claim if structure.is_well_formed(advisory.document) {
+    reports(result, :circular_product) == rules.defines_in_a_circle(advisory.document)
+  }
 
-  find_circular(advisory.all(:object(:relationship)).flat_map(each => dependencies_of(each)))
+  dependencies = collect(advisory)
+  found = find_circular(dependencies)
+  proof findings.reports_only(found, :circular_product)
+  prove if structure.is_well_formed(advisory.document) {
+    found.is_empty() != rules.defines_in_a_circle(advisory.document)
+  } by {
+    circles_are_cycles(advisory.document, dependencies)
+  }
+
+  found
+}
+
+fn collect(advisory: Advisory) -> List<Dependency> {
+  claim if structure.is_well_formed(advisory.document) { are_all_stated(advisory.document, result) }
+
+  relationships = advisory.all(:object(:relationship))
+  var dependencies = List<Dependency>()
+  for at, relationship in relationships {
+    invariant every link: Dependency {
+      dependencies.has(link) == any done in 0..at { is_made_by(relationships[done], link) }
+    }
+
+    dependencies += dependencies_of(relationship)
+  }
+
+  prove if structure.is_well_formed(advisory.document) {
+    are_all_stated(advisory.document, dependencies)
+  } by {
+    links_are_in_relationships(advisory.document, relationships)
+  }
+
+  dependencies
 }
 
 fn dependencies_of(relationship: Value) -> List<Dependency> {
-  product = relationship.member("full_product_name")?.member("product_id")?.text() else return []
-  ["product_reference", "relates_to_product_reference"].filter_map(name => {
-    Dependency { product, part: try relationship.member(name)?.string() }
-  })
+  claim every link: Dependency { result.has(link) == is_made_by(relationship, link) }
+
+  product = relationship.member("full_product_name")?.member("product_id")?.string() else return []
+  var dependencies = List<Dependency>()
+  for name in ["product_reference", "relates_to_product_reference"] {
+    if relationship.member(name)?.string() is some(part) {
+      dependencies.push(Dependency { product, part })
+    }
+  }
+
+  dependencies
 }
 
 // Reports each reference that's on a cycle, and not those that only lead to one.
@@ -42,8 +84,8 @@ fn find_circular(dependencies: [Dependency]) -> List<Finding> {
 
 fn circularity(dependency: Dependency) -> Finding {
   Dependency { product, part } = dependency
-  route = if part.text == product { "" } else { ", by way of {quoted(part.text)}" }
-  message = "product {quoted(product)} is defined in terms of itself{route}"
+  route = if part.text == product.text { "" } else { ", by way of {quoted(part.text)}" }
+  message = "product {quoted(product.text)} is defined in terms of itself{route}"
   Finding(:circular_product, part.value, message)
 }
 
@@ -87,50 +129,11 @@ fn numbered(dependencies: [Dependency]) -> List<Edge> {
   claim mirrors(result, dependencies)
 
   count = dependencies.size
-  ids = dependencies.map(each => each.product) + dependencies.map(each => each.part.text)
+  ids = dependencies.map(each => each.product.text) + dependencies.map(each => each.part.text)
   numbers = repeats.first_positions(ids)
   prove every i in 0..count {
-    ids[i] == dependencies[i].product and ids[count + i] == dependencies[i].part.text
+    ids[i] == dependencies[i].product.text and ids[count + i] == dependencies[i].part.text
   }
 
   List.filled_by(count, at => Edge { from: numbers[at], to: numbers[count + at] })
-}
-
-// One edge follows another just when their dependencies do.
-spec fn mirrors(edges: [Edge], dependencies: [Dependency]) -> Bool {
-  edges.size == dependencies.size
-    and (every edge in edges { edge.from < 2 * edges.size and edge.to < 2 * edges.size })
-    and every i in 0..edges.size {
-      every j in 0..edges.size {
-        (edges[i].to == edges[j].from) == (dependencies[i].part.text == dependencies[j].product)
-      }
-    }
-}
-
-// `chain` holds positions in `dependencies`. Each one's part is the product that the next defines.
-spec fn is_chain(dependencies: [Dependency], chain: [Int]) -> Bool {
-  chain.size > 0
-    and (every i in 0..chain.size { 0 <= chain[i] < dependencies.size })
-    and every i in 1..chain.size {
-      dependencies[chain[i - 1]].part.text == dependencies[chain[i]].product
-    }
-}
-
-spec fn is_cycle(dependencies: [Dependency], chain: [Int]) -> Bool {
-  is_chain(dependencies, chain)
-    and dependencies[chain[chain.size - 1]].part.text == dependencies[chain[0]].product
-}
-
-proof fn ranks_fall(
-  dependencies: [Dependency],
-  edges: [Edge],
-  ranks: [Size],
-  chain: [Int],
-  last: Int,
-) {
-  require mirrors(edges, dependencies), is_chain(dependencies, chain), 0 <= last < chain.size
-  require ranks.size == 2 * edges.size, every edge in edges { ranks[edge.from] >= ranks[edge.to] }
-  claim ranks[edges[chain[0]].to] >= ranks[edges[chain[last]].to]
-
-  if last > 0 { ranks_fall(dependencies, edges, ranks, chain, last - 1) }
 }

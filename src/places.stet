@@ -39,7 +39,7 @@ spec fn is_branch(value: Value?) -> Bool {
   lister(value, "branches") is some(outer) and (is_tree(outer) or is_branch(outer))
 }
 
-spec fn is_product(value: Value?) -> Bool {
+pub spec fn is_product(value: Value?) -> Bool {
   is_branch(holder(value, "product"))
     or is_tree(lister(value, "full_product_names"))
     or is_relationship(holder(value, "full_product_name"))

@@ -1,6 +1,6 @@
 // What it is for a document to break each of the rules in NOTES.md. These are only for claims, and
 // use none of the checks' code. They're about the JSON itself, by way of the standard's paths.
-import ./located { Document, Value }
+import ./located { Document, String, Value }
 import ./places { holder, lister }
 import ./schema { Role, Status }
 
@@ -34,6 +34,38 @@ pub spec fn defines_twice(document: Document, definition: Role) -> Bool {
         and first.text() == second.text()
     }
   }
+}
+
+pub spec fn defines_in_a_circle(document: Document) -> Bool {
+  opaque
+
+  any chain: Chain { is_circle(document, chain.links) }
+}
+
+// A relationship defines `product` in terms of two parts, so it makes two of these.
+pub data Dependency { product: String, part: String }
+
+pub spec data Chain { links: List<Dependency> }
+
+// Each link's part is the product that the next one defines, and the last leads back to the first.
+pub spec fn is_circle(document: Document, links: [Dependency]) -> Bool {
+  links.size > 0
+    and (every link in links { is_stated(document, link) })
+    and (every i in 1..links.size { links[i - 1].part.text == links[i].product.text })
+    and links[links.size - 1].part.text == links[0].product.text
+}
+
+pub spec fn is_stated(document: Document, link: Dependency) -> Bool {
+  opaque
+
+  Dependency { product, part } = link
+  relationship = holder(holder(product.value, "product_id"), "full_product_name") else return false
+  relationship.document == document
+    and places.is_relationship(relationship)
+    and (holder(part.value, "product_reference") == relationship
+      or holder(part.value, "relates_to_product_reference") == relationship)
+    and product.value.text() == product.text
+    and part.value.text() == part.text
 }
 
 pub spec fn contradicts_itself(document: Document) -> Bool {

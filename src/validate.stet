@@ -38,6 +38,7 @@ pub spec fn judges(found: [Finding], document: Document) -> Bool {
     and reports(found, :redefined_group) == rules.defines_twice(document, :group_definition)
     and if structure.is_well_formed(document) {
       reports(found, :contradicting_status) == rules.contradicts_itself(document)
+        and reports(found, :circular_product) == rules.defines_in_a_circle(document)
     } else {
       has_error(found)
     }
