@@ -1,4 +1,5 @@
 // A document's version, which is an integer or a semantic version (section 3.1.11).
+part proofs/version
 
 // A whole number of any length. Without leading zeros, a longer one is larger.
 pub type Number { length: Size, digits: Text }
@@ -12,20 +13,57 @@ Number is Shown {
   fn text(self) -> Text { @digits }
 }
 
+pub spec fn Number.value(self) -> Int {
+  claim result >= 0
+
+  value_of(@digits.bytes)
+}
+
+pub spec fn value_of(digits: [u8]) -> Int { value_of_digits(digits, 10) }
+
+// Numbers compare as the whole numbers that they stand for.
+pub proof fn order_is_numeric(a: Number, b: Number) {
+  claim (a < b) == (a.value() < b.value())
+  claim (a == b) == (a.value() == b.value())
+
+  spec x = a.digits.bytes
+  spec y = b.digits.bytes
+  if x.size == y.size {
+    same_length(x, y)
+  } else if x.size < y.size {
+    shorter_is_less(x, y)
+  } else {
+    shorter_is_less(y, x)
+  }
+}
+
 pub fn Number.parse(text: Str) -> Number? {
+  claim if result is some(number) { number.value() == value_of(text.bytes) }
+
   if not is_digits(text) or (text.size > 1 and text.starts_with("0")) { return none }
   Number { length: text.size, digits: text }
 }
 
-pub fn Number.zero() -> Number { Number { length: 1, digits: "0" } }
+pub fn Number.zero() -> Number {
+  claim result.value() == 0
+
+  Number { length: 1, digits: "0" }
+}
 
 pub fn Number.next(self) -> Number {
+  claim result.value() == @value() + 1
+
   digits = if @digits.bytes.find_last_where(digit => digit != '9') is some(at) {
     "{@digits[..at]}{Char(@digits[at] + 1)}" + "0".repeat(@length - at - 1)
   } else {
     "1" + "0".repeat(@length)
   }
 
+  proof carries(
+    @digits.bytes,
+    digits.bytes,
+    @digits.bytes.find_last_where(digit => digit != '9') else -1,
+  )
   Number { length: digits.size, digits }
 }
 
