@@ -3,11 +3,14 @@ part proofs/cycles
 
 import ./components { Edge, Route }
 import ./findings { Finding, quoted, reports }
-import ./located { Document, Value }
+import ./located { Document, String, Value }
 import ./places
 import ./repeats
-import ./rules { Dependency }
+import ./rules
 import ./structure { Advisory }
+
+// A relationship defines `product` in terms of two parts, so it makes two of these.
+pub data Dependency { product: String, part: String }
 
 pub fn check(advisory: Advisory) -> List<Finding> {
   claim every finding in result { finding.check is :circular_product }

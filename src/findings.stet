@@ -68,6 +68,10 @@ pub spec fn reports(found: [Finding], check: Check) -> Bool {
   any finding in found { finding.check == check }
 }
 
+pub spec fn reports_history(found: [Finding]) -> Bool {
+  any label: Check { label.is_about_history() and reports(found, label) }
+}
+
 pub spec fn has_error(found: [Finding]) -> Bool {
   any finding in found { finding.check.is_error }
 }

@@ -1,42 +1,132 @@
 // The revision history is in order and complete, and agrees with the document's version and status.
+part proofs/history
+
 import ./findings { Finding, quoted }
 import ./instant { Instant }
 import ./located { String, Value }
+import ./places
 import ./repeats
+import ./rules { is_lower, major_of }
+import ./schema
 import ./structure { Advisory }
 import ./version { Number, Version }
 
 // A version, and where it's written.
-data Label { version: Version, written: String }
-data Revision { number: Label, date: Instant }
+pub data Label { version: Version, written: String }
+pub data Revision { number: Label, date: Instant }
 
 pub fn check(advisory: Advisory) -> List<Finding> {
-  claim every finding in result { finding.check.is_about_history() }
+  claim are_about_history(result)
+  claim if structure.is_well_formed(advisory.document) {
+    findings.reports_history(result) == rules.has_faulty_history(advisory.document)
+  }
 
-  advisory.all(:object(:tracking)).flat_map(tracking => check_tracking(tracking))
+  trackings = advisory.all(:object(:tracking))
+  prove every tracking in trackings {
+    if structure.is_well_formed(advisory.document) {
+      places.is_tracking(tracking) and is_readable(tracking)
+    }
+  } by {
+    places.schema_agrees(tracking)
+    history_is_readable(tracking)
+  }
+
+  var found = List<Finding>()
+  for at, tracking in trackings {
+    invariant are_about_history(found)
+    invariant if structure.is_well_formed(advisory.document) {
+      found.is_empty() == every done in 0..at { rules.has_sound_history(trackings[done]) }
+    }
+
+    found += check_tracking(tracking)
+  }
+
+  prove every tracking: Value {
+    if structure.is_well_formed(advisory.document)
+        and tracking.document == advisory.document
+        and places.is_tracking(tracking) {
+      trackings.has(tracking)
+    }
+  } by {
+    places.schema_agrees(tracking)
+    places.lookups_agree(tracking, "version")
+  }
+
+  prove findings.reports_history(found) != found.is_empty() by {
+    if not found.is_empty() { prove findings.reports(found, found[0].check) }
+  }
+
+  found
 }
 
 fn check_tracking(tracking: Value) -> List<Finding> {
-  claim every finding in result { finding.check.is_about_history() }
+  claim are_about_history(result)
+  claim if is_readable(tracking) { result.is_empty() == rules.has_sound_history(tracking) }
 
   items = tracking.items_of("revision_history")
   current = read_label(tracking, "version")
   numbers = items.filter_map(item => read_label(item, "number"))
+  revisions = items.filter_map(item => read_revision(item))
   is_released = tracking.member("status")?.text() is some("final" | "interim")
+  prove revisions == items.filter_map(item => rules.revision_in(item))
+  prove if is_readable(tracking) {
+    revisions.size == items.size and numbers == revisions.map(revision => revision.number)
+  } by {
+    all_are_read(items)
+  }
 
-  var found = find_repeated(numbers)
-  for number in numbers { found += check_revision_number(number, is_released) }
+  // A history with a malformed entry has no order to check.
+  check_history(
+    current,
+    numbers,
+    if revisions.size == items.size { revisions } else { none },
+    is_released,
+  )
+}
+
+fn check_history(
+  current: Label?,
+  numbers: [Label],
+  revisions: [Revision]?,
+  is_released: Bool,
+) -> List<Finding> {
+  claim are_about_history(result)
+  claim if current is some(label)
+      and revisions is some(all)
+      and not all.is_empty()
+      and numbers == all.map(revision => revision.number) {
+    result.is_empty() == rules.is_sound(label, all, is_released)
+  }
+
+  var found = find_repeated(numbers) + check_revision_numbers(numbers, is_released)
   if is_released and current is some(label) { found += check_released_version(label) }
 
-  // A history with a malformed entry or two kinds of number has no order to check.
-  mixed = find_mixed(if current is some(label) { [label] + numbers } else { numbers })
-  revisions = items.filter_map(item => read_revision(item))
-  if not mixed.is_empty() or revisions.size < items.size { return found + mixed }
+  // Nor has one with two kinds of number.
+  mixed = find_mixed(current, numbers)
+  if not mixed.is_empty() { return found + mixed }
+  if revisions is some(all) { found += check_order(current, all) + find_gaps(numbers) }
+  found
+}
+
+fn check_order(current: Label?, revisions: [Revision]) -> List<Finding> {
+  claim are_about_history(result)
+  claim if current is some(label) and not revisions.is_empty() {
+    result.is_empty() == (rules.is_in_order(revisions) and rules.is_highest(label, revisions))
+  }
 
   // Revisions with the same date are taken in the order of their numbers.
   by_date = revisions.sorted_by(revision => (revision.date, revision.number.version.release))
-  found += find_unsorted(by_date) + find_gaps(numbers)
+  var found = find_unsorted(by_date)
+  prove found.is_empty() == rules.is_in_order(revisions)
   if current is some(label) and by_date.last() is some(latest) {
+    prove if found.is_empty() {
+      every revision in revisions { not is_lower(latest.number, revision.number) }
+    }
+
+    prove if found.is_empty() {
+      rules.is_highest(label, revisions) == (label.version.release == latest.number.version.release)
+    }
+
     found += check_is_latest(label, latest.number)
   }
 
@@ -45,12 +135,15 @@ fn check_tracking(tracking: Value) -> List<Finding> {
 
 fn read_label(object: Value, name: Str) -> Label? {
   from object
+  claim result == rules.label_in(object, name)
 
   written = try object.member(name)?.string()
   Label { version: try version.parse(written.text), written }
 }
 
 fn read_revision(item: Value) -> Revision? {
+  claim result == rules.revision_in(item)
+
   date = try instant.parse(try item.member("date")?.text())
   Revision { number: try read_label(item, "number"), date }
 }
@@ -59,6 +152,7 @@ fn Label.quoted(self) -> Text { quoted(@written.text) }
 
 fn find_repeated(numbers: [Label]) -> List<Finding> {
   claim every finding in result { finding.check is :repeated_revision }
+  claim result.is_empty() == rules.has_no_repeat(numbers)
 
   repeats.find(numbers.map(number => number.written.text)).map(repeat => {
     number = numbers[repeat.again]
@@ -67,8 +161,18 @@ fn find_repeated(numbers: [Label]) -> List<Finding> {
   })
 }
 
+fn check_revision_numbers(numbers: [Label], is_released: Bool) -> List<Finding> {
+  claim are_about_history(result)
+  claim result.is_empty() == every number in numbers { rules.may_list(number.version, is_released) }
+
+  var found = List<Finding>()
+  for number in numbers { found += check_revision_number(number, is_released) }
+  found
+}
+
 fn check_revision_number(number: Label, is_released: Bool) -> List<Finding> {
   claim every finding in result { finding.check is :prerelease_revision | :unreleased_revision }
+  claim result.is_empty() == rules.may_list(number.version, is_released)
 
   var found = List<Finding>()
   if number.version.is_prerelease {
@@ -85,6 +189,9 @@ fn check_revision_number(number: Label, is_released: Bool) -> List<Finding> {
 }
 
 fn check_released_version(current: Label) -> List<Finding> {
+  claim are_about_history(result)
+  claim result.is_empty() == rules.may_list(current.version, is_released: true)
+
   if current.version.is_prerelease {
     message = "only a draft may have the pre-release version {current.quoted()}"
     [Finding(:released_prerelease, current.written.value, message)]
@@ -96,11 +203,14 @@ fn check_released_version(current: Label) -> List<Finding> {
   }
 }
 
-fn find_mixed(labels: [Label]) -> List<Finding> {
+fn find_mixed(current: Label?, numbers: [Label]) -> List<Finding> {
   claim every finding in result { finding.check is :mixed_versioning }
+  claim if current is some(label) {
+    result.is_empty() == every number in numbers { number.version.scheme == label.version.scheme }
+  }
 
-  first = labels.first() else return []
-  labels.filter(label => label.version.scheme != first.version.scheme).map(label => {
+  first = current else numbers.first() else return []
+  numbers.filter(label => label.version.scheme != first.version.scheme).map(label => {
     this = "{label.quoted()} is {label.version.scheme.description}"
     other = "{first.quoted()} is {first.version.scheme.description}"
     Finding(:mixed_versioning, label.written.value, "{this}, but {other}", first.written.value)
@@ -109,9 +219,12 @@ fn find_mixed(labels: [Label]) -> List<Finding> {
 
 fn find_unsorted(by_date: [Revision]) -> List<Finding> {
   claim every finding in result { finding.check is :unsorted_history }
+  claim result.is_empty() == rises(by_date, by_date.size)
 
   var found = List<Finding>()
   for at in 1..by_date.size {
+    invariant found.is_empty() == rises(by_date, at)
+
     (earlier, later) = (by_date[at - 1].number, by_date[at].number)
     if later.version.release < earlier.version.release {
       message = "revision {later.quoted()} is dated after the higher revision {earlier.quoted()}"
@@ -126,10 +239,22 @@ fn find_unsorted(by_date: [Revision]) -> List<Finding> {
 // that a revision with a wrong date isn't also said to be missing.
 fn find_gaps(numbers: [Label]) -> List<Finding> {
   claim every finding in result { finding.check is :missing_revision }
+  claim result.is_empty() == rules.has_no_gap(numbers)
+
+  sorted = numbers.sorted_by(number => number.version.release)
+  prove every j in 0..sorted.size {
+    every i in 0..j { major_of(sorted[i]) <= major_of(sorted[j]) }
+  } by {
+    version.order_is_numeric(sorted[i].version.release.major, sorted[j].version.release.major)
+  }
 
   var found = List<Finding>(), expected = Number.zero().next()
-  for number in numbers.sorted_by(number => number.version.release) {
+  for at, number in sorted {
+    invariant expected.value() == if at == 0 { 1 } else { major_of(sorted[at - 1]) + 1 }
+    invariant found.is_empty() == every i in 0..at { follows(sorted, i) }
+
     major = number.version.release.major
+    proof version.order_is_numeric(expected, major)
     if major > expected {
       message = "the revision history skips version {expected}, before {number.quoted()}"
       found.push(Finding(:missing_revision, number.written.value, message))
@@ -138,6 +263,8 @@ fn find_gaps(numbers: [Label]) -> List<Finding> {
     expected = major.next()
   }
 
+  proof gaps_are_jumps(sorted)
+  prove rules.has_no_gap(sorted) == rules.has_no_gap(numbers)
   found
 }
 

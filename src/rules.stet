@@ -1,8 +1,12 @@
 // What it is for a document to break each of the rules in NOTES.md. These are only for claims, and
 // use none of the checks' code. They're about the JSON itself, by way of the standard's paths.
-import ./located { Document, String, Value }
+import ./cycles { Dependency }
+import ./history { Label, Revision }
+import ./instant
+import ./located { Document, Value }
 import ./places { holder, lister }
 import ./schema { Role, Status }
+import ./version { Version }
 
 pub spec fn is_id(document: Document, value: Value, role: Role) -> Bool {
   value.document == document and value.kind() is :string and match role {
@@ -41,9 +45,6 @@ pub spec fn defines_in_a_circle(document: Document) -> Bool {
 
   any chain: Chain { is_circle(document, chain.links) }
 }
-
-// A relationship defines `product` in terms of two parts, so it makes two of these.
-pub data Dependency { product: String, part: String }
 
 pub spec data Chain { links: List<Dependency> }
 
@@ -110,3 +111,103 @@ spec fn means_affected(status: Status) -> Bool {
 }
 
 spec fn means_fixed(status: Status) -> Bool { status is :fixed | :first_fixed }
+
+pub spec fn has_faulty_history(document: Document) -> Bool {
+  opaque
+
+  any tracking: Value {
+    tracking.document == document
+      and places.is_tracking(tracking)
+      and not has_sound_history(tracking)
+  }
+}
+
+pub spec fn has_sound_history(tracking: Value) -> Bool {
+  opaque
+
+  current = label_in(tracking, "version") else return false
+  items = tracking.items_of("revision_history")
+  status = tracking.member("status")?.text()
+  (every item in items { revision_in(item) is not none })
+    and is_sound(
+      current,
+      items.filter_map(item => revision_in(item)),
+      status == "final" or status == "interim",
+    )
+}
+
+pub spec fn label_in(object: Value, name: Str) -> Label? {
+  written = try object.member(name)?.string()
+  Label { version: try version.parse(written.text), written }
+}
+
+pub spec fn revision_in(item: Value) -> Revision? {
+  Revision {
+    number: try label_in(item, "number"),
+    date: try instant.parse(try item.member("date")?.text()),
+  }
+}
+
+pub spec fn is_sound(current: Label, revisions: [Revision], is_released: Bool) -> Bool {
+  opaque
+
+  numbers = revisions.map(revision => revision.number)
+  (every number in numbers { number.version.scheme == current.version.scheme })
+    and (every number in numbers { may_list(number.version, is_released) })
+    and (not is_released or may_list(current.version, is_released))
+    and has_no_repeat(numbers)
+    and has_no_gap(numbers)
+    and is_in_order(revisions)
+    and is_highest(current, revisions)
+}
+
+// A history has no pre-release, and only a draft's has a version before 1.
+pub spec fn may_list(number: Version, is_released: Bool) -> Bool {
+  not number.is_prerelease and (not is_released or number.release.major.value() >= 1)
+}
+
+pub spec fn has_no_repeat(numbers: [Label]) -> Bool {
+  every j in 0..numbers.size {
+    every i in 0..j { numbers[i].written.text != numbers[j].written.text }
+  }
+}
+
+pub spec fn major_of(number: Label) -> Int { number.version.release.major.value() }
+
+// Each major version after 1 has the one before it.
+pub spec fn has_no_gap(numbers: [Label]) -> Bool {
+  every number in numbers {
+    major_of(number) <= 1 or any other in numbers { major_of(other) == major_of(number) - 1 }
+  }
+}
+
+// No revision is dated after a higher one.
+pub spec fn is_in_order(revisions: [Revision]) -> Bool {
+  every early in revisions {
+    every late in revisions {
+      not (early.date < late.date and is_lower(late.number, early.number))
+    }
+  }
+}
+
+// The version is one of the revisions, and none is higher.
+pub spec fn is_highest(current: Label, revisions: [Revision]) -> Bool {
+  (any revision in revisions { not is_lower(revision.number, current) })
+    and every revision in revisions { not is_lower(current, revision.number) }
+}
+
+// Compares major, minor and patch as whole numbers.
+pub spec fn is_lower(a: Label, b: Label) -> Bool {
+  opaque
+
+  claim result == (a.version.release < b.version.release) by {
+    version.order_is_numeric(a.version.release.major, b.version.release.major)
+    version.order_is_numeric(a.version.release.minor, b.version.release.minor)
+    version.order_is_numeric(a.version.release.patch, b.version.release.patch)
+  }
+
+  (x, y) = (a.version.release, b.version.release)
+  if x.major.value() != y.major.value() { return x.major.value() < y.major.value() }
+  if x.minor.value() != y.minor.value() { return x.minor.value() < y.minor.value() }
+  x.patch.value() < y.patch.value()
+}

@@ -1,7 +1,7 @@
 // Runs every check on one file.
 import ./cycles
 import ./definitions
-import ./findings { Finding, Place, has_error, reports }
+import ./findings { Finding, Place, has_error, reports, reports_history }
 import ./history
 import ./identification
 import ./located { Document }
@@ -39,6 +39,7 @@ pub spec fn judges(found: [Finding], document: Document) -> Bool {
     and if structure.is_well_formed(document) {
       reports(found, :contradicting_status) == rules.contradicts_itself(document)
         and reports(found, :circular_product) == rules.defines_in_a_circle(document)
+        and reports_history(found) == rules.has_faulty_history(document)
     } else {
       has_error(found)
     }

@@ -81,7 +81,13 @@ Release is Ordered
 pub data Version { scheme: Scheme, release: Release, is_prerelease: Bool = false }
 
 // Whether this is 0 or 0.y.z, which are for the time before the first release.
-pub fn Version.is_initial_development(self) -> Bool { @release.major == Number.zero() }
+pub fn Version.is_initial_development(self) -> Bool {
+  claim result == (@release.major.value() == 0) by {
+    order_is_numeric(@release.major, Number.zero())
+  }
+
+  @release.major == Number.zero()
+}
 
 pub fn parse(text: Str) -> Version? {
   if Number.parse(text) is some(major) {

@@ -1,0 +1,101 @@
+// Proves that a well-formed history can be read whole, and that neighbors are enough to compare.
+part of history
+
+spec fn are_about_history(found: [Finding]) -> Bool {
+  every finding in found { finding.check.is_about_history() }
+}
+
+spec fn is_readable(tracking: Value) -> Bool {
+  opaque
+
+  items = tracking.items_of("revision_history")
+  rules.label_in(tracking, "version") is not none
+    and not items.is_empty()
+    and every item in items { rules.revision_in(item) is not none }
+}
+
+proof fn member_fits(object: Value, name: Str) {
+  require structure.is_well_formed(object.document)
+  claim structure.fits_its_slot(object)
+  claim if object.member(name) is some(member) {
+    structure.fits_its_slot(member) and member.parent() == object
+  }
+
+  prove structure.fits_its_slot(object.document.value(object.id))
+
+  if object.member(name) is some(member) {
+    prove structure.fits_its_slot(object.document.value(member.id))
+  }
+}
+
+proof fn revision_is_readable(item: Value) {
+  require structure.is_well_formed(item.document)
+  require structure.slot_of(item) == structure.Slot { shape: :object(:revision) }
+  claim rules.revision_in(item) is not none
+
+  member_fits(item, "number")
+  member_fits(item, "date")
+  required_is_there(item, :revision, "number")
+  required_is_there(item, :revision, "date")
+}
+
+proof fn required_is_there(value: Value, object: schema.Object, name: Str) {
+  require structure.is_well_formed(value.document)
+  require structure.slot_of(value) == structure.Slot { shape: :object(object) }
+  require object.member(name)?.is_required == true
+  claim value.member(name) is some(found)
+    and object.member(name) is some(member)
+    and structure.slot_of(found) == structure.Slot { shape: member.shape, count: member.count }
+
+  member_fits(value, name)
+}
+
+proof fn history_is_readable(tracking: Value) {
+  require structure.is_well_formed(tracking.document),
+    structure.has_shape(tracking, :object(:tracking))
+  claim is_readable(tracking)
+
+  member_fits(tracking, "version")
+  member_fits(tracking, "revision_history")
+  required_is_there(tracking, :tracking, "version")
+  required_is_there(tracking, :tracking, "revision_history")
+  prove every item in tracking.items_of("revision_history") {
+    rules.revision_in(item) is not none
+  } by {
+    revision_is_readable(item)
+  }
+}
+
+proof fn all_are_read(items: [Value]) {
+  require every item in items { rules.revision_in(item) is not none }
+
+  spec revisions = items.filter_map(item => rules.revision_in(item))
+  claim revisions.size == items.size
+  claim items.filter_map(item => rules.label_in(item, "number"))
+    == revisions.map(revision => revision.number)
+
+  if items.size > 0 { all_are_read(items[..items.size - 1]) }
+}
+
+// Of the first `count` revisions, none is lower than one before it.
+spec fn rises(revisions: [Revision], count: Int) -> Bool {
+  every j in 0..min(count, revisions.size) {
+    every i in 0..j { not is_lower(revisions[j].number, revisions[i].number) }
+  }
+}
+
+// This major version is at most one more than the one before it, or 1 if it's the first.
+spec fn follows(sorted: [Label], at: Int) -> Bool {
+  0 <= at < sorted.size
+    and major_of(sorted[at]) <= if at == 0 { 1 } else { major_of(sorted[at - 1]) + 1 }
+}
+
+proof fn gaps_are_jumps(sorted: [Label]) {
+  require every j in 0..sorted.size {
+    every i in 0..j { major_of(sorted[i]) <= major_of(sorted[j]) }
+  }
+
+  claim rules.has_no_gap(sorted) == every at in 0..sorted.size { follows(sorted, at) }
+
+  if sorted.size > 0 { gaps_are_jumps(sorted[..sorted.size - 1]) }
+}
