@@ -3,7 +3,9 @@ must only panic explicitly
 import cli
 import io
 import ./findings { Finding }
+import ./located
 import ./report { Verdict }
+import ./rules
 import ./validate { TooLarge, validate }
 
 // Validates CSAF 2.0 security advisories. Exits with 0 if all are valid, with 1 if any is invalid,
@@ -28,9 +30,29 @@ fn main() -> u8 {
     json.decimal_sum,
   ]
 
+  // Given a command line that names files, it exits as `check_files` says of those.
+  claim after cli.read<Options>(_, _, _, _, _) returned given {
+    check_files(given.files) returned _
+  }
+
+  claim every check_files(_) returned code { result == code }
+
   options = cli.read<Options>("csaf-validate") catch e { return cli.report(e) }
+  check_files(options.files)
+}
+
+// Returns the exit code.
+fn check_files(files: [cli.FileOrDash]) -> u8 {
+  // It's 0 only if every file was checked, and found to be valid.
+  claim if result == 0 {
+    every file in files { check_file(file) returned :valid }
+  }
+
+  claim (result == 0)
+    == (check_file never failed and every check_file(_) returned verdict { verdict is :valid })
+
   var exit_code: u8 = 0
-  for file in options.files {
+  for file in files {
     verdict = check_file(file) catch e {
       return io.report(2, "csaf-validate: output was lost: {e}")
     }
@@ -43,6 +65,23 @@ fn main() -> u8 {
 
 // Fails only if the report can't be written.
 fn check_file(file: cli.FileOrDash) -> Verdict {
+  // A file is only valid if all of it was read, and it's JSON that keeps the rules.
+  claim if succeeds and result is :valid {
+    any io.Reader.read_all(_, _) returned contents {
+      located.parse(contents) returns document and rules.are_kept(document)
+    }
+  }
+
+  claim before io.reader_or_stdin(path) { path == file.path() }
+  claim before io.Reader.read_all(reader, _) {
+    any io.reader_or_stdin(_) returned opened { identical(opened, reader) }
+  }
+
+  // Once it's been validated, its findings alone decide the verdict.
+  claim if succeeds {
+    every validate(_) returned all { result == report.verdict(all) }
+  }
+
   found = validate(io.reader_or_stdin(file.path()).read_all()) catch e {
     match e {
       io.Error(reason) => Log.line("csaf-validate: {reason}")

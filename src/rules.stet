@@ -6,7 +6,20 @@ import ./instant
 import ./located { Document, Value }
 import ./places { holder, lister }
 import ./schema { Role, Status }
+import ./structure
 import ./version { Version }
+
+// No advisory that breaks one of these may pass.
+pub spec fn are_kept(document: Document) -> Bool {
+  structure.is_well_formed(document)
+    and not uses_undefined(document, :product_use, :product_definition)
+    and not defines_twice(document, :product_definition)
+    and not uses_undefined(document, :group_use, :group_definition)
+    and not defines_twice(document, :group_definition)
+    and not defines_in_a_circle(document)
+    and not contradicts_itself(document)
+    and not has_faulty_history(document)
+}
 
 pub spec fn is_id(document: Document, value: Value, role: Role) -> Bool {
   value.document == document and value.kind() is :string and match role {

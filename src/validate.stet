@@ -18,6 +18,9 @@ pub fn validate(file: [u8]) -> List<Finding> {
   // What can't be read never passes.
   claim if located.parse(file) fails { fails or has_error(result) }
   claim if located.parse(file) returns document { succeeds and judges(result, document) }
+  claim if located.parse(file) returns document {
+    succeeds and (has_error(result) or rules.are_kept(document))
+  }
 
   document = located.parse(file) catch e {
     :malformed(position, reason) = e else fail TooLarge {}
