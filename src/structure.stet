@@ -123,24 +123,25 @@ pub fn check(document: Document, edit found: List<Finding>) -> Advisory {
 
     slot = slots[id] else continue
     value = document.value(id)
-    check_value(value, slot, edit found)
-    fill_slots(value, slot, edit slots)
+    children = value.children()
+    check_value(value, children, slot, edit found)
+    fill_slots(value, children, slot, edit slots)
   }
 
   Advisory { document, slots }
 }
 
-fn check_value(value: Value, slot: Slot, edit found: List<Finding>) {
-  proved require slot_of(value) == slot
+fn check_value(value: Value, children: [Value], slot: Slot, edit found: List<Finding>) {
+  proved require children == value.children() and slot_of(value) == slot
   claim only_adds(old found, found)
   claim has_error(found) or fits_its_slot(value)
 
   if value.kind() != slot.kind() {
     found.push(fault(value, "must be {slot.kind().description}, not {value.kind().description}"))
   } else if slot.count is not :one {
-    check_array(value, slot.count, edit found)
+    check_array(value, children, slot.count, edit found)
   } else if slot.shape is :object(object) {
-    check_object(value, object, edit found)
+    check_object(value, children, object, edit found)
   } else if unmet_expectation(value, slot.shape) is some(expected) {
     found.push(fault(value, "must be {expected}, not {shown(value)}"))
   }
@@ -152,7 +153,8 @@ spec fn only_adds(earlier: [Finding], found: [Finding]) -> Bool {
 }
 
 // Fills in the slots of the value's children.
-fn fill_slots(value: Value, slot: Slot, edit slots: [Slot?]) {
+fn fill_slots(value: Value, children: [Value], slot: Slot, edit slots: [Slot?]) {
+  proved require children == value.children()
   proved require slot_of(value) == slot and slots.size == value.document.size()
   claim every id in 0..slots.size {
     slots[id]
@@ -163,7 +165,6 @@ fn fill_slots(value: Value, slot: Slot, edit slots: [Slot?]) {
       }
   }
 
-  children = value.children()
   for at, child in children {
     invariant every id in 0..slots.size {
       slots[id]
@@ -229,11 +230,10 @@ fn unmet_format(text: Str, format: Format) -> Text? {
   if format.accepts(text) { none } else { "{format.expected}" }
 }
 
-fn check_array(array: Value, count: Count, edit found: List<Finding>) {
+fn check_array(array: Value, items: [Value], count: Count, edit found: List<Finding>) {
   claim only_adds(old found, found)
-  claim has_error(found) or array.children().size >= count.min_items
+  claim has_error(found) or items.size >= count.min_items
 
-  items = array.children()
   if items.size < count.min_items {
     found.push(fault(array, "must have at least {count.min_items.with_noun("item", "items")}"))
   }
@@ -249,12 +249,11 @@ fn check_array(array: Value, count: Count, edit found: List<Finding>) {
   }
 }
 
-fn check_object(value: Value, object: Object, edit found: List<Finding>) {
-  proved require value.kind() is :object
+fn check_object(value: Value, children: [Value], object: Object, edit found: List<Finding>) {
+  proved require children == value.children() and value.kind() is :object
   claim only_adds(old found, found)
   claim has_error(found) or (has_required(value, object) and has_distinct_names(value))
 
-  children = value.children()
   names = children.map(child => child.name() else panic("an object's children have names"))
   check_names_differ(value, children, names, edit found)
   spec checked = found
