@@ -37,7 +37,6 @@ pub fn rank_nodes(edges: [Edge], node_count: Size) -> List<Size> {
 
   var search = Search(edges, node_count)
   for node in 0..node_count {
-    invariant search.edges == edges and search.marks.size == node_count and search.path.is_empty()
     invariant every earlier in 0..node { search.marks[earlier] is :ranked(_) }
 
     if search.marks[node] is :unseen { search.explore(node) }
@@ -131,15 +130,7 @@ fn Search.new(edges: [Edge], node_count: Size) -> Search {
   claim result.edges == edges and result.marks.size == node_count and result.path.is_empty()
 
   var outgoing = List.filled(node_count, List<Edge>())
-  for at, edge in edges {
-    invariant outgoing.size == node_count
-    invariant every i in 0..at { outgoing[edges[i].from].has(edges[i]) }
-    invariant every node in 0..node_count {
-      every each in outgoing[node] { each.from == node and edges.has(each) }
-    }
-
-    outgoing[edge.from].push(edge)
-  }
+  for edge in edges { outgoing[edge.from].push(edge) }
 
   Search { edges, outgoing, marks: List.filled(node_count, Mark.unseen) }
 }
@@ -151,8 +142,6 @@ fn Search.explore(edit self, root: Size) {
 
   @enter(root)
   while @starts.last() is some(start) {
-    invariant @continues(old self) and @marks[root] is not :unseen
-
     if @pending.last() is some(edge) and @marks[edge.from] is :on_path(at) and at >= start {
       @follow(edge)
     } else {
@@ -169,7 +158,8 @@ fn Search.follow(edit self, edge: Edge) {
 
   prove leads_to(@edges, edge.from, edge.to) by { one_step(@edges, edge) }
   prove leads_to(@edges, @path[@path.size - 1], edge.from)
-  prove every node in @path { leads_to(@edges, node, edge.from) }
+
+  // The whole path leads to its last node, and so by way of this edge to the edge's end.
   prove every node in @path { leads_to(@edges, node, edge.to) }
   match @marks[edge.to] {
     :unseen => @enter(edge.to)  // The edge stays pending until that node has been explored.
@@ -199,11 +189,7 @@ fn Search.merge_runs(edit self, at: Size) {
   claim self == Search { ..old self, starts: @starts }
   claim every start in @starts { start <= at }
 
-  while @starts.last() is some(start) and start > at {
-    invariant self == Search { ..old self, starts: @starts }
-
-    _ = @starts.pop()
-  }
+  while @starts.last() is some(start) and start > at { _ = @starts.pop() }
 }
 
 // The last run has no edges left to follow, so it's a whole component.
@@ -214,7 +200,6 @@ fn Search.rank_last_run(edit self) {
 
   start = @starts.pop() else never
   for at in start..@path.size {
-    invariant @marks.size == old @marks.size
     invariant every node in 0..@marks.size {
       @marks[node]
         == if start <= depth(old @marks, node) < at {
@@ -239,11 +224,7 @@ proof fn is_route(edges: [Edge], route: Route, start: Int, end: Int) {
   claim leads_to(edges, start, end)
 }
 
-proof fn no_steps(edges: [Edge], node: Int) {
-  claim leads_to(edges, node, node)
-
-  is_route(edges, Route { steps: [] }, node, node)
-}
+proof fn no_steps(edges: [Edge], node: Int) { claim leads_to(edges, node, node) }
 
 proof fn one_step(edges: [Edge], edge: Edge) {
   require edges.has(edge)

@@ -134,9 +134,6 @@ fn numbered(dependencies: [Dependency]) -> List<Edge> {
   count = dependencies.size
   ids = dependencies.map(each => each.product.text) + dependencies.map(each => each.part.text)
   numbers = repeats.first_positions(ids)
-  prove every i in 0..count {
-    ids[i] == dependencies[i].product.text and ids[count + i] == dependencies[i].part.text
-  }
 
   List.filled_by(count, at => Edge { from: numbers[at], to: numbers[count + at] })
 }

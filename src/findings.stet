@@ -81,8 +81,6 @@ pub proof fn reports_only(found: [Finding], check: Check) {
   claim every other: Check {
     reports(found, other) == (other == check and not found.is_empty())
   }
-
-  if not found.is_empty() { prove found[0].check == check }
 }
 
 pub proof fn reports_join(a: [Finding], b: [Finding], check: Check) {

@@ -68,7 +68,6 @@ fn check_tracking(tracking: Value) -> List<Finding> {
   numbers = items.filter_map(item => read_label(item, "number"))
   revisions = items.filter_map(item => read_revision(item))
   is_released = tracking.member("status")?.text() is some("final" | "interim")
-  prove revisions == items.filter_map(item => rules.revision_in(item))
   prove if is_readable(tracking) {
     revisions.size == items.size and numbers == revisions.map(revision => revision.number)
   } by {
@@ -101,7 +100,7 @@ fn check_history(
   var found = find_repeated(numbers) + check_revision_numbers(numbers, is_released)
   if is_released and current is some(label) { found += check_released_version(label) }
 
-  // Nor has one with two kinds of number.
+  // A history with two kinds of number has no order to check.
   mixed = find_mixed(current, numbers)
   if not mixed.is_empty() { return found + mixed }
   if revisions is some(all) { found += check_order(current, all) + find_gaps(numbers) }

@@ -102,9 +102,7 @@ fn Position.advance(edit self, bytes: [u8]) {
   require @line >= 1, @column >= 1, @line <= 1 << 60, @column <= 1 << 60
   claim 1 <= @line <= old @line + bytes.size and 1 <= @column <= old @column + bytes.size
 
-  for at, byte in bytes {
-    invariant 1 <= @line <= old @line + at and 1 <= @column <= old @column + at
-
+  for byte in bytes {
     if byte == '\n' {
       self = Position { line: @line + 1 }
     } else if byte is not 0x80..=0xBF {  // These bytes continue a character.
@@ -300,7 +298,6 @@ pub fn Value.children(self) -> List<Value> {
       children.has(child) == (child.is_child_of(self) and child.id < id)
     }
 
-    invariant are_in_order(children)
     decreases @document.entries.size - id
 
     children.push(@document.value(id))

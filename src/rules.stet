@@ -1,5 +1,6 @@
-// What it is for a document to break each of the rules in NOTES.md. These are only for claims, and
-// use none of the checks' code. They're about the JSON itself, by way of the standard's paths.
+// What it is for a document to break each of the rules in NOTES.md. These are only for claims.
+// They're about the JSON itself, by way of the standard's paths, and share no code with the checks
+// but the readers of JSON, versions and dates. Keep them apart, or one slip would change both.
 import ./cycles { Dependency }
 import ./history { Label, Revision }
 import ./instant

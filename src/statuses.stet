@@ -31,7 +31,6 @@ pub fn check(advisory: Advisory) -> List<Finding> {
   all_lists = advisory.all(:object(:product_status))
   var found = List<Finding>()
   for at, lists in all_lists {
-    invariant every finding in found { finding.check is :contradicting_status }
     invariant found.is_empty() == every done in 0..at { not has_conflict(all_lists[done]) }
 
     found += check_lists(lists)

@@ -48,8 +48,6 @@ pub fn Advisory.all(self, shape: Shape) -> List<Value> {
         == (value.document == @document and value.id < id and has_shape(value, shape))
     }
 
-    invariant located.are_in_order(values)
-
     if slot == Slot { shape } and @document.value(id).kind() == shape.kind() {
       values.push(@document.value(id))
     }
@@ -108,7 +106,6 @@ pub fn check(document: Document, edit found: List<Finding>) -> Advisory {
 
   // A value comes after its parent, which has filled in its slot by then.
   for id in 0..document.size() {
-    invariant slots.size == document.size()
     invariant every each in 0..slots.size {
       slots[each]
         == if document.value(each).parent() is some(parent) and parent.id >= id {
@@ -118,7 +115,7 @@ pub fn check(document: Document, edit found: List<Finding>) -> Advisory {
         }
     }
 
-    invariant if is_about_structure(old found) { is_about_structure(found) }
+    // Each value so far either fits its slot or has been reported.
     invariant has_error(found) or every done in 0..id { fits_its_slot(document.value(done)) }
 
     slot = slots[id] else continue
@@ -256,10 +253,7 @@ fn check_object(value: Value, children: [Value], object: Object, edit found: Lis
 
   names = children.map(child => child.name() else panic("an object's children have names"))
   check_names_differ(value, children, names, edit found)
-  spec checked = found
   for at, child in children {
-    invariant only_adds(checked, found)
-
     if object.member(names[at]) is none and not object.is_open() {
       message = "CSAF 2.0 has no {quoted(names[at])} here, so its contents aren't checked"
       found.push(Finding(:unknown_member, child, message))
@@ -297,11 +291,7 @@ fn check_required(value: Value, object: Object, names: [Str], edit found: List<F
   claim only_adds(old found, found)
   claim has_error(found) or has_required(value, object)
 
-  for at, member in object.members() {
-    invariant only_adds(old found, found)
-    invariant has_error(found)
-      or every done in object.members()[..at] { not done.is_required or names.has(done.name) }
-
+  for member in object.members() {
     if member.is_required and not names.has(member.name) {
       found.push(fault(value, "must have {quoted(member.name)}"))
     }

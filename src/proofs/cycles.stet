@@ -93,8 +93,6 @@ proof fn links_are_in_relationships(document: Document, relationships: [Value]) 
   } by {
     if link.part.value.parent() is some(relationship) {
       places.schema_agrees(relationship)
-      places.lookups_agree(relationship, "full_product_name")
-      relationship_states(relationship, link)
       prove relationships.has(relationship)
     }
   }

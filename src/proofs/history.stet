@@ -20,12 +20,6 @@ proof fn member_fits(object: Value, name: Str) {
   claim if object.member(name) is some(member) {
     structure.fits_its_slot(member) and member.parent() == object
   }
-
-  prove structure.fits_its_slot(object.document.value(object.id))
-
-  if object.member(name) is some(member) {
-    prove structure.fits_its_slot(object.document.value(member.id))
-  }
 }
 
 proof fn revision_is_readable(item: Value) {

@@ -61,7 +61,6 @@ proof fn conflicts_are_in_lists(document: located.Document, all_lists: [Value]) 
     if places.lister(a.product, a.status.name) is some(lists)
         and a.product.string() is some(first)
         and b.product.string() is some(second) {
-      prove places.lister(b.product, b.status.name) == lists
       places.schema_agrees(lists)
       places.lookups_agree(lists, a.status.name)
       places.lookups_agree(lists, b.status.name)
