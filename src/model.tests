@@ -285,3 +285,10 @@ pub fn Plan.expected_faults(self) -> List<Text> {
 
   faults
 }
+
+// A plan seldom has several flags for one vulnerability, so this makes one that has nothing else.
+pub fn Plan.with_only_flags(self) -> Plan {
+  remarks =
+    @vulnerabilities.flat_map(each => each.remarks).map(each => Remark { ..each, statement: :flag })
+  Plan { ..self, vulnerabilities: [Vulnerability { statuses: Map(), remarks }] }
+}

@@ -120,3 +120,55 @@ test "so are copies of the oddest values" {
 fn repeats_in(advisory: Str) -> Int {
   validate(advisory).count(finding => finding.message == "this item is already in the list")
 }
+
+// The members that the standard requires, by the name of the object or of the list that it's in.
+table required_in(name: Str) -> Str {
+  ""                          => "document"
+  "document"                  => "category csaf_version publisher title tracking"
+  "aggregate_severity"        => "text"
+  "tlp"                       => "label"
+  "notes"                     => "category text"
+  "publisher"                 => "category name namespace"
+  "references"                => "summary url"
+  "tracking"                  => "current_release_date id initial_release_date revision_history status version"
+  "generator"                 => "engine"
+  "engine"                    => "name"
+  "revision_history"          => "date number summary"
+  "branches"                  => "category name"
+  "product" or "full_product_name" or "full_product_names" => "name product_id"
+  "hashes"                    => "file_hashes filename"
+  "file_hashes"               => "algorithm value"
+  "x_generic_uris"            => "namespace uri"
+  "product_groups"            => "group_id product_ids"
+  "relationships"             => "category full_product_name product_reference relates_to_product_reference"
+  "cwe"                       => "id name"
+  "flags"                     => "label"
+  "ids"                       => "system_name text"
+  "involvements"              => "party status"
+  "remediations" or "threats" => "category details"
+  "restart_required"          => "category"
+  "scores"                    => "products"
+  "cvss_v2"                   => "version vectorString baseScore"
+  "cvss_v3"                   => "version vectorString baseScore baseSeverity"
+  else                        => ""
+}
+
+// The proofs take the schema's word for what's required. With no "tracking", say, an advisory would
+// have no history to be faulty.
+test "a member is missed just when the standard requires it" {
+  document = located.parse(complete)
+  tree = json.parse(complete).tree()
+  for id in 1..document.size() {
+    name = document.value(id).name() else continue
+    pointer = document.value(id).pointer()
+    path = pointer.split('/').list()[1..]
+    owner = path[..path.size - 1].last_where(step => step.to_int() is none) else ""
+    var changed = copy tree
+    expect changed.remove_at(path) is not none
+    is_missed = validate(changed.json()).any(finding => {
+      finding.check.is_error and finding.message.ends_with("must have \"{name}\"")
+    })
+
+    expect (pointer, is_missed) == (pointer, required_in(owner).words().has(name))
+  }
+}

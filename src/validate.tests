@@ -24,3 +24,8 @@ test "a whole advisory has just the findings that a plain model says, in their p
 ) {
   expect faults_and_causes_in(plan.written()).sorted() == plan.expected_faults().sorted()
 }
+
+test "so has one that's crowded with flags, by the plain model" (plan: Plan) {
+  flagged = plan.with_only_flags()
+  expect faults_and_causes_in(flagged.written()).sorted() == flagged.expected_faults().sorted()
+}
