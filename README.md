@@ -55,17 +55,43 @@ couldn't be checked or the command line is wrong.
 
 ## How far it's verified
 
-**Proved,** for any IDs, relationships and statuses that were collected from an advisory:
+The proofs start from the tree of values that the JSON reader returns, and end at the exit code.
+src/rules.stet states the rules, on the standard's paths in src/places.stet.
 
-- There's an error exactly when an ID is defined twice, or is used and not defined.
-- Every cycle of relationships gives an error. That nothing else does is only tested.
-- There's an error exactly when one vulnerability puts a product in two status groups.
+**Proved,** for files of any size and depth:
+
+- When files are named, the exit code is 0 only if each was read whole, is well formed, and breaks
+  none of the rules below. *Well formed* means that each value in the schema has its JSON type, no
+  list is empty, no object lacks a required member or repeats a name, and versions and dates parse.
+- An undefined product or group (6.1.1, 6.1.4), or one that's defined twice (6.1.2, 6.1.5), is
+  reported exactly when the file has one.
+- In a well-formed file, a cycle (6.1.3) is reported exactly when a product is defined in terms of
+  itself, and a contradiction (6.1.6) exactly when a vulnerability puts a product in two status
+  groups.
+- In a well-formed file, the revision history is faulted exactly when it's out of order, skips a
+  major version, repeats a number, mixes kinds of number, lists a pre-release, or disagrees with the
+  document's version or status. Numbers of any length are compared as whole numbers.
 - A file's verdict is "invalid" exactly when one of its findings is an error.
+- No input makes the command panic, except perhaps inside std's `json.normalize`, which compares the
+  items of lists that must be unique. That's only tested. Running out of memory or time isn't
+  covered.
 
-**Only tested:** reading the JSON, collecting those IDs, relationships and statuses, gathering the
-findings, all other checks, the report and the exit code. The product rules and the revision history
-are compared with plain models. The standard's own test files weren't available. Indexes and
-arithmetic that aren't proved safe are checked at run time.
+**Only tested:**
+
+- That the reader's tree says what the file's text does, and that it accepts just what's JSON. It's
+  compared with std/json.
+- Which texts are versions and dates, and what they stand for. The proofs use the same two parsers
+  as the checks.
+- The schema's table, such as which members are required. Only where it finds IDs, relationships,
+  statuses and the tracking section is proved. So "a valid advisory passes" is proved only in that
+  the tests above raise no false alarm.
+- All the other checks, each finding's place and wording, which of the history's tests is named,
+  and the report. Plain models check the number and places of the findings about products, groups,
+  statuses, remediations, flags, scores and the history.
+- Which of 1 and 2 is the exit code of a run that doesn't pass.
+
+The standard's own test files weren't available, so the rules and paths are as the author knew them.
+The proofs assume the claims of Stet's libraries.
 
 A million products, or branches a million deep, take under 4 seconds (files of 50 to 180 MB), and
 10 to 22 times the file's size in memory.
