@@ -37,6 +37,8 @@ pub fn rank_nodes(edges: [Edge], node_count: Size) -> List<Size> {
 
   var search = Search(edges, node_count)
   for node in 0..node_count {
+    // Between searches, every node that has been seen is ranked.
+    invariant search.edges == edges and search.marks.size == node_count and search.path.is_empty()
     invariant every earlier in 0..node { search.marks[earlier] is :ranked(_) }
 
     if search.marks[node] is :unseen { search.explore(node) }
