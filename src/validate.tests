@@ -29,3 +29,10 @@ test "so has one that's crowded with flags, by the plain model" (plan: Plan) {
   flagged = plan.with_only_flags()
   expect faults_and_causes_in(flagged.written()).sorted() == flagged.expected_faults().sorted()
 }
+
+test "a letter that was saved in Latin-1 is reported where it is" {
+  (before, after) = complete.cut_text(`"Ann"`)
+  found = validate(concat([before, `"J`, [0xFC], `rgen"`, try after]))
+  expect found.map(finding => "{finding.place.position} {finding.message}")
+    == ["4:20 the file must be JSON in UTF-8"]
+}
