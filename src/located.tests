@@ -73,3 +73,42 @@ test "every run of up to six tokens is read as std/json reads it, or refused as 
     }
   }
 }
+
+// A byte that continues no character, one that starts none, a character that's cut short, one
+// that's longer than it need be, and half a surrogate pair.
+const not_utf8: List<List<u8>> = [[0xA9], [0xFC], [0xE2, 0x82], [0xC0, 0xAF], [0xED, 0xA0, 0x80]]
+
+test "bytes that no JSON has are located, wherever they're put" (sample: json.Sample, cut: Size) {
+  source = json.pretty(sample.tree().json())
+  before = source.first_bytes(cut % (source.size + 1))
+  after = source[before.size..]
+  for mark in ["", "\u{FEFF}"] {
+    for stray in not_utf8 {
+      expect fault_position(concat([mark, before, stray, after])) == position_after(before)
+    }
+
+    // If a control character leaves half a number or a word, that's what is blamed.
+    expect fault_position(concat([mark, before, "\u{1B}", after]))
+      == position_after(without_half_literal(before, after))
+  }
+}
+
+fn fault_position(file: [u8]) -> Position? {
+  _ = parse(file) catch e {
+    return if e is :malformed(position, _) { position } else { none }
+  }
+
+  none
+}
+
+fn position_after(text: Str) -> Position {
+  lines = text.split('\n').list()
+  Position { line: lines.size, column: lines[lines.size - 1].char_count() + 1 }
+}
+
+// In indented JSON, a literal ends its line, where a string would have a quote still to come.
+fn without_half_literal(before: Str, after: Str) -> Str {
+  if after.cut('\n').0.has('"') { return before }
+  rest = before.trim_end_chars(literal_bytes)
+  if fault_position(before[rest.size..]) is none { before } else { rest }
+}
