@@ -90,8 +90,11 @@ fn check_syntax(file: [u8]) {
   options = json.Options { max_depth: 1, keep_deeper_raw: true, allow_duplicates: true }
   _ = json.parse_with(file, options) catch e {
     if e.cause is :too_large { fail ParseError.too_large }
+
+    // std/json gives no offset for a byte that isn't UTF-8, or for a fault of the whole file.
+    offset = e.offset else file.find_invalid_utf8() else 0
     var position = Position {}
-    position.advance(without_mark(file.first_items(e.offset else 0)))
+    position.advance(without_mark(file.first_items(offset)))
     fail ParseError.malformed(position, "{e.reason}")
   }
 }
