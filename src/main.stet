@@ -30,6 +30,11 @@ fn main() -> u8 {
     json.decimal_sum,
   ]
 
+  // No input is read past the limit in NOTES.md, and none that's within it is cut off.
+  claim before io.Reader.read_all(_, max_bytes) { max_bytes + 1 == 1 << 30 }
+  claim never uses files except [io.reader_or_stdin, io.Reader.read_all]
+  claim never uses Stdin except [io.reader_or_stdin, io.Reader.read_all]
+
   // Given a command line that names files, it exits as `check_files` says of those.
   claim after cli.read<Options>(_, _, _, _, _) returned given {
     check_files(given.files) returned _
