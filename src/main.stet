@@ -2,6 +2,7 @@ must only panic explicitly
 
 import cli
 import io
+import json
 import ./findings { Finding }
 import ./located
 import ./report { Verdict }
@@ -87,10 +88,11 @@ fn check_file(file: cli.FileOrDash) -> Verdict {
     every validate(_) returned all { result == report.verdict(all) }
   }
 
-  found = validate(io.reader_or_stdin(file.path()).read_all()) catch e {
+  found = validate(io.reader_or_stdin(file.path()).read_all(json.max_size)) catch e {
     match e {
+      io.Error(io.Error { reason: :too_large, .. }) | TooLarge(_) =>
+        Log.line("csaf-validate: {file}: can't check a file of 1 GiB or more")
       io.Error(reason) => Log.line("csaf-validate: {reason}")
-      TooLarge(_) => Log.line("csaf-validate: {file}: can't check a file of 1 GiB or more")
     }
 
     return :unchecked
