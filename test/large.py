@@ -1,5 +1,8 @@
 #!/usr/bin/env python3
-"""Runs the built program, $PROGRAM, on advisories that are very wide, deep or full of faults."""
+"""Runs the built program, $PROGRAM, on advisories that are very wide, deep or full of faults.
+
+Each has to get the right verdict, in a time that's in proportion to its size.
+"""
 import json
 import os
 import resource
@@ -39,7 +42,7 @@ def processor_time():
     return usage.ru_utime + usage.ru_stime
 
 
-def check(name, text, errors):
+def measure(name, text, errors):
     """Returns the processor time that it took for each byte of the file."""
     with open(name, "w") as file:
         file.write(text)
@@ -51,9 +54,15 @@ def check(name, text, errors):
     return (processor_time() - start) / len(text)
 
 
+def check(name, text, errors):
+    ratio = measure(name, text, errors) / plain_pace
+    assert ratio < 25, f"{name} took {ratio:.0f} times as long for each byte as a plain advisory"
+
+
 ids = [f"P-{n}" for n in range(COUNT)]
 flat = {"full_product_names": [product(id) for id in ids]}
-plain_pace = check("wide", advisory(flat, known_affected=ids, last_affected=ids, recommended=ids), 0)
+wide = advisory(flat, known_affected=ids, last_affected=ids, recommended=ids)
+plain_pace = measure("wide", wide, 0)
 check("contradictory", advisory(flat, known_affected=ids, fixed=ids), COUNT)
 
 # Each product is installed on the next, and the last on the base or on the first.
@@ -77,20 +86,41 @@ for name, category, errors in [("deep", "legacy", 0), ("deep-faults", "other", C
     check(name, advisory({"branches": ["HERE"]}, fixed=["deep"]).replace('"HERE"', nested), errors)
 
 
-def check_pace(name, text, errors):
-    ratio = check(name, text, errors) / plain_pace
-    assert ratio < 25, f"{name} took {ratio:.0f} times as long for each byte as a plain advisory"
+def statements(references):
+    """A vulnerability that makes each kind of statement about each of the references."""
+    # A flag's date keeps it from being a copy of another.
+    dated = [{**each, "date": f"{DATE[:-1]}.{n}Z"} for n, each in enumerate(references)]
+    return {
+        "flags": [{"label": "component_not_present", **each} for each in dated],
+        "remediations": [{"category": "workaround", "details": "d", **each} for each in references],
+        "threats": [{"category": "impact", "details": "d", **each} for each in references],
+    }
 
 
-def group(id, products):
-    return {"group_id": id, "product_ids": products}
+def groups(*names):
+    return {"group_ids": names}
 
 
-def flag(**references):
-    return {"label": "component_not_present", **references}
+# A group is the one way for a few bytes to stand for many products. So name large groups many
+# times, in many vulnerabilities or in one, beside each kind of reference that they may clash with.
+half, uses = COUNT // 2, COUNT // 20
+members = {"low": ids[:half], "high": ids[half:], "touching": ids[half - 1 :]}
+members |= {f"slice-{n}": ids[half + n :: 5] for n in range(5)}
+tree = {**flat, "product_groups": [{"group_id": g, "product_ids": p} for g, p in members.items()]}
+for name, second, clashes in [
+    ("apart", lambda n: groups("high"), 0),
+    ("sliced", lambda n: groups(*(f"slice-{at}" for at in range(5))), 0),
+    ("touching", lambda n: groups("touching"), 1),
+    ("same", lambda n: groups("low"), 1),
+    ("outside", lambda n: {"product_ids": [ids[half + n]]}, 0),
+    ("inside", lambda n: {"product_ids": [ids[n]]}, 1),
+]:
+    spread = [statements([second(n), groups("low")]) for n in range(uses)]
+    check(f"groups-{name}", advisory(tree, spread), clashes * uses)
 
+check("groups-crowded", advisory(tree, [statements([groups("low")] * uses)]), uses - 1)
 
-half = COUNT // 2
-halves = {**flat, "product_groups": [group("A", ids[:half]), group("B", ids[half:])]}
-both_flagged = {"flags": [flag(group_ids=["A"]), flag(group_ids=["B"])]}
-check_pace("flagged-groups", advisory(halves, [both_flagged] * (COUNT // 20)), 0)
+# Here one vulnerability also names every product by itself, so that no two are treated alike.
+singly = statements([{"product_ids": ids[:half]}, {"product_ids": ids[half:]}])
+by_group = statements([groups("low"), groups("high")])
+check("groups-singly", advisory(tree, [singly] + [by_group] * uses), 0)
