@@ -292,3 +292,12 @@ pub fn Plan.with_only_flags(self) -> Plan {
     @vulnerabilities.flat_map(each => each.remarks).map(each => Remark { ..each, statement: :flag })
   Plan { ..self, vulnerabilities: [Vulnerability { statuses: Map(), remarks }] }
 }
+
+// Keeps the first vulnerability, and follows it with a copy whose remarks are backwards.
+pub fn Plan.with_echo(self) -> Plan {
+  first = @vulnerabilities.first() else return self
+  Plan {
+    ..self,
+    vulnerabilities: [first, Vulnerability { ..first, remarks: first.remarks.reversed() }],
+  }
+}

@@ -2,6 +2,7 @@
 import ./cycles
 import ./definitions
 import ./findings { Finding, Place, has_error, reports, reports_history }
+import ./flags
 import ./history
 import ./identification
 import ./located { Document }
@@ -59,6 +60,7 @@ fn check(document: Document) -> List<Finding> {
   found += statuses.check(advisory)
   found += history.check(advisory)
   found += vulnerabilities.check(advisory)
+  found += flags.check(advisory)
   found += identification.check(advisory)
   found += translation.check(advisory)
   prove if has_error(structural) { has_error(found) }

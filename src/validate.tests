@@ -36,3 +36,8 @@ test "a letter that was saved in Latin-1 is reported where it is" {
   expect found.map(finding => "{finding.place.position} {finding.message}")
     == ["4:20 the file must be JSON in UTF-8"]
 }
+
+test "one vulnerability's flags count for nothing in the next, by the plain model" (plan: Plan) {
+  flagged = plan.with_only_flags().with_echo()
+  expect faults_and_causes_in(flagged.written()).sorted() == flagged.expected_faults().sorted()
+}

@@ -1,38 +1,26 @@
 // What a vulnerability says has to name its products, and can't be said twice.
 import ./findings { Check, Finding, quoted }
 import ./instant
-import ./located { Id, String, Value }
+import ./located { Id, Value }
 import ./repeats
 import ./structure { Advisory }
 
 pub fn check(advisory: Advisory) -> List<Finding> {
   claim every finding in result {
-    finding.check is :repeated_cve | :repeated_score | :repeated_flag | :repeated_involvement
+    finding.check is :repeated_cve | :repeated_score | :repeated_involvement
       or finding.check is :remediation_without_product | :flag_without_product
   }
 
   vulnerabilities = advisory.all(:object(:vulnerability))
-  groups = products_by_group(advisory)
   var found = find_repeated_cves(vulnerabilities)
   for vulnerability in vulnerabilities {
     found += find_repeated_scores(vulnerability)
-    found += find_repeated_flags(vulnerability, groups)
     found += find_repeated_involvements(vulnerability)
   }
 
   found
     + find_without_products(advisory.all(:object(:remediation)), :remediation_without_product)
     + find_without_products(advisory.all(:object(:flag)), :flag_without_product)
-}
-
-fn products_by_group(advisory: Advisory) -> Map<Text, List<String>> {
-  var groups = Map<Text, List<String>>()
-  for group in advisory.all(:object(:product_group)) {
-    id = group.member("group_id")?.text() else continue
-    groups[id] = group.strings_of("product_ids")
-  }
-
-  groups
 }
 
 fn find_without_products(statements: [Value], check: Check) -> List<Finding> {
@@ -71,13 +59,13 @@ fn find_repeated_involvements(vulnerability: Value) -> List<Finding> {
   })
 }
 
-// For each product, the first score or flag that covers it, and the reference by which it does.
+// For each product, the first score that covers it, and the reference by which it does.
 type Coverage { first: Map<Text, (Id, Value)> = Map() }
 
-// If another statement covers the product already, returns that one's reference.
-fn Coverage.add(edit self, product: Str, statement: Value, take reference: Value) -> Value? {
-  (first_statement, first_reference) = @first.get_or_insert(product, (statement.id, reference))
-  if first_statement == statement.id { none } else { first_reference }
+// If another score covers the product already, returns that one's reference.
+fn Coverage.add(edit self, product: Str, score: Value, take reference: Value) -> Value? {
+  (first_score, first_reference) = @first.get_or_insert(product, (score.id, reference))
+  if first_score == score.id { none } else { first_reference }
 }
 
 fn find_repeated_scores(vulnerability: Value) -> List<Finding> {
@@ -97,46 +85,4 @@ fn find_repeated_scores(vulnerability: Value) -> List<Finding> {
   }
 
   found
-}
-
-// Every label that CSAF 2.0 gives a flag is a VEX justification, and a product may have only one.
-fn find_repeated_flags(vulnerability: Value, groups: Map<Text, List<String>>) -> List<Finding> {
-  claim every finding in result { finding.check is :repeated_flag }
-
-  flags = vulnerability.items_of("flags")
-  if flags.size < 2 { return [] }  // This saves going through a large group for nothing.
-
-  var found = List<Finding>(), coverage = Coverage {}
-  for flag in flags {
-    for product in flag.strings_of("product_ids") {
-      if add_flag(edit coverage, flag, product.value, [product]) is some(f) { found.push(f) }
-    }
-
-    for group in flag.strings_of("group_ids") {
-      products = groups.get(group.text) else continue  // An undefined group has its own finding.
-      if add_flag(edit coverage, flag, group.value, products) is some(f) { found.push(f) }
-    }
-  }
-
-  found
-}
-
-// A reference gets one finding, however many of its products have been flagged before.
-fn add_flag(
-  edit coverage: Coverage,
-  flag: Value,
-  take reference: Value,
-  products: [String],
-) -> Finding? {
-  claim if result is some(made) { made.check is :repeated_flag }
-
-  var finding: Finding? = none
-  for product in products {
-    if coverage.add(product.text, flag, reference) is some(earlier) and finding is none {
-      message = "product {quoted(product.text)} has more than one flag"
-      finding = Finding(:repeated_flag, reference, message, earlier)
-    }
-  }
-
-  finding
 }
