@@ -43,6 +43,11 @@ fn main() -> u8 {
 
   claim every check_files(_) returned code { result == code }
 
+  // It always reads the command line, and exits as std/cli says of one that's wrong.
+  claim cli.read<Options>(_, _, _, _, _) called
+  claim after cli.read<Options>(_, _, _, _, _) failed { cli.report(_) returned _ }
+  claim every cli.report(_) returned code { result == code }
+
   options = cli.read<Options>("csaf-validate") catch e { return cli.report(e) }
   check_files(options.files)
 }
@@ -83,7 +88,10 @@ fn check_file(file: cli.FileOrDash) -> Verdict {
     any io.reader_or_stdin(_) returned opened { identical(opened, reader) }
   }
 
-  // Once it's been validated, its findings alone decide the verdict.
+  // Whatever was read is validated, and its findings alone decide the verdict.
+  claim io.reader_or_stdin(_) called
+  claim after io.reader_or_stdin(_) returned _ { io.Reader.read_all(_, _) called }
+  claim after io.Reader.read_all(_, _) returned contents { validate(contents) called }
   claim if succeeds {
     every validate(_) returned all { result == report.verdict(all) }
   }
