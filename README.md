@@ -25,7 +25,8 @@ Findings are in the file's order. Each has a line and column, the standard's tes
 JSON Pointer, and `see` points to the value that it conflicts with. `-` names standard input.
 
 The exit code is 0 if every file is valid, even with warnings, 1 if any is invalid, and 2 if any
-couldn't be checked or the command line is wrong.
+couldn't be checked or the command line is wrong. `--help` checks nothing, even if files are named,
+and exits with 0.
 
 ## What it checks
 
@@ -56,13 +57,15 @@ couldn't be checked or the command line is wrong.
 ## How far it's verified
 
 The proofs start from the tree of values that the JSON reader returns, and end at the exit code.
-src/rules.stet states the rules, on the standard's paths in src/places.stet.
+src/rules.stet states the rules, on the standard's paths in src/places.stet. What's under
+a member that CSAF doesn't define, such as a misspelled status, is outside every rule.
 
 **Proved,** for files of any size and depth:
 
-- When files are named, the exit code is 0 only if each was read whole, is well formed, and breaks
-  none of the rules below. *Well formed* means that each value in the schema has its JSON type, no
-  list is empty, no object lacks a required member or repeats a name, and versions and dates parse.
+- Apart from `--help`, the exit code is 0 only if each file was read whole, is well formed, and
+  breaks none of the rules below. *Well formed* means that each value in the schema has its JSON
+  type, no list is empty, no object lacks a required member or repeats a name, and versions and
+  dates parse.
 - An undefined product or group (6.1.1, 6.1.4), or one that's defined twice (6.1.2, 6.1.5), is
   reported exactly when the file has one.
 - In a well-formed file, a cycle (6.1.3) is reported exactly when a product is defined in terms of
@@ -71,7 +74,8 @@ src/rules.stet states the rules, on the standard's paths in src/places.stet.
 - In a well-formed file, the revision history is faulted exactly when it's out of order, skips a
   major version, repeats a number, mixes kinds of number, lists a pre-release, or disagrees with the
   document's version or status. Numbers of any length are compared as whole numbers.
-- A file's verdict is "invalid" exactly when one of its findings is an error.
+- Each file that can be read is validated, and is "invalid" exactly when a finding is an error.
+- No more than 1 GiB of a file is read.
 - No input makes the command panic, except perhaps inside std's `json.normalize`, which compares the
   items of lists that must be unique. That's only tested. Running out of memory or time isn't
   covered.
@@ -89,9 +93,12 @@ src/rules.stet states the rules, on the standard's paths in src/places.stet.
   and the report. Plain models check the number and places of the findings about products, groups,
   statuses, remediations, flags, scores and the history.
 - Which of 1 and 2 is the exit code of a run that doesn't pass.
+- That large advisories take time in proportion to their size. One kind doesn't: if many
+  vulnerabilities flag large groups whose products other flags single out, each takes about a
+  millisecond for every million products.
 
 The standard's own test files weren't available, so the rules and paths are as the author knew them.
 The proofs assume the claims of Stet's libraries.
 
 A million products, or branches a million deep, take under 4 seconds (files of 50 to 180 MB), and
-10 to 22 times the file's size in memory.
+10 to 22 times the file's size in memory. A file that's mostly one-digit numbers takes 55 times.
