@@ -94,11 +94,11 @@ a member that CSAF doesn't define, such as a misspelled status, is outside every
   statuses, remediations, flags, scores and the history.
 - Which of 1 and 2 is the exit code of a run that doesn't pass.
 - That large advisories take time in proportion to their size. One kind doesn't: if many
-  vulnerabilities flag large groups whose products other flags single out, each takes about a
-  millisecond for every million products.
+  vulnerabilities flag large groups whose products other flags tell apart, each takes about 2
+  milliseconds for every million products.
 
 The standard's own test files weren't available, so the rules and paths are as the author knew them.
 The proofs assume the claims of Stet's libraries.
 
-A million products, or branches a million deep, take under 4 seconds (files of 50 to 180 MB), and
+A million products, or branches a million deep, take under 5 seconds (files of 50 to 180 MB), and
 10 to 22 times the file's size in memory. A file that's mostly one-digit numbers takes 55 times.
