@@ -1,24 +1,16 @@
 # Notes
 
 ## Open questions about the spec
-- **Should a member that CSAF doesn't define fail an advisory?** CSAF's schema allows one, so it's
-  only a warning. But a misspelled `known_afected` hides its products from every check, so a team
-  may want to treat warnings as errors.
-- **Should an object that repeats a name fail?** JSON only advises against it. It's an error here,
-  since readers disagree about which value counts, and could see different statuses.
-- **Should the forms that README.md leaves out be checked?** These pass, and a stricter validator may
-  refuse them once they're published: a `vectorString` of `hello`, a score of 9.8 that's called
-  `LOW`, the CPE `cpe:2.3:`, the package URL `pkg:maven/@1.3.4` and the URI `https://[x:y/`.
-- **Should near misses fail?** These pass, so that no valid advisory is refused: a version named
-  `4.2 (all versions)` or `4.2 and earlier.`, one file's hashes by `sha256` and `SHA256`, revisions
-  `1.1.0+a` and `1.1.0+b`, and two involvements of one party with no dates.
-- **Should a flag count as a status?** A product may be `known_affected` and flagged
-  `component_not_present` for one vulnerability, since SPEC.md compares only the status lists.
+- **Should a `baseSeverity` in a CVSS 2.0 score be checked?** It isn't here. That version defines
+  none, and some publishers add one on another scale, where 10 is `HIGH`.
+- **Should `--strict` catch a misspelled optional member of a CVSS object?** It doesn't, since those
+  objects may have any other members, with no warning.
 - The text of the standard wasn't at hand. The schema and the test numbers are from memory.
 
 ## Rules that must always hold
-1. A valid advisory passes. A product may have several statuses of one group, may be recommended
-   whatever else it is, and may have different statuses for different vulnerabilities.
+1. Without `--strict`, a valid advisory passes, whatever warnings it gets. A product may have several
+   statuses of one group, may be recommended whatever else it is, and may have different statuses
+   for different vulnerabilities.
 2. No advisory passes that puts a product in two status groups for one vulnerability.
 3. No advisory passes that uses a product without defining it, or defines one twice, however deep
    the definition is.
@@ -26,8 +18,37 @@
 5. No advisory passes whose revision history is out of order, has a gap, or disagrees with its
    version.
 6. The exit code is 0 only if every file was read and has no error. No input crashes the command.
+7. With `--strict`, the exit code is 0 only if every file was checked and has no finding at all.
+8. No advisory passes with a CPE, package URL, vector or severity that breaks the rules below.
 
 ## Other rules
+- Under `--strict`, a warning is printed and counted as an error, with the same message.
+- A whole CPE has one of two forms, with ASCII letters only:
+  - `cpe:2.3:`, then `a`, `h`, `o`, `*` or `-`, then exactly ten fields, each after a colon. A field
+    is `*`, or a body that may have one `*` or a run of `?` at each end. A body is one or more
+    letters, digits, `-`, `.`, `_`, or other ASCII punctuation marks each escaped by a backslash.
+    The sixth field instead is `*`, `-`, or two or three letters, optionally followed by `-` and two
+    letters or three digits.
+  - `cpe:/` and an optional `a`, `h` or `o`, all in either case, then up to six fields, each a colon
+    and zero or more letters, digits or `._-~%`.
+- A package URL has a name. When what's between its type and any `?` or `#` is cut at the slashes,
+  the last piece that isn't empty exists, and doesn't begin with `@`.
+- A vector is `NAME:value` metrics joined by `/`, in any order, with every base metric and none
+  twice. Case counts. For version 3.0 or 3.1 it begins with `CVSS:`, that same version, and `/`.
+
+  | Version | Base | Optional |
+  |-|-|-|
+  | 3.0, 3.1 | AV:N,A,L,P AC:L,H PR:N,L,H UI:N,R S:U,C C/I/A:N,L,H | E:U,P,F,H RL:O,T,W,U RC:U,R,C CR/IR/AR:L,M,H, and each base metric with M before its name. These may also be X. |
+  | 2.0 | AV:N,A,L AC:L,M,H Au:M,S,N C/I/A:N,P,C | E:U,POC,F,H RL:OF,TF,W,U RC:UC,UR,C CDP:N,L,LM,MH,H TD:N,L,M,H CR/IR/AR:L,M,H. These may also be ND. |
+- A CVSS 3 `baseSeverity` is NONE for a `baseScore` of 0, else LOW below 4, MEDIUM below 7, HIGH
+  below 9, and CRITICAL from 9. The score counts as it's written, with no rounding.
+- The check of a vector or a severity is skipped if a member that it reads is missing, is given
+  twice or has another fault in its structure.
+- A name that's repeated in an object is an error, also where the two differ only in half a
+  surrogate pair.
+- Near misses pass: a version named `4.2 (all versions)` or `4.2 and earlier.`, one file's hashes by
+  `sha256` and `SHA256`, and the URI `https://[x:y/`.
+- A flag isn't a status, so a `known_affected` product may be flagged `component_not_present`.
 - IDs are compared exactly, once JSON's escapes are decoded. Case and whitespace count. An ID with
   half a surrogate pair is an error, and elsewhere a half reads as U+FFFD. Products and groups may
   have the same ID.
