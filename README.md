@@ -28,6 +28,10 @@ The exit code is 0 if every file is valid, even with warnings, 1 if any is inval
 couldn't be checked or the command line is wrong. `--help` checks nothing, even if files are named,
 and exits with 0.
 
+A member that CSAF doesn't define is only a warning, since the standard allows one. But a misspelled
+status hides its products from every check, so run with `--strict` before you publish. It makes every
+warning an error.
+
 ## What it checks
 
 | Area | Tests | |

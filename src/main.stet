@@ -12,12 +12,13 @@ import ./validate { TooLarge, validate }
 // Validates CSAF 2.0 security advisories. Exits with 0 if all are valid, with 1 if any is invalid,
 // and with 2 if any couldn't be checked. Profiles and CVSS calculations aren't checked.
 data Options {
-  files: Files,  // an advisory in JSON, or - for standard input
+  files: Files,     // an advisory in JSON, or - for standard input
+  is_strict: Bool,  // treat every warning as an error
 }
 
 type Files = List<cli.FileOrDash> where it.size > 0
 
-Options is cli.Cli { files as "FILE" }
+Options is cli.Cli { files as "FILE", is_strict as "--strict" }
 
 fn main() -> u8 {
   // No input crashes the command. The exceptions are all parts of `json.normalize`, which std
@@ -38,10 +39,10 @@ fn main() -> u8 {
 
   // Given a command line that names files, it exits as `check_files` says of those.
   claim after cli.read<Options>(_, _, _, _, _) returned given {
-    check_files(given.files) returned _
+    check_files(given.files, given.is_strict) returned _
   }
 
-  claim every check_files(_) returned code { result == code }
+  claim every check_files(_, _) returned code { result == code }
 
   // It always reads the command line, and exits as std/cli says of one that's wrong.
   claim cli.read<Options>(_, _, _, _, _) called
@@ -49,22 +50,25 @@ fn main() -> u8 {
   claim every cli.report(_) returned code { result == code }
 
   options = cli.read<Options>("csaf-validate") catch e { return cli.report(e) }
-  check_files(options.files)
+  check_files(options.files, options.is_strict)
 }
 
 // Returns the exit code.
-fn check_files(files: [cli.FileOrDash]) -> u8 {
+fn check_files(files: [cli.FileOrDash], is_strict: Bool) -> u8 {
   // It's 0 only if every file was checked, and found to be valid.
   claim if result == 0 {
-    every file in files { check_file(file) returned :valid }
+    every file in files { check_file(file, is_strict) returned :valid }
   }
 
   claim (result == 0)
-    == (check_file never failed and every check_file(_) returned verdict { verdict is :valid })
+    == (check_file never failed and every check_file(_, _) returned verdict { verdict is :valid })
+
+  // No file is judged more strictly than was asked, or less.
+  claim before check_file(_, strictly) { strictly == is_strict }
 
   var exit_code: u8 = 0
   for file in files {
-    verdict = check_file(file) catch e {
+    verdict = check_file(file, is_strict) catch e {
       return io.report(2, "csaf-validate: output was lost: {e}")
     }
 
@@ -75,12 +79,17 @@ fn check_files(files: [cli.FileOrDash]) -> u8 {
 }
 
 // Fails only if the report can't be written.
-fn check_file(file: cli.FileOrDash) -> Verdict {
+fn check_file(file: cli.FileOrDash, is_strict: Bool) -> Verdict {
   // A file is only valid if all of it was read, and it's JSON that keeps the rules.
   claim if succeeds and result is :valid {
     any io.Reader.read_all(_, _) returned contents {
       located.parse(contents) returns document and rules.are_kept(document)
     }
+  }
+
+  // Under --strict, it's only valid if it has no finding at all.
+  claim if succeeds and result is :valid and is_strict {
+    any validate(_) returned all { all.is_empty() }
   }
 
   claim before io.reader_or_stdin(path) { path == file.path() }
@@ -93,7 +102,7 @@ fn check_file(file: cli.FileOrDash) -> Verdict {
   claim after io.reader_or_stdin(_) returned _ { io.Reader.read_all(_, _) called }
   claim after io.Reader.read_all(_, _) returned contents { validate(contents) called }
   claim if succeeds {
-    every validate(_) returned all { result == report.verdict(all) }
+    every validate(_) returned all { result == report.verdict(all, is_strict) }
   }
 
   found = validate(io.reader_or_stdin(file.path()).read_all(json.max_size)) catch e {
@@ -106,13 +115,13 @@ fn check_file(file: cli.FileOrDash) -> Verdict {
     return :unchecked
   }
 
-  print_report(if file.path() is none { "<stdin>" } else { file.text() }, found)
-  report.verdict(found)
+  print_report(if file.path() is none { "<stdin>" } else { file.text() }, found, is_strict)
+  report.verdict(found, is_strict)
 }
 
-fn print_report(file_name: Str, found: [Finding]) {
+fn print_report(file_name: Str, found: [Finding], is_strict: Bool) {
   io.with_stdout(add => {
-    for finding in found { add(report.describe(file_name, finding)) }
-    add(report.summary(file_name, found))
+    for finding in found { add(report.describe(file_name, finding, is_strict)) }
+    add(report.summary(file_name, found, is_strict))
   })
 }

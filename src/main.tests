@@ -1,5 +1,6 @@
 // These tests run the real main on a simulated machine.
-import server/scenarios { CommandResult, run_command }
+import server/scenarios { CommandResult, run_command, write_file }
+import ./samples { laid_out }
 
 const valid: Str = embed "../examples/valid.json"
 const faulty: Str = embed "../examples/faulty.json"
@@ -65,5 +66,42 @@ test "a warning doesn't fail an advisory, and can't forge a line or an escape" w
     expect run.exit_code == 0
     expect run.stdout.lines().size == 3 and run.stdout.ends_with("<stdin>: valid, 1 warning\n")
     expect not run.stdout.chars.any(c => c != '\n' and c.is_unsafe_to_print())
+  })
+}
+
+fn about_gateway(vulnerabilities: [Text]) -> Text {
+  laid_out([`{"name": "Gateway 1.0", "product_id": "GW"}`], vulnerabilities)
+}
+
+test "a misspelled member is a warning, and under --strict an error" with scenarios {
+  typo = about_gateway([`{"product_status": {"known_afected": ["GW"], "fixed": ["GW"]}}`])
+  finding = """
+    CSAF 2.0 has no "known_afected" here, so its contents aren't checked [schema]
+      at /vulnerabilities/0/product_status/known_afected
+    """
+
+  with_tool(() => {
+    write_file("typo", typo)
+    expect run_command("-", input: typo)
+      == CommandResult { stdout: "<stdin>:6:38: warning: {finding}\n<stdin>: valid, 1 warning\n" }
+    expect run_command("--strict typo good") == CommandResult {
+      exit_code: 1,
+      stdout: "typo:6:38: error: {finding}\ntypo: invalid, 1 error\ngood: valid\n",
+    }
+
+    expect run_command("good typo --strict").exit_code == 1
+  })
+}
+
+test "--strict counts warnings with the errors, and changes nothing else" with scenarios {
+  with_tool(() => {
+    report = run_command("-", input: faulty).stdout
+      .replace("warning:", "error:")
+      .replace("2 errors, 1 warning", "3 errors")
+    expect run_command("--strict -", input: faulty)
+      == CommandResult { exit_code: 1, stdout: report }
+    files = each("good", "cut good", "good lost", "")
+    expect run_command("--strict {files}".trim()) == run_command(files)
+    expect run_command("--help").stdout.contains("--strict")
   })
 }

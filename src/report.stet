@@ -9,27 +9,37 @@ pub table Verdict | exit_code: u8 {
   unchecked       | 2
 }
 
-pub fn verdict(found: [Finding]) -> Verdict {
-  claim result == if found.any(finding => finding.check.is_error) { :invalid } else { :valid }
+pub fn verdict(found: [Finding], is_strict: Bool) -> Verdict {
+  claim if is_strict {
+    result == if found.is_empty() { :valid } else { :invalid }
+  } else {
+    result == if found.any(finding => finding.check.is_error) { :invalid } else { :valid }
+  }
 
-  if error_count(found) > 0 { :invalid } else { :valid }
+  if error_count(found, is_strict) > 0 { :invalid } else { :valid }
 }
 
-fn error_count(found: [Finding]) -> Int { found.count(finding => finding.check.is_error) }
+fn counts_as_error(finding: Finding, is_strict: Bool) -> Bool {
+  is_strict or finding.check.is_error
+}
 
-pub fn describe(file_name: Str, finding: Finding) -> Text {
+fn error_count(found: [Finding], is_strict: Bool) -> Int {
+  found.count(finding => counts_as_error(finding, is_strict))
+}
+
+pub fn describe(file_name: Str, finding: Finding, is_strict: Bool) -> Text {
   Finding { check, place, message, related } = finding
-  severity = if check.is_error { "error" } else { "warning" }
+  severity = if counts_as_error(finding, is_strict) { "error" } else { "warning" }
   var text = line("{file_name}:{place.position}: {severity}: {message} [{check.label}]")
   if not place.pointer.is_empty() { text += line("  at {place.pointer}") }
   if related is some(other) { text += line("  see {other.pointer} ({other.position})") }
   text
 }
 
-pub fn summary(file_name: Str, found: [Finding]) -> Text {
-  errors = error_count(found)
+pub fn summary(file_name: Str, found: [Finding], is_strict: Bool) -> Text {
+  errors = error_count(found, is_strict)
   warnings = found.size - errors
-  var text = "{file_name}: {verdict(found).name}"
+  var text = "{file_name}: {verdict(found, is_strict).name}"
   if errors > 0 { text += ", {errors.with_noun("error", "errors")}" }
   if warnings > 0 { text += ", {warnings.with_noun("warning", "warnings")}" }
   line(text)

@@ -25,6 +25,19 @@ pub fn sample(changes: [(Text, Text)]) -> Text {
   tree.json()
 }
 
+// An advisory as the ticket's cases lay it out. Its products start on line 3, a line for each, and
+// its vulnerabilities follow two lines after them.
+pub fn laid_out(products: [Text], vulnerabilities: [Text]) -> Text {
+  document = json.parse(valid).at("document").json()
+  var text = `{"document": ` + document + ",\n"
+  text += `"product_tree": {"full_product_names": [` + "\n" + products.join(",\n") + "\n]}"
+  if not vulnerabilities.is_empty() {
+    text += ",\n\"vulnerabilities\": [\n" + vulnerabilities.join(",\n") + "\n]"
+  }
+
+  text + "}\n"
+}
+
 // Each finding's label and pointer.
 pub fn faults_in(advisory: Str) -> List<Text> {
   validate(advisory).map(finding => "{finding.check.label} {finding.place.pointer}")

@@ -172,3 +172,16 @@ test "a member is missed just when the standard requires it" {
     expect (pointer, is_missed) == (pointer, required_in(owner).words().has(name))
   }
 }
+
+test "an unknown member is found in every object but CVSS's, so that --strict fails it" {
+  document = located.parse(complete)
+  for id in 0..document.size() {
+    object = document.value(id)
+    if object.kind() is not :object or object.name() is some("cvss_v2" | "cvss_v3") { continue }
+
+    pointer = "{object.pointer()}/typo"
+    var changed = json.parse(complete).tree()
+    expect changed.put_at(pointer.split('/').list()[1..], json.parse("1").tree())
+    expect faults_in(changed.json()).has("schema {pointer}")
+  }
+}
