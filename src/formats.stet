@@ -59,8 +59,21 @@ fn is_uri(text: Str) -> Bool {
 }
 
 fn is_purl(text: Str) -> Bool {
-  (kind, some(name)) = (text.strip_prefix("pkg:") else return false).cut('/') else return false
-  is_uri(text) and is_run(kind, scheme_bytes, 1) and not kind[0].is_digit() and not name.is_empty()
+  (kind, some(rest)) = (text.strip_prefix("pkg:") else return false).cut('/') else return false
+  is_uri(text) and is_run(kind, scheme_bytes, 1) and not kind[0].is_digit() and names_package(rest)
+}
+
+const path_ends = ascii_set("?#")
+
+// `rest` is what follows a package URL's type. Its name is the path's last piece that isn't empty,
+// and an @ at the start of that piece would begin the version.
+fn names_package(rest: [u8]) -> Bool {
+  var is_named = false
+  for piece in rest[..(rest.find_in(path_ends) else rest.size)].split('/') {
+    if not piece.is_empty() { is_named = piece[0] != '@' }
+  }
+
+  is_named
 }
 
 fn is_cve(text: Str) -> Bool {

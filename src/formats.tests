@@ -44,4 +44,18 @@ test "ways to identify a product" {
   check(:cpe, good: ["cpe:/a:b:c", "cpe:2.3:a:b:c:1:*:*:*:*:*:*:*"], bad: ["cpe:a", "a:b:c"])
 }
 
+test "a package URL has a name" {
+  check(
+    :purl,
+    good: [
+      "pkg:npm/%40example/core@1.0", "pkg:npm/@example/core@1.0", "pkg:a/b", "pkg:a//b//",
+      "pkg:rpm/example/gateway/?arch=x86_64#a/@b", "pkg:a/b#c/@d", "pkg:a/b?c=/@d", "pkg:a/b@",
+    ],
+    bad: [
+      "pkg:maven/@1.3.4", "pkg:npm/?arch=x86/64", "pkg:a/#b/c", "pkg:a///", "pkg:a/b/@1",
+      "pkg:a/b/@1//", "pkg:a/@", "pkg:a/@1#b/c?d", "pkg:a/@1?b/c#d",
+    ],
+  )
+}
+
 test "no text makes a format panic" (format: Format, text: Text) { _ = format.accepts(text) }
