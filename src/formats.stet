@@ -1,4 +1,5 @@
 // The forms that CSAF's schema gives to strings.
+import ./cpe
 import ./instant
 import ./version
 
@@ -15,7 +16,7 @@ pub table Format    | expected: Str {
   cwe               | "a CWE ID such as CWE-22"
   hash              | "at least 32 hexadecimal digits"
   purl              | "a package URL such as pkg:npm/example@1.0"
-  cpe               | "a CPE name that begins with cpe:2.3: or cpe:/"
+  cpe               | "a well-formed CPE 2.2 or 2.3 name"
 }
 
 pub fn Format.accepts(self, text: Str) -> Bool {
@@ -31,7 +32,7 @@ pub fn Format.accepts(self, text: Str) -> Bool {
     :cwe => text.strip_prefix("CWE-") is some(n) and is_run(n, digits, 1, 6) and n[0] != '0'
     :hash => is_run(text, hex_digits, 32)
     :purl => is_purl(text)
-    :cpe => text.starts_with("cpe:2.3:") or text.lower_ascii().starts_with("cpe:/")
+    :cpe => cpe.is_name(text)
   }
 }
 

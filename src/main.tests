@@ -1,4 +1,5 @@
 // These tests run the real main on a simulated machine.
+import json
 import server/scenarios { CommandResult, run_command, write_file }
 import ./samples { laid_out }
 
@@ -103,5 +104,69 @@ test "--strict counts warnings with the errors, and changes nothing else" with s
     files = each("good", "cut good", "good lost", "")
     expect run_command("--strict {files}".trim()) == run_command(files)
     expect run_command("--help").stdout.contains("--strict")
+  })
+}
+
+// An advisory with a product for each of these CPEs, and then for each package URL.
+fn identified_by(cpes: [Str], purls: [Str]) -> Text {
+  var products = List<Text>()
+  for at, (name, text) in cpes.map(cpe => ("cpe", cpe)) + purls.map(purl => ("purl", purl)) {
+    helper = "\"product_identification_helper\": \{\"{name}\": {json.quote(text)}}"
+    products.push("\{\"name\": \"n\", \"product_id\": \"P{at}\", {helper}}")
+  }
+
+  laid_out(products, [])
+}
+
+test "a broken CPE or package URL is reported at its string" with scenarios {
+  cpes = [
+    "cpe:2.3:a:example:gateway:1.0",
+    "cpe:2.3:a:example:web gateway:1.0:*:*:*:*:*:*:*",
+    "cpe:2.3:a:example:c++:1.0:*:*:*:*:*:*:*",
+    "cpe:2.3:a:example:gateway:1.0:*:*:english:*:*:*:*",
+    "cpe:2.3:a:example:gateway:1.*.3:*:*:*:*:*:*:*",
+    "cpe:2.3:a:example:gateway:1.0:*:*:*:*:*:*:*:*",
+    "cpe:/a:example:gateway:1:2:3:en:x",
+    "gateway",
+  ]
+
+  purls = ["pkg:maven/@1.3.4", "pkg:npm/?arch=x86/64"]
+  var report = ""
+  for at, text in cpes[..] + purls {
+    (name, column, form) = if at < cpes.size {
+      ("cpe", 76, "a well-formed CPE 2.2 or 2.3 name")
+    } else {
+      ("purl", 77, "a package URL such as pkg:npm/example@1.0")
+    }
+
+    report += "<stdin>:{at + 3}:{column}: error: \"{name}\" must be {form}, not \"{text}\" [schema]\n"
+    report += "  at /product_tree/full_product_names/{at}/product_identification_helper/{name}\n"
+  }
+
+  with_tool(() => {
+    expect run_command("-", input: identified_by(cpes, purls))
+      == CommandResult { exit_code: 1, stdout: report + "<stdin>: invalid, 10 errors\n" }
+  })
+}
+
+test "well-formed CPEs and package URLs have no findings" with scenarios {
+  cpes = [
+    "cpe:2.3:a:example:gateway:1.0:*:*:*:*:*:*:*",
+    `cpe:2.3:a:example:c\+\+\:lib:1.*:-:*:en-US:*:node.js:??64:*`,
+    `cpe:2.3:h:example:back\\:-:*:*:es-419:*:*:*:*`,
+    "cpe:/a:redhat:enterprise_linux:9::appstream",
+    "cpe:/O:example:os%21:1:2:~~x~~~:en",
+    "cpe:/",
+  ]
+
+  purls = [
+    "pkg:npm/%40example/core@1.0",
+    "pkg:npm/@example/core@1.0",
+    "pkg:rpm/example/gateway/?arch=x86_64#a/@b",
+  ]
+
+  with_tool(() => {
+    expect run_command("--strict -", input: identified_by(cpes, purls))
+      == CommandResult { stdout: "<stdin>: valid\n" }
   })
 }
