@@ -33,8 +33,7 @@ test "flags and threats need defined products and groups" {
 }
 
 test "a score needs defined products" {
-  score =
-    `[{"products": ["X"], "cvss_v2": {"version": "2.0", "vectorString": "v", "baseScore": 1}}]`
+  score = `[{"products": ["X"], "cvss_v2": {"version": "2.0", "vectorString": "AV:N/AC:H/Au:M/C:N/I:N/A:P", "baseScore": 1}}]`
   expect faults([("/vulnerabilities/0/scores", score)])
     == ["6.1.1 /vulnerabilities/0/scores/0/products/0"]
 }

@@ -7,6 +7,7 @@ pub table Check               | label: Str | is_error: Bool = true {
   syntax                      | "json"
   structure                   | "schema"
   unknown_member              | "schema"   | false
+  malformed_vector            | "schema"
   undefined_product           | "6.1.1"
   redefined_product           | "6.1.2"
   circular_product            | "6.1.3"

@@ -170,3 +170,60 @@ test "well-formed CPEs and package URLs have no findings" with scenarios {
       == CommandResult { stdout: "<stdin>: valid\n" }
   })
 }
+
+// A vulnerability with one score. One for CVSS 2.0 has no severity.
+fn scored(version: Str, vector: Str, score: Str, severity: Str = "CRITICAL") -> Text {
+  var members = "\"version\": \"{version}\", \"vectorString\": \"{vector}\", \"baseScore\": {score}"
+  if version != "2.0" { members += ", \"baseSeverity\": \"{severity}\"" }
+  "\{\"scores\": [\{\"products\": [\"GW\"], \"cvss_v{version[..1]}\": \{{members}}}]}"
+}
+
+const worst_vector = "CVSS:3.1/AV:N/AC:L/PR:N/UI:N/S:U/C:H/I:H/A:H"
+
+test "a broken vector is reported at its string, with its version" with scenarios {
+  vectors = [
+    ("3.1", "hello"),
+    ("3.1", "AV:N/AC:L/PR:N/UI:N/S:U/C:H/I:H/A:H"),
+    ("3.0", worst_vector),
+    ("3.1", "CVSS:3.1/AV:N/AC:L/PR:N/UI:N/S:U/C:H/I:H"),
+    ("3.1", "CVSS:3.1/AV:N/AC:L/PR:N/UI:N/S:U/C:H/I:H/A:H/AV:N"),
+    ("3.1", "CVSS:3.1/AV:N/AC:L/PR:N/UI:N/S:U/C:H/I:H/A:H/"),
+    ("3.1", "CVSS:3.1/AV:X/AC:L/PR:N/UI:N/S:U/C:H/I:H/A:H"),
+    ("2.0", "(AV:N/AC:L/Au:N/C:C/I:C/A:C)"),
+    ("2.0", "AV:N/AC:L/AU:N/C:C/I:C/A:C"),
+    ("2.0", "AV:N/AC:L/Au:N/C:C/I:C/A:C/E:X"),
+  ]
+
+  var report = ""
+  for at, (version, vector) in vectors {
+    report += "<stdin>:{at + 6}:80: error: \"vectorString\" must be a CVSS {version} vector, "
+    report += "not \"{vector}\" [schema]\n"
+    report += "  at /vulnerabilities/{at}/scores/0/cvss_v{version[..1]}/vectorString\n"
+  }
+
+  input = about_gateway(vectors.map(((version, vector)) => scored(version, vector, "9.8")))
+  with_tool(() => {
+    expect run_command("-", input: input)
+      == CommandResult { exit_code: 1, stdout: report + "<stdin>: invalid, 10 errors\n" }
+  })
+}
+
+test "well-formed scores have no findings" with scenarios {
+  input = about_gateway([
+    scored("3.0", "CVSS:3.0/A:H/I:H/C:H/S:U/UI:N/PR:N/AC:L/AV:N", "9.8"),
+    scored("3.1", "{worst_vector}/E:P/RL:O/RC:C/CR:X/MAV:P/MS:X/MA:N", "9.8"),
+    scored("2.0", "AV:N/AC:L/Au:N/C:C/I:C/A:C/E:POC/RL:OF/RC:ND/CDP:LM/TD:H/AR:ND", "10"),
+    scored("3.1", "CVSS:3.1/AV:N/AC:L/PR:N/UI:N/S:U/C:N/I:N/A:N", "0.0", "NONE"),
+    scored("3.1", "CVSS:3.1/AV:N/AC:H/PR:H/UI:R/S:U/C:L/I:L/A:L", "3.9", "LOW"),
+    scored("3.1", "CVSS:3.1/AV:N/AC:H/PR:N/UI:N/S:C/C:L/I:N/A:N", "4.0", "MEDIUM"),
+    scored("3.1", "CVSS:3.1/AV:N/AC:L/PR:H/UI:R/S:C/C:H/I:L/A:N", "6.9", "MEDIUM"),
+    scored("3.1", "CVSS:3.1/AV:N/AC:H/PR:N/UI:N/S:U/C:H/I:L/A:L", "7", "HIGH"),
+    scored("3.1", "CVSS:3.1/AV:N/AC:L/PR:L/UI:R/S:C/C:H/I:H/A:L", "8.9", "HIGH"),
+    scored("3.1", "CVSS:3.1/AV:N/AC:L/PR:L/UI:R/S:C/C:H/I:H/A:H", "9.0"),
+    scored("3.1", "CVSS:3.1/AV:N/AC:L/PR:N/UI:N/S:C/C:H/I:H/A:H", "10"),
+  ])
+
+  with_tool(() => {
+    expect run_command("-", input: input) == CommandResult { stdout: "<stdin>: valid\n" }
+  })
+}

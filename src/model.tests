@@ -1,7 +1,7 @@
 // A plain model of the rules about products. A plan is written out as an advisory, and its faults
 // are worked out from the plan alone, with none of the validator's code.
 import json
-import ./samples { sample }
+import ./samples { harmless_cvss, sample }
 
 // With so few IDs, random advisories often define one twice, or not at all. Products and groups
 // use the same ones, which must not be mixed up.
@@ -131,14 +131,13 @@ table Statement.list_name(self) -> Str {
 
 // A flag's date keeps it from being a copy of another.
 fn Statement.other_members(self, position: Int) -> Text {
-  cvss = `"vectorString":"v","baseScore":0,"baseSeverity":"NONE"}`
   match self {
     :remediation => `"category":"workaround","details":"d"`
     :threat => `"category":"impact","details":"d"`
     :flag => `"label":"component_not_present","date":"2026-03-02T10:00:00.` + "{position}Z\""
-    :score_2_0 => `"cvss_v2":{"version":"2.0",` + cvss
-    :score_3_0 => `"cvss_v3":{"version":"3.0",` + cvss
-    :score_3_1 => `"cvss_v3":{"version":"3.1",` + cvss
+    :score_2_0 => member("cvss_v2", harmless_cvss("2.0"))
+    :score_3_0 => member("cvss_v3", harmless_cvss("3.0"))
+    :score_3_1 => member("cvss_v3", harmless_cvss("3.1"))
   }
 }
 

@@ -38,6 +38,14 @@ pub fn laid_out(products: [Text], vulnerabilities: [Text]) -> Text {
   text + "}\n"
 }
 
+// A CVSS object with no findings.
+pub fn harmless_cvss(version: Str) -> Text {
+  start = if version == "2.0" { "AV:N/AC:L/Au:N" } else { "CVSS:{version}/AV:N/AC:L/PR:N/UI:N/S:U" }
+  `{"version": "<1>", "vectorString": "<2>/C:N/I:N/A:N", "baseScore": 0, "baseSeverity": "NONE"}`
+    .replace("<1>", version)
+    .replace("<2>", start)
+}
+
 // Each finding's label and pointer.
 pub fn faults_in(advisory: Str) -> List<Text> {
   validate(advisory).map(finding => "{finding.check.label} {finding.place.pointer}")

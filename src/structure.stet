@@ -56,6 +56,18 @@ pub fn Advisory.all(self, shape: Shape) -> List<Value> {
   values
 }
 
+// Returns a member that holds a string or a number, unless it's missing or `check` has faulted it.
+pub fn Advisory.faultless_member(self, object: Value, name: Str) -> Value? {
+  from object
+  proved require object.document == @document
+
+  member = try object.member(name)
+  slot = try @slots[member.id]
+  is_repeated = object.children().any(other => other.name() == name and other.id != member.id)
+  if is_repeated or member.kind() != slot.kind() { return none }
+  if unmet_expectation(member, slot.shape) is none { member } else { none }
+}
+
 // The part of the schema's demands that the rules depend on. The other checks pass over a value
 // that doesn't meet them, so it has to be an error here.
 pub spec fn is_well_formed(document: Document) -> Bool {

@@ -7,6 +7,7 @@ import ./history
 import ./identification
 import ./located { Document }
 import ./rules
+import ./scores
 import ./statuses
 import ./structure
 import ./translation
@@ -60,6 +61,7 @@ fn check(document: Document) -> List<Finding> {
   found += statuses.check(advisory)
   found += history.check(advisory)
   found += vulnerabilities.check(advisory)
+  found += scores.check(advisory)
   found += flags.check(advisory)
   found += identification.check(advisory)
   found += translation.check(advisory)

@@ -1,4 +1,4 @@
-import ./samples { faults, messages }
+import ./samples { faults, harmless_cvss, messages }
 
 const first = "/vulnerabilities/0"
 
@@ -7,8 +7,7 @@ fn list(name: Str, items: [Text]) -> (Text, Text) {
 }
 
 fn score(version: Str, product: Str) -> Text {
-  cvss = `{"version": "V", "vectorString": "v", "baseScore": 0, "baseSeverity": "NONE"}`
-  "\{\"products\": [\"{product}\"], \"cvss_v{version[..1]}\": {cvss.replace("V", version)}}"
+  "\{\"products\": [\"{product}\"], \"cvss_v{version[..1]}\": {harmless_cvss(version)}}"
 }
 
 fn flag(references: Str) -> Text { "\{\"label\": \"component_not_present\", {references}}" }

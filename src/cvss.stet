@@ -1,0 +1,71 @@
+// The form of a CVSS vector.
+
+pub table Version | number: Str | prefix: Str {
+  v2_0            | "2.0"       | ""
+  v3_0            | "3.0"       | "CVSS:3.0/"
+  v3_1            | "3.1"       | "CVSS:3.1/"
+}
+
+pub fn Version.parse(number: Str) -> Version? {
+  try Version.all.first_where(version => version.number == number)
+}
+
+pub fn is_vector(text: Str, version: Version) -> Bool {
+  metrics = text.strip_prefix(version.prefix) else return false
+  var names = List<Str>()
+  for metric in metrics.split('/') {
+    (name, some(value)) = metric.cut(':') else return false
+    if not version.allows(name, value) or names.has(name) { return false }
+    names.push(name)
+  }
+
+  version.base_names().all(name => names.has(name))
+}
+
+fn Version.base_names(self) -> List<Str> {
+  match self {
+    :v2_0 => ["AV", "AC", "Au", "C", "I", "A"]
+    :v3_0 | :v3_1 => ["AV", "AC", "PR", "UI", "S", "C", "I", "A"]
+  }
+}
+
+pub fn Version.allows(self, name: Str, value: Str) -> Bool {
+  match self {
+    :v2_0 => is_metric_2(name, value)
+    :v3_0 | :v3_1 => is_metric_3(name, value)
+  }
+}
+
+table is_metric_2(name: Str, value: Str) -> Bool {
+  "AV"                 | "N" or "A" or "L"                         => true
+  "AC"                 | "L" or "M" or "H"                         => true
+  "Au"                 | "M" or "S" or "N"                         => true
+  "C" or "I" or "A"    | "N" or "P" or "C"                         => true
+  "E"                  | "U" or "POC" or "F" or "H" or "ND"        => true
+  "RL"                 | "OF" or "TF" or "W" or "U" or "ND"        => true
+  "RC"                 | "UC" or "UR" or "C" or "ND"               => true
+  "CDP"                | "N" or "L" or "LM" or "MH" or "H" or "ND" => true
+  "TD"                 | "N" or "L" or "M" or "H" or "ND"          => true
+  "CR" or "IR" or "AR" | "L" or "M" or "H" or "ND"                 => true
+  _                    | _                                         => false
+}
+
+table is_metric_3(name: Str, value: Str) -> Bool {
+  "AV"                 | "N" or "A" or "L" or "P"        => true
+  "AC"                 | "L" or "H"                      => true
+  "PR"                 | "N" or "L" or "H"               => true
+  "UI"                 | "N" or "R"                      => true
+  "S"                  | "U" or "C"                      => true
+  "C" or "I" or "A"    | "N" or "L" or "H"               => true
+  "E"                  | "U" or "P" or "F" or "H" or "X" => true
+  "RL"                 | "O" or "T" or "W" or "U" or "X" => true
+  "RC"                 | "U" or "R" or "C" or "X"        => true
+  "CR" or "IR" or "AR" | "L" or "M" or "H" or "X"        => true
+  "MAV"                | "N" or "A" or "L" or "P" or "X" => true
+  "MAC"                | "L" or "H" or "X"               => true
+  "MPR"                | "N" or "L" or "H" or "X"        => true
+  "MUI"                | "N" or "R" or "X"               => true
+  "MS"                 | "U" or "C" or "X"               => true
+  "MC" or "MI" or "MA" | "N" or "L" or "H" or "X"        => true
+  _                    | _                               => false
+}
