@@ -1,4 +1,4 @@
-// The form of a CVSS vector.
+// The form of a CVSS vector, and the severity that goes with a score.
 
 pub table Version | number: Str | prefix: Str {
   v2_0            | "2.0"       | ""
@@ -68,4 +68,20 @@ table is_metric_3(name: Str, value: Str) -> Bool {
   "MS"                 | "U" or "C" or "X"               => true
   "MC" or "MI" or "MA" | "N" or "L" or "H" or "X"        => true
   _                    | _                               => false
+}
+
+const exponent_marks = ascii_set("eE")
+
+// `score` is a number from 0 to 10 as JSON writes it. Returns none if it isn't a number.
+pub fn severity_of(score: Str) -> Str? {
+  rounded = try score.to_float()
+
+  // A float rounds 1e-999 down to 0, and enough nines after "3." up to 4. The first digit that
+  // isn't 0 tells those apart.
+  digits = score.bytes[..(score.bytes.find_in(exponent_marks) else score.size)]
+  first = digits.first_where(digit => digit is '1'..='9') else return "NONE"
+  if rounded < 4.0 or first == '3' { return "LOW" }
+  if rounded < 7.0 or first == '6' { return "MEDIUM" }
+  if rounded < 9.0 or first == '8' { return "HIGH" }
+  "CRITICAL"
 }

@@ -78,3 +78,29 @@ test "a vector has its own version's prefix, and nothing around or between its m
   bad = ["{good}/", "{good}\n", " {good}", "{good}/E", "{good}/E:U:U", good.replace("/AC", "//AC")]
   expect bad.filter(text => is_vector(text, version)) == []
 }
+
+table severity_by_hundredths(score: Int) -> Str {
+  0         => "NONE"
+  1..=399   => "LOW"
+  400..=699 => "MEDIUM"
+  700..=899 => "HIGH"
+  else      => "CRITICAL"
+}
+
+test "every score has its severity, however it's written" {
+  for n in 0..=1000 {
+    plain = "{n / 100}.{(n % 100).zero_pad(2)}"
+    for score in [plain, "{plain}e0", "{n}e-2", "0.{n.zero_pad(5)}E+3", plain + "9".repeat(30)] {
+      if score.size > 30 and (n == 0 or n == 1000) { continue }  // The nines change these two.
+      expect (score, severity_of(score)) == (score, severity_by_hundredths(n))
+    }
+  }
+}
+
+test severity_of {
+  "0"      => "NONE"
+  "-0.0"   => "NONE"
+  "0E19"   => "NONE"
+  "1e-999" => "LOW"
+  "1e1"    => "CRITICAL"
+}

@@ -15,6 +15,7 @@ pub table Check               | label: Str | is_error: Bool = true {
   redefined_group             | "6.1.5"
   contradicting_status        | "6.1.6"
   repeated_score              | "6.1.7"
+  wrong_severity              | "6.1.9"
   unsorted_history            | "6.1.14"
   missing_source_language     | "6.1.15"
   not_latest_version          | "6.1.16"

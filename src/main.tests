@@ -227,3 +227,48 @@ test "well-formed scores have no findings" with scenarios {
     expect run_command("-", input: input) == CommandResult { stdout: "<stdin>: valid\n" }
   })
 }
+
+test "a wrong severity is reported at its string, with the right one" with scenarios {
+  scores = [
+    (worst_vector, "9.8", "LOW", "CRITICAL"),
+    ("CVSS:3.1/AV:N/AC:L/PR:N/UI:N/S:U/C:N/I:N/A:N", "0.0", "LOW", "NONE"),
+    ("CVSS:3.1/AV:N/AC:H/PR:N/UI:N/S:C/C:L/I:N/A:N", "4.0", "LOW", "MEDIUM"),
+    ("CVSS:3.1/AV:N/AC:L/PR:L/UI:R/S:C/C:H/I:H/A:L", "8.9", "CRITICAL", "HIGH"),
+  ]
+
+  var report = "", vulnerabilities = List<Text>()
+  for at, (vector, score, given, right) in scores {
+    vulnerabilities.push(scored("3.1", vector, score, given))
+    report += "<stdin>:{at + 6}:162: error: \"baseSeverity\" must be \"{right}\" for this score, "
+    report += "not \"{given}\" [6.1.9]\n  at /vulnerabilities/{at}/scores/0/cvss_v3/baseSeverity\n"
+  }
+
+  with_tool(() => {
+    expect run_command("-", input: about_gateway(vulnerabilities))
+      == CommandResult { exit_code: 1, stdout: report + "<stdin>: invalid, 4 errors\n" }
+  })
+}
+
+test "a check of a score is skipped only if a member that it reads is at fault" with scenarios {
+  input = about_gateway([
+    scored("3.1", "", "19.8", "LOW"),
+    scored("3.1", "hello", "9.8", "HIGH").replace(`"version": "3.1", `, ""),
+  ])
+
+  report = """
+    <stdin>:6:80: error: "vectorString" must be a string that isn't empty, not "" [schema]
+      at /vulnerabilities/0/scores/0/cvss_v3/vectorString
+    <stdin>:6:97: error: "baseScore" must be a score from 0 to 10, not 19.8 [schema]
+      at /vulnerabilities/0/scores/0/cvss_v3/baseScore
+    <stdin>:7:45: error: "cvss_v3" must have "version" [schema]
+      at /vulnerabilities/1/scores/0/cvss_v3
+    <stdin>:7:105: error: "baseSeverity" must be "CRITICAL" for this score, not "HIGH" [6.1.9]
+      at /vulnerabilities/1/scores/0/cvss_v3/baseSeverity
+    <stdin>: invalid, 4 errors
+
+    """
+
+  with_tool(() => {
+    expect run_command("-", input: input) == CommandResult { exit_code: 1, stdout: report }
+  })
+}

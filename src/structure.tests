@@ -83,7 +83,8 @@ test "a base score is from 0 to 10" {
   (score, is_valid) =
     each(("0", true), ("1e1", true), ("10.1", false), ("-1", false), ("1e999", false))
   advisory = complete.replace(`"baseScore": 7.5`, "\"baseScore\": {score}")
-  expect faults_in(advisory).is_empty() == is_valid
+  severity = if score == "0" { `"NONE"` } else { `"CRITICAL"` }
+  expect faults_in(advisory.replace(`"HIGH"`, severity)).is_empty() == is_valid
 }
 
 test "an ID can't have half a surrogate pair" {
