@@ -16,6 +16,8 @@ pub fn check(advisory: Advisory) -> List<Finding> {
 }
 
 fn check_vector(advisory: Advisory, score: Value) -> Finding? {
+  proved require score.document == advisory.document
+
   version = try Version.parse(try advisory.faultless_member(score, "version")?.text())
   vector = try advisory.faultless_member(score, "vectorString")?.string()
   if cvss.is_vector(vector.text, version) { return none }
@@ -24,6 +26,8 @@ fn check_vector(advisory: Advisory, score: Value) -> Finding? {
 }
 
 fn check_severity(advisory: Advisory, score: Value) -> Finding? {
+  proved require score.document == advisory.document
+
   expected = try cvss.severity_of(try advisory.faultless_member(score, "baseScore")?.as_written())
   severity = try advisory.faultless_member(score, "baseSeverity")?.string()
   if severity.text == expected { return none }
