@@ -1,4 +1,5 @@
 // The form of a CVSS vector, and the severity that goes with a score.
+import ./forms
 
 pub table Version | number: Str | prefix: Str {
   v2_0            | "2.0"       | ""
@@ -11,14 +12,30 @@ pub fn Version.parse(number: Str) -> Version? {
 }
 
 pub fn is_vector(text: Str, version: Version) -> Bool {
+  claim result == forms.is_vector(text, version.number)
+
   metrics = text.strip_prefix(version.prefix) else return false
   var names = List<Str>()
+  spec all = metrics.parts('/')
+  spec has_base = forms.has_base(all, version.number)
+  prove forms.is_vector(text, version.number)
+      == (forms.are_metrics(all, version.number) and has_base) by {
+    cases version
+  }
+
   for metric in metrics.split('/') {
+    invariant names.size <= all.size and _rest.remaining() == all[names.size..]
+    invariant every i in 0..names.size { names[i] == forms.name_of(all[i]) }
+    invariant forms.are_metrics(all[..names.size], version.number)
+
     (name, some(value)) = metric.cut(':') else return false
     if not version.allows(name, value) or names.has(name) { return false }
     names.push(name)
   }
 
+  prove names.size == all.size and forms.are_metrics(all, version.number)
+  prove every name: Str { names.has(name) == forms.has(all, name) }
+  prove version.base_names().all(name => names.has(name)) == has_base by { cases version }
   version.base_names().all(name => names.has(name))
 }
 
@@ -29,7 +46,9 @@ fn Version.base_names(self) -> List<Str> {
   }
 }
 
-pub fn Version.allows(self, name: Str, value: Str) -> Bool {
+fn Version.allows(self, name: Str, value: Str) -> Bool {
+  claim result == forms.is_metric(name, value, @number)
+
   match self {
     :v2_0 => is_metric_2(name, value)
     :v3_0 | :v3_1 => is_metric_3(name, value)

@@ -1,5 +1,6 @@
 // The forms that CSAF's schema gives to strings.
 import ./cpe
+import ./forms
 import ./instant
 import ./version
 
@@ -60,6 +61,8 @@ fn is_uri(text: Str) -> Bool {
 }
 
 fn is_purl(text: Str) -> Bool {
+  claim if result { forms.has_package_name(text) }
+
   (kind, some(rest)) = (text.strip_prefix("pkg:") else return false).cut('/') else return false
   is_uri(text) and is_run(kind, scheme_bytes, 1) and not kind[0].is_digit() and names_package(rest)
 }
@@ -69,8 +72,16 @@ const path_ends = ascii_set("?#")
 // `rest` is what follows a package URL's type. Its name is the path's last piece that isn't empty,
 // and an @ at the start of that piece would begin the version.
 fn names_package(rest: [u8]) -> Bool {
+  claim result == forms.ends_in_name(forms.path_of(rest).parts('/'))
+
+  path = rest[..(rest.find_in(path_ends) else rest.size)]
+  prove path == forms.path_of(rest)
+  spec pieces = path.parts('/')
   var is_named = false
-  for piece in rest[..(rest.find_in(path_ends) else rest.size)].split('/') {
+  for at, piece in path.split('/') {
+    invariant at <= pieces.size and _rest.remaining() == pieces[at..]
+    invariant is_named == forms.ends_in_name(pieces[..at])
+
     if not piece.is_empty() { is_named = piece[0] != '@' }
   }
 
