@@ -21,6 +21,9 @@ pub table Format    | expected: Str {
 }
 
 pub fn Format.accepts(self, text: Str) -> Bool {
+  claim if self is :cpe { result == forms.is_cpe(text) }
+  claim if self is :purl and result { forms.has_package_name(text) }
+
   match self {
     :text => not text.is_empty()
     :date_time => instant.parse(text) is not none

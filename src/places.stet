@@ -51,6 +51,13 @@ spec fn is_statement(value: Value?) -> Bool {
     or is_vulnerability(lister(value, "threats"))
 }
 
+spec fn is_helper(value: Value?) -> Bool {
+  is_product(holder(value, "product_identification_helper"))
+}
+
+pub spec fn is_cpe(value: Value) -> Bool { is_helper(holder(value, "cpe")) }
+pub spec fn is_purl(value: Value) -> Bool { is_helper(holder(value, "purl")) }
+
 pub spec fn defines_product(value: Value) -> Bool { is_product(holder(value, "product_id")) }
 
 pub spec fn uses_product(value: Value) -> Bool {
@@ -90,6 +97,15 @@ pub proof fn schema_agrees(value: Value) {
   shapes_follow_the_table(value)
   objects_agree(value)
   identifiers_agree(value)
+}
+
+// It gives each CPE and package URL its format.
+pub proof fn formats_agree(value: Value) {
+  claim if is_cpe(value) { slot_of(value) == Slot { shape: :string(:cpe) } }
+  claim if is_purl(value) { slot_of(value) == Slot { shape: :string(:purl) } }
+
+  shapes_follow_the_table(value)
+  objects_agree(value.parent())
 }
 
 // In a well-formed document, a lookup by name misses nothing in these objects.

@@ -2,6 +2,7 @@
 // They're about the JSON itself, by way of the standard's paths, and share no code with the checks
 // but the readers of JSON, versions and dates. Keep them apart, or one slip would change both.
 import ./cycles { Dependency }
+import ./forms
 import ./history { Label, Revision }
 import ./instant
 import ./located { Document, Value }
@@ -20,6 +21,18 @@ pub spec fn are_kept(document: Document) -> Bool {
     and not defines_in_a_circle(document)
     and not contradicts_itself(document)
     and not has_faulty_history(document)
+    and not has_broken_identifier(document)
+}
+
+pub spec fn has_broken_identifier(document: Document) -> Bool {
+  opaque
+
+  any value: Value { value.document == document and is_broken_identifier(value) }
+}
+
+pub spec fn is_broken_identifier(value: Value) -> Bool {
+  (places.is_cpe(value) and not (value.text() is some(cpe) and forms.is_cpe(cpe)))
+    or (places.is_purl(value) and not (value.text() is some(purl) and forms.has_package_name(purl)))
 }
 
 pub spec fn is_id(document: Document, value: Value, role: Role) -> Bool {

@@ -2,6 +2,7 @@
 import json
 import ./findings { Finding, has_error, quoted }
 import ./formats { Format }
+import ./forms
 import ./instant
 import ./located { Document, Kind, String, Value }
 import ./repeats
@@ -90,6 +91,30 @@ pub spec fn fits_its_slot(value: Value) -> Bool {
   }
 }
 
+// Each string and number has the form, the choice or the range that the schema gives it.
+pub spec fn has_expected_values(document: Document) -> Bool {
+  opaque
+
+  every id in 0..document.size() { is_as_expected(document.value(id)) }
+}
+
+pub spec fn is_as_expected(value: Value) -> Bool {
+  opaque
+
+  slot = slot_of(value) else return true
+  slot.count is not :one or value.kind() != slot.kind() or meets_expectation(value, slot.shape)
+}
+
+// This is the part of `unmet_expectation` that the rules depend on.
+pub spec fn meets_expectation(value: Value, shape: Shape) -> Bool {
+  text = value.text() else return true
+  match shape {
+    :string(:cpe) => forms.is_cpe(text)
+    :string(:purl) => forms.has_package_name(text)
+    else => true
+  }
+}
+
 spec fn has_required(value: Value, object: Object) -> Bool {
   every member in object.members() {
     not member.is_required or value.member(member.name) is not none
@@ -112,6 +137,7 @@ pub fn check(document: Document, edit found: List<Finding>) -> Advisory {
   claim result.document == document
   claim if is_about_structure(old found) { is_about_structure(found) }
   claim has_error(found) or is_well_formed(document)
+  claim has_error(found) or has_expected_values(document)
 
   var slots = List<Slot?>.filled(document.size(), none)
   slots[0] = Slot { shape: :object(:advisory) }
@@ -129,6 +155,7 @@ pub fn check(document: Document, edit found: List<Finding>) -> Advisory {
 
     // Each value so far either fits its slot or has been reported.
     invariant has_error(found) or every done in 0..id { fits_its_slot(document.value(done)) }
+    invariant has_error(found) or every done in 0..id { is_as_expected(document.value(done)) }
 
     slot = slots[id] else continue
     value = document.value(id)
@@ -144,6 +171,7 @@ fn check_value(value: Value, children: [Value], slot: Slot, edit found: List<Fin
   proved require children == value.children() and slot_of(value) == slot
   claim only_adds(old found, found)
   claim has_error(found) or fits_its_slot(value)
+  claim has_error(found) or is_as_expected(value)
 
   if value.kind() != slot.kind() {
     found.push(fault(value, "must be {slot.kind().description}, not {value.kind().description}"))
@@ -216,6 +244,8 @@ fn shown(value: Value) -> Text {
 
 // For a value of the right JSON type, returns what it should have been, if it's wrong.
 fn unmet_expectation(value: Value, shape: Shape) -> Text? {
+  claim if result is none { meets_expectation(value, shape) }
+
   match shape {
     :object(_) => none
     :string(format) => unmet_format(try value.text(), format)

@@ -1,4 +1,6 @@
 // Runs every check on one file.
+part proofs/validate
+
 import ./cycles
 import ./definitions
 import ./findings { Finding, Place, has_error, reports, reports_history }
@@ -6,6 +8,7 @@ import ./flags
 import ./history
 import ./identification
 import ./located { Document }
+import ./places
 import ./rules
 import ./scores
 import ./statuses
@@ -33,7 +36,8 @@ pub fn validate(file: [u8]) -> List<Finding> {
   check(document)
 }
 
-// Each of these tests is reported exactly when the document breaks its rule.
+// Each of these tests is reported exactly when the document breaks its rule. A broken identifier
+// has no test of its own, but is an error.
 pub spec fn judges(found: [Finding], document: Document) -> Bool {
   reports(found, :undefined_product)
       == rules.uses_undefined(document, :product_use, :product_definition)
@@ -48,6 +52,7 @@ pub spec fn judges(found: [Finding], document: Document) -> Bool {
     } else {
       has_error(found)
     }
+    and (has_error(found) or not rules.has_broken_identifier(document))
 }
 
 fn check(document: Document) -> List<Finding> {
@@ -66,6 +71,7 @@ fn check(document: Document) -> List<Finding> {
   found += identification.check(advisory)
   found += translation.check(advisory)
   prove if has_error(structural) { has_error(found) }
+  proof identifiers_are_expected(document)
   prove judges(found, document)
   in_file_order(found)
 }

@@ -60,6 +60,8 @@ spec fn has_its_object(origin: Origin, shape: Shape?) -> Bool {
       == (is_member(origin, :branch, "product")
         or is_item(origin, :product_tree, "full_product_names")
         or is_member(origin, :relationship, "full_product_name"))
+    and (shape == :object(:identification_helper))
+      == is_member(origin, :product, "product_identification_helper")
     and (shape == :object(:vulnerability)) == is_item(origin, :advisory, "vulnerabilities")
     and (shape == :object(:product_status)) == is_member(origin, :vulnerability, "product_status")
     and (shape == :object(:score)) == is_item(origin, :vulnerability, "scores")
@@ -107,6 +109,7 @@ proof fn objects_agree(value: Value?) {
   claim (object == :relationship) == is_relationship(value)
   claim (object == :branch) == is_branch(value)
   claim (object == :product) == is_product(value)
+  claim (object == :identification_helper) == is_helper(value)
   claim (object == :vulnerability) == is_vulnerability(value)
   claim (object == :product_status) == is_product_status(value)
   claim (object == :score) == is_score(value)

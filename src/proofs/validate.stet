@@ -1,0 +1,18 @@
+// Proves that the check of the structure reaches every CPE and package URL.
+part of validate
+
+proof fn identifiers_are_expected(document: Document) {
+  claim if structure.is_well_formed(document) and structure.has_expected_values(document) {
+    not rules.has_broken_identifier(document)
+  }
+
+  if structure.is_well_formed(document) and structure.has_expected_values(document) {
+    prove every value: located.Value {
+      if value.document == document { not rules.is_broken_identifier(value) }
+    } by {
+      places.formats_agree(value)
+      prove structure.fits_its_slot(document.value(value.id))
+      prove structure.is_as_expected(document.value(value.id))
+    }
+  }
+}
