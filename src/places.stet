@@ -29,6 +29,9 @@ pub spec fn is_relationship(value: Value?) -> Bool { is_tree(lister(value, "rela
 pub spec fn is_vulnerability(value: Value?) -> Bool { is_root(lister(value, "vulnerabilities")) }
 spec fn is_score(value: Value?) -> Bool { is_vulnerability(lister(value, "scores")) }
 
+pub spec fn is_cvss_2(value: Value?) -> Bool { is_score(holder(value, "cvss_v2")) }
+pub spec fn is_cvss_3(value: Value?) -> Bool { is_score(holder(value, "cvss_v3")) }
+
 pub spec fn is_product_status(value: Value?) -> Bool {
   is_vulnerability(holder(value, "product_status"))
 }
@@ -93,6 +96,8 @@ pub proof fn schema_agrees(value: Value) {
   claim has_shape(value, :object(:product_status))
     == (is_product_status(value) and value.kind() is :object)
   claim has_shape(value, :object(:tracking)) == (is_tracking(value) and value.kind() is :object)
+  claim has_shape(value, :object(:cvss_v2)) == (is_cvss_2(value) and value.kind() is :object)
+  claim has_shape(value, :object(:cvss_v3)) == (is_cvss_3(value) and value.kind() is :object)
 
   shapes_follow_the_table(value)
   objects_agree(value)
@@ -116,6 +121,8 @@ pub proof fn lookups_agree(object: Value, name: Str) {
     or is_relationship(object)
     or is_product(object)
     or is_tracking(object)
+    or is_cvss_2(object)
+    or is_cvss_3(object)
   claim object.kind() is :object
   claim every value: Value {
     (object.member(name) == value) == (holder(value, name) == object)

@@ -1,6 +1,8 @@
 // What it is for a document to break each of the rules in NOTES.md. These are only for claims.
 // They're about the JSON itself, by way of the standard's paths, and share no code with the checks
-// but the readers of JSON, versions and dates. Keep them apart, or one slip would change both.
+// but the readers of JSON, versions and dates, and the one that gives a score its severity. Keep
+// them apart, or one slip would change both.
+import ./cvss
 import ./cycles { Dependency }
 import ./forms
 import ./history { Label, Revision }
@@ -22,6 +24,8 @@ pub spec fn are_kept(document: Document) -> Bool {
     and not contradicts_itself(document)
     and not has_faulty_history(document)
     and not has_broken_identifier(document)
+    and not has_broken_vector(document)
+    and not has_wrong_severity(document)
 }
 
 pub spec fn has_broken_identifier(document: Document) -> Bool {
@@ -33,6 +37,40 @@ pub spec fn has_broken_identifier(document: Document) -> Bool {
 pub spec fn is_broken_identifier(value: Value) -> Bool {
   (places.is_cpe(value) and not (value.text() is some(cpe) and forms.is_cpe(cpe)))
     or (places.is_purl(value) and not (value.text() is some(purl) and forms.has_package_name(purl)))
+}
+
+pub spec fn has_broken_vector(document: Document) -> Bool {
+  opaque
+
+  any score: Value {
+    score.document == document
+      and (places.is_cvss_2(score) or places.is_cvss_3(score))
+      and not has_its_vector(score)
+  }
+}
+
+pub spec fn has_its_vector(score: Value) -> Bool {
+  opaque
+
+  score.member("version")?.text() is some(number)
+    and score.member("vectorString")?.text() is some(vector)
+    and forms.is_vector(vector, number)
+}
+
+pub spec fn has_wrong_severity(document: Document) -> Bool {
+  opaque
+
+  any score: Value {
+    score.document == document and places.is_cvss_3(score) and not has_its_severity(score)
+  }
+}
+
+pub spec fn has_its_severity(score: Value) -> Bool {
+  opaque
+
+  score.member("baseScore") is some(number)
+    and score.member("baseSeverity")?.text() is some(severity)
+    and cvss.severity_of(number.as_written()) == severity
 }
 
 pub spec fn is_id(document: Document, value: Value, role: Role) -> Bool {

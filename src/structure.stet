@@ -61,10 +61,23 @@ pub fn Advisory.all(self, shape: Shape) -> List<Value> {
 pub fn Advisory.faultless_member(self, object: Value, name: Str) -> Value? {
   from object
   proved require object.document == @document
+  claim result is none or result == object.member(name)
+  claim if is_well_formed(@document) and has_expected_values(@document) {
+    if object.member(name) is some(member)
+        and slot_of(member) is some(Slot { shape, count: :one }) {
+      if shape is :score | :choice(_) | :string(:text) { result == member }
+    }
+  }
 
   member = try object.member(name)
   slot = try @slots[member.id]
   is_repeated = object.children().any(other => other.name() == name and other.id != member.id)
+  prove if is_well_formed(@document) {
+    fits_its_slot(@document.value(object.id)) and fits_its_slot(@document.value(member.id))
+  }
+
+  prove if is_well_formed(@document) { not is_repeated }
+  prove if has_expected_values(@document) { is_as_expected(@document.value(member.id)) }
   if is_repeated or member.kind() != slot.kind() { return none }
   if unmet_expectation(member, slot.shape) is none { member } else { none }
 }
@@ -107,8 +120,14 @@ pub spec fn is_as_expected(value: Value) -> Bool {
 
 // This is the part of `unmet_expectation` that the rules depend on.
 pub spec fn meets_expectation(value: Value, shape: Shape) -> Bool {
+  if shape is :score {
+    return value.as_written().to_float() is some(score) and 0.0 <= score <= 10.0
+  }
+
   text = value.text() else return true
   match shape {
+    :choice(choice) => choice.words().has(text)
+    :string(:text) => not text.is_empty()
     :string(:cpe) => forms.is_cpe(text)
     :string(:purl) => forms.has_package_name(text)
     else => true
@@ -245,6 +264,9 @@ fn shown(value: Value) -> Text {
 // For a value of the right JSON type, returns what it should have been, if it's wrong.
 fn unmet_expectation(value: Value, shape: Shape) -> Text? {
   claim if result is none { meets_expectation(value, shape) }
+  claim if shape is :score | :choice(_) | :string(:text) and meets_expectation(value, shape) {
+    result is none
+  }
 
   match shape {
     :object(_) => none

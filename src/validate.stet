@@ -52,6 +52,12 @@ pub spec fn judges(found: [Finding], document: Document) -> Bool {
     } else {
       has_error(found)
     }
+    and if scores.are_readable(document) {
+      reports(found, :malformed_vector) == rules.has_broken_vector(document)
+        and reports(found, :wrong_severity) == rules.has_wrong_severity(document)
+    } else {
+      has_error(found)
+    }
     and (has_error(found) or not rules.has_broken_identifier(document))
 }
 

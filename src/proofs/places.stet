@@ -65,6 +65,8 @@ spec fn has_its_object(origin: Origin, shape: Shape?) -> Bool {
     and (shape == :object(:vulnerability)) == is_item(origin, :advisory, "vulnerabilities")
     and (shape == :object(:product_status)) == is_member(origin, :vulnerability, "product_status")
     and (shape == :object(:score)) == is_item(origin, :vulnerability, "scores")
+    and (shape == :object(:cvss_v2)) == is_member(origin, :score, "cvss_v2")
+    and (shape == :object(:cvss_v3)) == is_member(origin, :score, "cvss_v3")
     and (shape == :object(:flag)) == is_item(origin, :vulnerability, "flags")
     and (shape == :object(:remediation)) == is_item(origin, :vulnerability, "remediations")
     and (shape == :object(:threat)) == is_item(origin, :vulnerability, "threats")
@@ -113,6 +115,8 @@ proof fn objects_agree(value: Value?) {
   claim (object == :vulnerability) == is_vulnerability(value)
   claim (object == :product_status) == is_product_status(value)
   claim (object == :score) == is_score(value)
+  claim (object == :cvss_v2) == is_cvss_2(value)
+  claim (object == :cvss_v3) == is_cvss_3(value)
   claim (object == :flag) == is_vulnerability(lister(value, "flags"))
   claim (object == :remediation) == is_vulnerability(lister(value, "remediations"))
   claim (object == :threat) == is_vulnerability(lister(value, "threats"))
