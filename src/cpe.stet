@@ -20,9 +20,6 @@ fn is_2_2(text: [u8]) -> Bool {
   for at, piece in text.split(':') {
     invariant at <= pieces.size and at <= 7 and _rest.remaining() == pieces[at..]
     invariant at == 0 or pieces[0] is [] | ['a'] | ['h'] | ['o']
-    invariant every i in 1..at {
-      every c in pieces[i] { uri_bytes.has(c) }
-    }
 
     if at == 0 {
       if piece is not [] | ['a'] | ['h'] | ['o'] { return false }
@@ -44,7 +41,6 @@ fn is_2_3(text: [u8]) -> Bool {
   if text.first() is not some('a' | 'h' | 'o' | '*' | '-') { return false }
   var at: Size = 1
   for done in 0..field_count {
-    invariant at <= text.size
     invariant forms.are_fields(text, at, done + 1) == forms.are_fields(text, 1, 1)
 
     if text.get(at) != ':' { return false }
@@ -100,7 +96,6 @@ fn body_end(text: [u8], start: Size) -> Size {
 
   var at = start
   while at < text.size {
-    invariant start <= at <= text.size
     invariant every end in at..text.size + 1 {
       if forms.is_body(text, at, end) { forms.is_body(text, start, end) }
     }

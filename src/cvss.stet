@@ -19,9 +19,7 @@ pub fn is_vector(text: Str, version: Version) -> Bool {
   spec all = metrics.parts('/')
   spec has_base = forms.has_base(all, version.number)
   prove forms.is_vector(text, version.number)
-      == (forms.are_metrics(all, version.number) and has_base) by {
-    cases version
-  }
+    == (forms.are_metrics(all, version.number) and has_base)
 
   for metric in metrics.split('/') {
     invariant names.size <= all.size and _rest.remaining() == all[names.size..]
@@ -33,9 +31,8 @@ pub fn is_vector(text: Str, version: Version) -> Bool {
     names.push(name)
   }
 
-  prove names.size == all.size and forms.are_metrics(all, version.number)
   prove every name: Str { names.has(name) == forms.has(all, name) }
-  prove version.base_names().all(name => names.has(name)) == has_base by { cases version }
+  prove version.base_names().all(name => names.has(name)) == has_base
   version.base_names().all(name => names.has(name))
 }
 

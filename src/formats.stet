@@ -78,7 +78,6 @@ fn names_package(rest: [u8]) -> Bool {
   claim result == forms.ends_in_name(forms.path_of(rest).parts('/'))
 
   path = rest[..(rest.find_in(path_ends) else rest.size)]
-  prove path == forms.path_of(rest)
   spec pieces = path.parts('/')
   var is_named = false
   for at, piece in path.split('/') {

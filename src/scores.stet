@@ -25,14 +25,6 @@ pub fn check(advisory: Advisory) -> List<Finding> {
   vectors = check_vectors(advisory, :cvss_v2) + check_vectors(advisory, :cvss_v3)
   severities = check_severities(advisory)
   proof all_are_found(advisory.document)
-  prove if are_readable(advisory.document) {
-    vectors.is_empty() != rules.has_broken_vector(advisory.document)
-  }
-
-  prove if are_readable(advisory.document) {
-    severities.is_empty() != rules.has_wrong_severity(advisory.document)
-  }
-
   proof findings.reports_only(vectors, :malformed_vector)
   proof findings.reports_only(severities, :wrong_severity)
   vectors + severities

@@ -76,7 +76,6 @@ pub fn Advisory.faultless_member(self, object: Value, name: Str) -> Value? {
     fits_its_slot(@document.value(object.id)) and fits_its_slot(@document.value(member.id))
   }
 
-  prove if is_well_formed(@document) { not is_repeated }
   prove if has_expected_values(@document) { is_as_expected(@document.value(member.id)) }
   if is_repeated or member.kind() != slot.kind() { return none }
   if unmet_expectation(member, slot.shape) is none { member } else { none }
@@ -174,6 +173,8 @@ pub fn check(document: Document, edit found: List<Finding>) -> Advisory {
 
     // Each value so far either fits its slot or has been reported.
     invariant has_error(found) or every done in 0..id { fits_its_slot(document.value(done)) }
+
+    // The same goes for its form, choice or range.
     invariant has_error(found) or every done in 0..id { is_as_expected(document.value(done)) }
 
     slot = slots[id] else continue

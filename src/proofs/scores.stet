@@ -35,10 +35,12 @@ proof fn has_its_members(score: Value) {
   }
 
   holds_required(score, :cvss_v2, "version", :choice(:cvss_v2_version))
-  holds_required(score, :cvss_v2, "vectorString", :string(:text))
+  holds_required(score, :cvss_v2, "vectorString", :string(:text))  // As for version 3, below.
   holds_required(score, :cvss_v3, "version", :choice(:cvss_v3_version))
   holds_required(score, :cvss_v3, "vectorString", :string(:text))
   holds_required(score, :cvss_v3, "baseScore", :score)
+
+  // The schema's table requires this one too.
   holds_required(score, :cvss_v3, "baseSeverity", :choice(:cvss_v3_severity))
 }
 
@@ -52,11 +54,7 @@ proof fn holds_required(score: Value, object: Object, name: Str, shape: Shape) {
   }
 
   if are_readable(score.document) and structure.has_shape(score, :object(object)) {
-    prove structure.fits_its_slot(score.document.value(score.id))
-    prove score.member(name) is not none
     if score.member(name) is some(value) {
-      prove structure.slot_of(value) == structure.Slot { shape }
-      prove structure.fits_its_slot(score.document.value(value.id))
       prove structure.is_as_expected(score.document.value(value.id))
     }
   }

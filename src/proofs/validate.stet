@@ -12,7 +12,6 @@ proof fn identifiers_are_expected(document: Document) {
     } by {
       places.formats_agree(value)
       prove structure.fits_its_slot(document.value(value.id))
-      prove structure.is_as_expected(document.value(value.id))
     }
   }
 }
