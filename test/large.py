@@ -124,3 +124,32 @@ check("groups-crowded", advisory(tree, [statements([groups("low")] * uses)]), us
 singly = statements([{"product_ids": ids[:half]}, {"product_ids": ids[half:]}])
 by_group = statements([groups("low"), groups("high")])
 check("groups-singly", advisory(tree, [singly] + [by_group] * uses), 0)
+
+
+def identified(**helper):
+    products = [{**product(id), "product_identification_helper": helper} for id in ids]
+    return {"full_product_names": products}
+
+
+def scored(vector, severity, **others):
+    cvss = {"version": "3.1", "vectorString": vector, "baseScore": 9.8, "baseSeverity": severity}
+    return {"scores": [{"products": [ids[0]], "cvss_v3": {**others, **cvss}}]}
+
+
+# Many identifiers and scores, and then very long ones.
+CPE, VECTOR = "cpe:2.3:a:b:c:1:*:*:en:*:*:*:*", "CVSS:3.1/AV:N/AC:L/PR:N/UI:N/S:U/C:H/I:H/A:H"
+check("identified", advisory(identified(cpe=CPE, purl="pkg:a/b"), fixed=ids), 0)
+check("misidentified", advisory(identified(cpe=CPE[:-2], purl="pkg:a/@1"), fixed=ids), 2 * COUNT)
+check("scored", advisory(flat, [scored(VECTOR, "CRITICAL")] * COUNT), 0)
+check("misscored", advisory(flat, [scored(VECTOR[:-4], "LOW")] * COUNT), 2 * COUNT)
+
+length = COUNT * 20
+helpers = [
+    {"cpe": CPE + "?" * length, "purl": "pkg:a/" + "/" * length},
+    {"cpe": CPE[:-1] + "?" * length + "a\\:" * length, "purl": "pkg:a/" + "@/" * length + "b"},
+    {"cpe": "cpe:/" + ":" * length},
+]
+products = [{**product(id), "product_identification_helper": h} for id, h in zip(ids, helpers)]
+crowded = scored(VECTOR + "/E:X" * length, "CRITICAL", **{id: 0 for id in ids})
+text = advisory({"full_product_names": products}, [crowded])
+check("long", text.replace(": 9.8", ": 8." + "9" * length), 5)
