@@ -29,19 +29,20 @@ couldn't be checked or the command line is wrong. `--help` checks nothing, even 
 and exits with 0.
 
 A member that CSAF doesn't define is only a warning, since the standard allows one. But a misspelled
-status hides its products from every check, so run with `--strict` before you publish. It makes every
-warning an error.
+status hides its products from every check, so run with `--strict` before you publish. It makes
+every warning an error, so that a file passes only if it has no finding at all.
 
 ## What it checks
 
 | Area | Tests | |
 |-|-|-|
-| Structure | json, schema | Syntax, required members, types, choices, empty or repeated items, and the forms of dates, URIs, versions, language tags, hashes and IDs |
+| Structure | json, schema | Syntax, required members, types, choices, empty or repeated items, and the forms of dates, URIs, versions, language tags, hashes, IDs, CPE names and package URLs |
 | Product tree | 6.1.1 to 6.1.5 | Each product and group in use is defined exactly once, and no product in terms of itself |
 | | 6.1.25, 6.1.31 | A file has one hash for each algorithm, and a version isn't a range |
 | Statuses | 6.1.6 | For one vulnerability, a product is in at most one of: affected, known not affected, fixed, under investigation |
 | Vulnerabilities | 6.1.7, 6.1.23, 6.1.24, 6.1.33 | No score, CVE, involvement or flag is given twice |
 | | 6.1.29, 6.1.32 | Remediations and flags name their products |
+| Scores | schema, 6.1.9 | A vector has the form of its CVSS version, and a CVSS 3 `baseSeverity` fits its `baseScore` |
 | Revision history | 6.1.14, 6.1.16 to 6.1.22, 6.1.30 | It's in order, has no gaps or repeats, uses one kind of number, and agrees with the version and the status |
 | Translations | 6.1.15, 6.1.28 | A translator names a source language, which differs from the document's |
 
@@ -50,19 +51,21 @@ warning an error.
 "Valid" means only that the checks above found no error. These aren't checked:
 
 - **Profiles** (6.1.26, 6.1.27), such as what a `csaf_vex` or `csaf_security_advisory` must contain.
-- **Score calculations**, and whether a vector agrees with its other members (6.1.9, 6.1.10). Of the
-  CVSS schemas (6.1.8), only the required members are checked, and `vectorString` may be any text.
+- **Score calculations** (the rest of 6.1.9), and whether a vector agrees with its other members
+  (6.1.10). Of the CVSS schemas (6.1.8), only the required members are checked, and others get no
+  warning, even if they're misspelled.
 - Whether a CWE's ID and name are in the catalog (6.1.11), or a language is registered (6.1.12).
-- The full grammars of package URLs (6.1.13) and CPE names, where it checks how they begin, and of
-  URIs, where it checks the scheme, the characters and the escapes.
+- The full grammars of URIs, where it checks the scheme, the characters and the escapes, and of
+  package URLs (6.1.13), where it also checks that there's a type and a name.
 - The optional and informative tests (6.2, 6.3), apart from the warning about unknown members, and
   the rules for file names and distribution.
 
 ## How far it's verified
 
 The proofs start from the tree of values that the JSON reader returns, and end at the exit code.
-src/rules.stet states the rules, on the standard's paths in src/places.stet. What's under
-a member that CSAF doesn't define, such as a misspelled status, is outside every rule.
+src/rules.stet states the rules, on the standard's paths in src/places.stet and the forms of strings
+in src/forms.stet. What's under a member that CSAF doesn't define, such as a misspelled status, is
+outside every rule.
 
 **Proved,** for files of any size and depth:
 
@@ -78,7 +81,14 @@ a member that CSAF doesn't define, such as a misspelled status, is outside every
 - In a well-formed file, the revision history is faulted exactly when it's out of order, skips a
   major version, repeats a number, mixes kinds of number, lists a pre-release, or disagrees with the
   document's version or status. Numbers of any length are compared as whole numbers.
-- Each file that can be read is validated, and is "invalid" exactly when a finding is an error.
+- A CPE that has neither of the two forms in NOTES.md is an error, and so is a package URL with no
+  name. The test of a CPE's form accepts exactly the strings that have one.
+- In a well-formed file whose strings and numbers have no other fault of structure, a vector is
+  faulted exactly when one breaks its version's form, and a severity (6.1.9) exactly when one isn't
+  what its score is given. Which severity a score is given is only tested.
+- Each file that can be read is validated, and is "invalid" exactly when a finding is an error, or
+  under `--strict` exactly when it has any finding. So with `--strict`, and apart from `--help`, the
+  exit code is 0 only if every file was checked and has no finding.
 - No more than 1 GiB of a file is read.
 - No input makes the command panic, except perhaps inside std's `json.normalize`, which compares the
   items of lists that must be unique. That's only tested. Running out of memory or time isn't
@@ -90,9 +100,12 @@ a member that CSAF doesn't define, such as a misspelled status, is outside every
   compared with std/json.
 - Which texts are versions and dates, and what they stand for. The proofs use the same two parsers
   as the checks.
+- Which severity a score is given, for every hundredth from 0 to 10 in several spellings. The proofs
+  use the same function as the check.
+- That an unknown member gets its warning, and that a package URL with a name passes.
 - The schema's table, such as which members are required. Only where it finds IDs, relationships,
-  statuses and the tracking section is proved. So "a valid advisory passes" is proved only in that
-  the tests above raise no false alarm.
+  statuses, CPEs, package URLs, scores and the tracking section is proved. So "a valid advisory
+  passes" is proved only in that the tests above raise no false alarm.
 - All the other checks, each finding's place and wording, which of the history's tests is named,
   and the report. Plain models check the number and places of the findings about products, groups,
   statuses, remediations, flags, scores and the history.
