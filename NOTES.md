@@ -1,16 +1,16 @@
 # Notes
 
 ## Open questions about the spec
-- **Should a `baseSeverity` in a CVSS 2.0 score be checked?** It isn't here. That version defines
-  none, and some publishers add one on another scale, where 10 is `HIGH`.
-- **Should `--strict` catch a misspelled optional member of a CVSS object?** It doesn't, since those
-  objects may have any other members, with no warning.
+- **Does a VEX whose `product_status` isn't an object fail 6.1.27.7 too?** It does here, since it has
+  none of the four statuses. The file is invalid either way.
+- **Should a category with a Unicode dash, such as U+2011, count as a look-alike?** It doesn't. A
+  hyphen is the ASCII one, as in the schema's pattern for a category.
 - The text of the standard wasn't at hand. The schema and the test numbers are from memory.
 
 ## Rules that must always hold
-1. Without `--strict`, a valid advisory passes, whatever warnings it gets. A product may have several
-   statuses of one group, may be recommended whatever else it is, and may have different statuses
-   for different vulnerabilities.
+1. Without `--strict`, a valid advisory passes, whatever warnings it gets, unless `--profile` names a
+   profile that it doesn't declare. A product may have several statuses of one group, may be
+   recommended whatever else it is, and may have different statuses for different vulnerabilities.
 2. No advisory passes that puts a product in two status groups for one vulnerability.
 3. No advisory passes that uses a product without defining it, or defines one twice, however deep
    the definition is.
@@ -20,9 +20,44 @@
 6. The exit code is 0 only if every file was read and has no error. No input crashes the command.
 7. With `--strict`, the exit code is 0 only if every file was checked and has no finding at all.
 8. No advisory passes with a CPE, package URL, vector or severity that breaks the rules below.
+9. No VEX passes in which a known affected product lacks a remediation, or a known not affected
+   product lacks both a flag and an impact threat, for that vulnerability.
+10. With `--profile`, the exit code is 0 only if every file declares that profile and keeps it.
 
 ## Other rules
 - Under `--strict`, a warning is printed and counted as an error, with the same message.
+- `/document/category`, compared exactly, selects a profile: incident
+  (`csaf_security_incident_response`), informational (`csaf_informational_advisory`), security
+  (`csaf_security_advisory`) or VEX (`csaf_vex`). To break one of its rows is an error.
+
+  | 6.1.27 | Profiles | At | Requires |
+  |-|-|-|-|
+  | .1 | incident, informational | `/document` | a description, details, general or summary note of its own |
+  | .2 | incident, informational | `/document` | a reference of its own that's external, or has no category |
+  | .3 | informational | `/vulnerabilities` | that there's no such member |
+  | .4 | security, VEX | the outermost object | `product_tree` |
+  | .5 | security, VEX | each vulnerability | `notes` |
+  | .6 | security | each vulnerability | `product_status` |
+  | .7 | VEX | each vulnerability | a fixed, known_affected, known_not_affected or under_investigation status |
+  | .8 | VEX | each vulnerability | `cve` or `ids` |
+  | .9 | VEX | each `known_not_affected` item | cover by a flag or an impact threat |
+  | .10 | VEX | each `known_affected` item | cover by a remediation |
+  | .11 | security, VEX | the outermost object | `vulnerabilities` |
+- A flag, remediation or threat covers a product only within its own vulnerability, by naming it or
+  one of its groups. Cover doesn't pass between a relationship and its parts. An undefined product
+  still needs cover, and an undefined group gives none. A group that's defined twice has the products
+  of both definitions.
+- For rows 3 to 8 and 11, a malformed member counts as present. Other malformed values are passed
+  over, but a statement covers its products whatever else is wrong with it. As in 6.1.1, any string
+  is an ID, even an empty one. Of a member that's given twice, the first is read.
+- Any category but those four and `csaf_base` is reserved (6.1.26) if, ignoring ASCII case, it begins
+  with `csaf_`, or matches one of the four, with or without `csaf`, once whitespace, hyphens and
+  underscores are removed from both. Whitespace is JavaScript's `\s`, as in the schema.
+- `--profile` takes one of the four categories, and checks every file against that profile instead
+  of its own. A file with another category is an error.
+- A category that's missing, is given twice or has another fault in its structure selects no profile,
+  and isn't reported as reserved or as the wrong one. `--profile` still applies.
+- At one place, the other findings come first, then 6.1.26, `profile`, and the rows in order.
 - A whole CPE has one of two forms, with ASCII letters only:
   - `cpe:2.3:`, then `a`, `h`, `o`, `*` or `-`, then exactly ten fields, each after a colon. A field
     is `*`, or a body that may have one `*` or a run of `?` at each end. A body is one or more
@@ -42,6 +77,8 @@
   | 2.0 | AV:N,A,L AC:L,M,H Au:M,S,N C/I/A:N,P,C | E:U,POC,F,H RL:OF,TF,W,U RC:UC,UR,C CDP:N,L,LM,MH,H TD:N,L,M,H CR/IR/AR:L,M,H. These may also be ND. |
 - A CVSS 3 `baseSeverity` is NONE for a `baseScore` of 0, else LOW below 4, MEDIUM below 7, HIGH
   below 9, and CRITICAL from 9. The score counts as it's written, with no rounding.
+- A `baseSeverity` in a CVSS 2.0 score isn't checked. Unknown members of a CVSS object get no warning,
+  even under `--strict`.
 - The check of a vector or a severity is skipped if a member that it reads is missing, is given
   twice or has another fault in its structure.
 - A name that's repeated in an object is an error, also where the two differ only in half a
