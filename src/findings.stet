@@ -28,6 +28,15 @@ pub table Check               | label: Str | is_error: Bool = true {
   repeated_cve                | "6.1.23"
   repeated_involvement        | "6.1.24"
   repeated_hash_algorithm     | "6.1.25"
+  missing_summary_note        | "6.1.27.1"
+  missing_external_reference  | "6.1.27.2"
+  unwanted_vulnerabilities    | "6.1.27.3"
+  missing_product_tree        | "6.1.27.4"
+  missing_notes               | "6.1.27.5"
+  missing_product_status      | "6.1.27.6"
+  missing_vex_status          | "6.1.27.7"
+  missing_vulnerability_id    | "6.1.27.8"
+  missing_vulnerabilities     | "6.1.27.11"
   same_language               | "6.1.28"
   remediation_without_product | "6.1.29"
   mixed_versioning            | "6.1.30"

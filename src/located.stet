@@ -330,6 +330,8 @@ pub fn Value.member(self, name: Str) -> Value? {
   try @children().first_where(child => child.name() == name)
 }
 
+pub fn Value.has(self, name: Str) -> Bool { @member(name) is not none }
+
 // The items of a member, which has none if it's missing or isn't an array.
 pub fn Value.items_of(self, name: Str) -> List<Value> {
   from self

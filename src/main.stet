@@ -10,7 +10,7 @@ import ./rules
 import ./validate { TooLarge, validate }
 
 // Validates CSAF 2.0 security advisories. Exits with 0 if all are valid, with 1 if any is invalid,
-// and with 2 if any couldn't be checked. Profiles and CVSS calculations aren't checked.
+// and with 2 if any couldn't be checked. Profiles are checked, but CVSS calculations aren't.
 data Options {
   files: Files,     // an advisory in JSON, or - for standard input
   is_strict: Bool,  // treat every warning as an error

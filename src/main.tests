@@ -1,7 +1,7 @@
 // These tests run the real main on a simulated machine.
 import json
 import server/scenarios { CommandResult, run_command, write_file }
-import ./samples { laid_out }
+import ./samples { laid_out, note }
 
 const valid: Str = embed "../examples/valid.json"
 const faulty: Str = embed "../examples/faulty.json"
@@ -270,5 +270,109 @@ test "a check of a score is skipped only if a member that it reads is at fault" 
 
   with_tool(() => {
     expect run_command("-", input: input) == CommandResult { exit_code: 1, stdout: report }
+  })
+}
+
+// An advisory with this category. `more` goes on its first line, as more members of its document,
+// and each section starts a line.
+fn of_category(category: Str, sections: [Text] = [], more: [Text] = []) -> Text {
+  date = `"2026-03-02T10:00:00Z"`
+  members: List<Text> = [
+    "\"category\": \"{category}\"",
+    `"csaf_version": "2.0", "title": "Gateway"`,
+    `"publisher": {"category": "vendor", "name": "Example", "namespace": "https://example.com"}`,
+    `"tracking": {"id": "EX-1", "status": "final", "version": "1"`,
+    "\"initial_release_date\": {date}, \"current_release_date\": {date}",
+    `"revision_history": [{"date": ` + date + `, "number": "1", "summary": "First."}]}`,
+  ]
+
+  document = `{"document": {` + (members + more).join(", ") + "}"
+  document + sections.map(section => ",\n{section}").join("") + "}\n"
+}
+
+// Each vulnerability starts a line.
+fn listing(vulnerabilities: [Text]) -> Text {
+  "\"vulnerabilities\": [\n" + vulnerabilities.join(",\n") + "]"
+}
+
+const one_product =
+  `"product_tree": {"full_product_names": [{"name": "GW-1", "product_id": "GW-1"}]}`
+
+const description = `"notes": [{"category": "description", "text": "Path traversal."}]`
+const link = `"summary": "More", "url": "https://example.com/more"`
+
+// A vulnerability with a description, and then these members, a line for each.
+fn described(cve: Str?, members: [Text]) -> Text {
+  start = if cve is some(id) { "\"cve\": \"{id}\",\n" } else { "" }
+  "\{{start}{description},\n" + members.join(",\n") + "}"
+}
+
+test "a VEX or a security advisory is told what it lacks" with scenarios {
+  bare = `{"title": "Path traversal"}`
+  vague = described("CVE-2026-10001", [
+    `"product_status": {"first_fixed": ["GW-1"], "recommended": ["GW-1"]}`,
+  ])
+
+  report = """
+    empty.json:1:1: error: csaf_vex needs "product_tree" [6.1.27.4]
+    empty.json:1:1: error: csaf_vex needs "vulnerabilities" [6.1.27.11]
+    empty.json: invalid, 2 errors
+    vex.json:4:1: error: csaf_vex needs "notes" [6.1.27.5]
+      at /vulnerabilities/0
+    vex.json:4:1: error: csaf_vex needs a fixed, known_affected, known_not_affected or under_investigation status [6.1.27.7]
+      at /vulnerabilities/0
+    vex.json:4:1: error: csaf_vex needs "cve" or "ids" [6.1.27.8]
+      at /vulnerabilities/0
+    vex.json:5:1: error: csaf_vex needs a fixed, known_affected, known_not_affected or under_investigation status [6.1.27.7]
+      at /vulnerabilities/1
+    vex.json: invalid, 4 errors
+    security.json:1:1: error: csaf_security_advisory needs "product_tree" [6.1.27.4]
+    security.json:3:1: error: csaf_security_advisory needs "notes" [6.1.27.5]
+      at /vulnerabilities/0
+    security.json:3:1: error: csaf_security_advisory needs "product_status" [6.1.27.6]
+      at /vulnerabilities/0
+    security.json: invalid, 3 errors
+
+    """
+
+  with_tool(() => {
+    write_file("empty.json", of_category("csaf_vex"))
+    write_file("vex.json", of_category("csaf_vex", [one_product, listing([bare, vague])]))
+    write_file("security.json", of_category("csaf_security_advisory", [listing([bare])]))
+    expect run_command("empty.json vex.json security.json")
+      == CommandResult { exit_code: 1, stdout: report }
+  })
+}
+
+test "so is an informational advisory or an incident response" with scenarios {
+  info = of_category("csaf_informational_advisory", [
+    listing([described(none, ["\"references\": [\{{link}}]"])]),
+  ])
+
+  incident = of_category("csaf_security_incident_response", more: [
+    "\"notes\": [{note("legal_disclaimer")}]",
+    "\"references\": [\{\"category\": \"self\", {link}}]",
+  ])
+
+  report = """
+    info.json:1:14: error: csaf_informational_advisory needs a description, details, general or summary note [6.1.27.1]
+      at /document
+    info.json:1:14: error: csaf_informational_advisory needs an external reference [6.1.27.2]
+      at /document
+    info.json:2:20: error: csaf_informational_advisory can't have "vulnerabilities" [6.1.27.3]
+      at /vulnerabilities
+    info.json: invalid, 3 errors
+    incident.json:1:14: error: csaf_security_incident_response needs a description, details, general or summary note [6.1.27.1]
+      at /document
+    incident.json:1:14: error: csaf_security_incident_response needs an external reference [6.1.27.2]
+      at /document
+    incident.json: invalid, 2 errors
+
+    """
+
+  with_tool(() => {
+    write_file("info.json", info)
+    write_file("incident.json", incident)
+    expect run_command("info.json incident.json") == CommandResult { exit_code: 1, stdout: report }
   })
 }

@@ -25,6 +25,13 @@ pub fn sample(changes: [(Text, Text)]) -> Text {
   tree.json()
 }
 
+// The change that gives the sample another category.
+pub fn declared(category: Str) -> (Text, Text) { ("/document/category", json.quote(category)) }
+
+pub fn note(category: Str) -> Text {
+  "\{\"category\": \"{category}\", \"text\": \"Path traversal.\"}"
+}
+
 // An advisory as the ticket's cases lay it out. Its products start on line 3, a line for each, and
 // its vulnerabilities follow two lines after them.
 pub fn laid_out(products: [Text], vulnerabilities: [Text]) -> Text {

@@ -1,6 +1,7 @@
 // Runs every check on one file.
 part proofs/validate
 
+import ./categories
 import ./cycles
 import ./definitions
 import ./findings { Finding, Place, has_error, reports, reports_history }
@@ -9,6 +10,7 @@ import ./history
 import ./identification
 import ./located { Document }
 import ./places
+import ./profiles
 import ./rules
 import ./scores
 import ./statuses
@@ -76,6 +78,10 @@ fn check(document: Document) -> List<Finding> {
   found += flags.check(advisory)
   found += identification.check(advisory)
   found += translation.check(advisory)
+  if categories.declared_profile(advisory) is some(profile) {
+    found += profiles.check(advisory, profile)
+  }
+
   prove if has_error(structural) { has_error(found) }
   proof identifiers_are_expected(document)
   prove judges(found, document)
