@@ -36,6 +36,8 @@ pub table Check               | label: Str | is_error: Bool = true {
   missing_product_status      | "6.1.27.6"
   missing_vex_status          | "6.1.27.7"
   missing_vulnerability_id    | "6.1.27.8"
+  missing_justification       | "6.1.27.9"
+  missing_remediation         | "6.1.27.10"
   missing_vulnerabilities     | "6.1.27.11"
   same_language               | "6.1.28"
   remediation_without_product | "6.1.29"

@@ -376,3 +376,140 @@ test "so is an informational advisory or an incident response" with scenarios {
     expect run_command("info.json incident.json") == CommandResult { exit_code: 1, stdout: report }
   })
 }
+
+const four_products = [
+  `"product_tree": {"full_product_names": [{"name": "GW-1", "product_id": "GW-1"}, {"name": "GW-2", "product_id": "GW-2"}, {"name": "GW-3", "product_id": "GW-3"}, {"name": "OS", "product_id": "OS"}]`,
+  `"relationships": [{"category": "installed_on", "full_product_name": {"name": "GW-1:OS", "product_id": "GW-1:OS"}, "product_reference": "GW-1", "relates_to_product_reference": "OS"}]`,
+  `"product_groups": [{"group_id": "OLD", "product_ids": ["GW-1", "GW-2"]}]}`,
+].join(",\n")
+
+fn vex(vulnerabilities: [Text]) -> Text {
+  of_category("csaf_vex", [four_products, listing(vulnerabilities)])
+}
+
+const update = `"category": "vendor_fix", "details": "Update."`
+
+fn sound_vex() -> Text {
+  vex([
+    described("CVE-2026-10001", [
+      `"product_status": {"known_affected": ["GW-1", "GW-2", "GW-1:OS"], "known_not_affected": ["OS"], "fixed": ["GW-3"]}`,
+      `"remediations": [{`
+        + update
+        + `, "group_ids": ["OLD"]}, {"category": "none_available", "details": "No fix yet.", "product_ids": ["GW-1:OS"]}]`,
+      `"threats": [{"category": "impact", "details": "Not reachable.", "product_ids": ["OS"]}]`,
+    ]),
+    [
+      `{"ids": [{"system_name": "Tracker", "text": "GW-77"}]`,
+      `"notes": [{"category": "other", "text": "Path traversal."}]`,
+      `"product_status": {"known_not_affected": ["GW-1", "GW-2"], "last_affected": ["GW-3"], "under_investigation": ["OS"]}`,
+      `"flags": [{"label": "component_not_present", "group_ids": ["OLD"]}]}`,
+    ].join(",\n"),
+  ])
+}
+
+// An advisory with an affected product and no remediation.
+fn unremedied(category: Str) -> Text {
+  affected = described(none, [`"product_status": {"known_affected": ["GW-1"]}`])
+  of_category(category, [one_product, listing([affected])])
+}
+
+test "an advisory that keeps its profile passes" with scenarios {
+  info = of_category("csaf_informational_advisory", more: [
+    "\"notes\": [{note("faq")}, {note("summary")}]",
+    "\"references\": [\{\"category\": \"self\", {link}}, \{{link}}]",
+  ])
+
+  incident = of_category(
+    "csaf_security_incident_response",
+    [listing([`{"title": "Breach"}`])],
+    ["\"notes\": [{note("general")}]", "\"references\": [\{\"category\": \"external\", {link}}]"],
+  )
+
+  with_tool(() => {
+    write_file("vex.json", sound_vex())
+    write_file("security.json", unremedied("csaf_security_advisory"))
+    write_file("info.json", info)
+    write_file("incident.json", incident)
+    expect run_command("vex.json security.json info.json incident.json") == CommandResult {
+      stdout: "vex.json: valid\nsecurity.json: valid\ninfo.json: valid\nincident.json: valid\n",
+    }
+  })
+}
+
+test "a product that a VEX doesn't cover is reported where it's listed" with scenarios {
+  input = vex([
+    described("CVE-2026-10001", [
+      `"product_status": {"known_affected": ["GW-1", "GW-1:OS"], "known_not_affected": ["GW-3", "OS"]}`,
+      `"remediations": [{` + update + `, "group_ids": ["OLD"], "product_ids": ["OS"]}]`,
+      `"threats": [{"category": "exploit_status", "details": "Not reachable.", "product_ids": ["GW-3"]}, {"category": "impact", "details": "Not reachable."}]`,
+    ]),
+    described("CVE-2026-10002", [
+      `"product_status": {"known_affected": ["GW-2"], "known_not_affected": ["GW-1", "GW-1:OS"]}`,
+      `"flags": [{"label": "component_not_present", "product_ids": ["GW-1:OS", "GW-2"]}]`,
+    ]),
+  ])
+
+  report = """
+    vex.json:8:47: error: product "GW-1:OS" needs a remediation [6.1.27.10]
+      at /vulnerabilities/0/product_status/known_affected/1
+    vex.json:8:82: error: product "GW-3" needs a flag or an impact threat [6.1.27.9]
+      at /vulnerabilities/0/product_status/known_not_affected/0
+    vex.json:8:90: error: product "OS" needs a flag or an impact threat [6.1.27.9]
+      at /vulnerabilities/0/product_status/known_not_affected/1
+    vex.json:13:39: error: product "GW-2" needs a remediation [6.1.27.10]
+      at /vulnerabilities/1/product_status/known_affected/0
+    vex.json:13:71: error: product "GW-1" needs a flag or an impact threat [6.1.27.9]
+      at /vulnerabilities/1/product_status/known_not_affected/0
+    vex.json: invalid, 5 errors
+
+    """
+
+  with_tool(() => {
+    write_file("vex.json", input)
+    expect run_command("vex.json") == CommandResult { exit_code: 1, stdout: report }
+  })
+}
+
+test "a lack of cover is reported beside a VEX's other faults, and after them" with scenarios {
+  input = vex([
+    [
+      `{"cve": "CVE-2026-10001"`,
+      `"notes": []`,
+      `"product_status": {"known_affected": ["GW-9", "GW-1", 7]}`,
+      `"remediations": [{"category": "vendor_fix", "details": "Update.", "group_ids": ["NEW"]}]}`,
+    ].join(",\n"),
+    described("CVE-2026-10002", [
+      `"product_status": {"known_affected": ["GW-2"], "fixed": ["GW-2"]}`,
+      `"remediation": [{` + update + `, "product_ids": ["GW-2"]}]`,
+    ]),
+  ])
+
+  report = """
+    vex.json:7:10: error: "notes" must have at least 1 item [schema]
+      at /vulnerabilities/0/notes
+    vex.json:8:39: error: product "GW-9" isn't defined [6.1.1]
+      at /vulnerabilities/0/product_status/known_affected/0
+    vex.json:8:39: error: product "GW-9" needs a remediation [6.1.27.10]
+      at /vulnerabilities/0/product_status/known_affected/0
+    vex.json:8:47: error: product "GW-1" needs a remediation [6.1.27.10]
+      at /vulnerabilities/0/product_status/known_affected/1
+    vex.json:8:55: error: this item must be a string, not a number [schema]
+      at /vulnerabilities/0/product_status/known_affected/2
+    vex.json:9:81: error: group "NEW" isn't defined [6.1.4]
+      at /vulnerabilities/0/remediations/0/group_ids/0
+    vex.json:12:39: error: product "GW-2" needs a remediation [6.1.27.10]
+      at /vulnerabilities/1/product_status/known_affected/0
+    vex.json:12:58: error: product "GW-2" is both known_affected and fixed for one vulnerability [6.1.6]
+      at /vulnerabilities/1/product_status/fixed/0
+      see /vulnerabilities/1/product_status/known_affected/0 (12:39)
+    vex.json:13:16: warning: CSAF 2.0 has no "remediation" here, so its contents aren't checked [schema]
+      at /vulnerabilities/1/remediation
+    vex.json: invalid, 8 errors, 1 warning
+
+    """
+
+  with_tool(() => {
+    write_file("vex.json", input)
+    expect run_command("vex.json") == CommandResult { exit_code: 1, stdout: report }
+  })
+}

@@ -1,7 +1,7 @@
 // A plain model of the rules about products. A plan is written out as an advisory, and its faults
 // are worked out from the plan alone, with none of the validator's code.
 import json
-import ./samples { harmless_cvss, sample }
+import ./samples { declared, harmless_cvss, sample }
 
 // With so few IDs, random advisories often define one twice, or not at all. Products and groups
 // use the same ones, which must not be mixed up.
@@ -30,6 +30,7 @@ pub type Plan {
   groups: List<Group>,
   vulnerabilities: Vulnerabilities,
   is_tree_last: Bool,
+  is_vex: Bool,
 }
 
 type Role =
@@ -181,7 +182,8 @@ fn Writer.vulnerability(edit self, vulnerability: Vulnerability, owner: Str) -> 
 }
 
 fn Writer.advisory(edit self, plan: Plan) -> Text {
-  document = member("document", json.parse(sample([])).at("document").json())
+  category = if plan.is_vex { "csaf_vex" } else { "csaf_base" }
+  document = member("document", json.parse(sample([declared(category)])).at("document").json())
   tree = member("product_tree", @tree(plan))
   var items = List<Text>()
   for at, each in plan.vulnerabilities { items.push(@vulnerability(each, "/vulnerabilities/{at}")) }
@@ -253,11 +255,52 @@ fn contradicted(mention: Mention, earlier: [Mention]) -> Mention? {
   none
 }
 
+// Whether one of these kinds of statement names the product or a group of its, for this owner.
+fn Plan.is_covered(self, product: Id, owner: Str, kinds: [Statement], all: [Mention]) -> Bool {
+  all.any(mention => match mention.role {
+    :product_use(o, kind, _) => o == owner and kinds.has(kind) and mention.id == product
+    :group_use(o, kind, _) => o == owner
+      and kinds.has(kind)
+      and @groups.any(group => group.id == mention.id and group.products.has(product))
+    else => false
+  })
+}
+
+// A plan's vulnerabilities have no notes or IDs.
+fn Plan.faults_as_vex(self, mentions: [Mention]) -> List<Text> {
+  var faults = List<Text>()
+  if @vulnerabilities.is_empty() { faults.push("6.1.27.11 ") }
+  for at, vulnerability in @vulnerabilities {
+    faults += ["6.1.27.5 /vulnerabilities/{at}", "6.1.27.8 /vulnerabilities/{at}"]
+    has_status = vulnerability.statuses.any((status, products) => {
+      status is :fixed | :known_affected | :known_not_affected | :under_investigation
+        and not products.is_empty()
+    })
+
+    if not has_status { faults.push("6.1.27.7 /vulnerabilities/{at}") }
+  }
+
+  for mention in mentions {
+    :status(owner, status) = mention.role else continue
+    if status is :known_not_affected
+        and not @is_covered(mention.id, owner, [:flag, :threat], mentions) {
+      faults.push("6.1.27.9 {mention.pointer}")
+    }
+
+    if status is :known_affected and not @is_covered(mention.id, owner, [:remediation], mentions) {
+      faults.push("6.1.27.10 {mention.pointer}")
+    }
+  }
+
+  faults
+}
+
 // Each is a label, a pointer, and the pointer of any value that it conflicts with.
 pub fn Plan.expected_faults(self) -> List<Text> {
   var writer = Writer {}
   _ = writer.advisory(self)
   var faults = copy writer.faults
+  if @is_vex { faults += @faults_as_vex(writer.mentions) }
   for at, mention in writer.mentions {
     Mention { id, role, pointer } = mention
     earlier = writer.mentions[..at]
@@ -299,4 +342,15 @@ pub fn Plan.with_echo(self) -> Plan {
     ..self,
     vulnerabilities: [first, Vulnerability { ..first, remarks: first.remarks.reversed() }],
   }
+}
+
+// A plan seldom lists a product that needs cover, so this makes a VEX in which every product does.
+pub fn Plan.with_all_listed(self) -> Plan {
+  var statuses = Map<Status, Set<Id>>()
+  for status in [Status.known_affected, Status.known_not_affected] {
+    statuses[status] = Set.of(Id.all)
+  }
+
+  vulnerabilities = @vulnerabilities.map(each => Vulnerability { ..each, statuses })
+  Plan { ..self, vulnerabilities, is_vex: true }
 }

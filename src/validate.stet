@@ -2,6 +2,7 @@
 part proofs/validate
 
 import ./categories
+import ./cover
 import ./cycles
 import ./definitions
 import ./findings { Finding, Place, has_error, reports, reports_history }
@@ -80,6 +81,7 @@ fn check(document: Document) -> List<Finding> {
   found += translation.check(advisory)
   if categories.declared_profile(advisory) is some(profile) {
     found += profiles.check(advisory, profile)
+    if profile is :csaf_vex { found += cover.check(advisory) }
   }
 
   prove if has_error(structural) { has_error(found) }

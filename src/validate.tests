@@ -30,6 +30,11 @@ test "so has one that's crowded with flags, by the plain model" (plan: Plan) {
   expect faults_and_causes_in(flagged.written()).sorted() == flagged.expected_faults().sorted()
 }
 
+test "so has a VEX in which every product needs cover, by the plain model" (plan: Plan) {
+  listed = plan.with_all_listed()
+  expect faults_and_causes_in(listed.written()).sorted() == listed.expected_faults().sorted()
+}
+
 test "a letter that was saved in Latin-1 is reported where it is" {
   (before, after) = complete.cut_text(`"Ann"`)
   found = validate(concat([before, `"J`, [0xFC], `rgen"`, try after]))
