@@ -1,8 +1,48 @@
 import ./samples { declared, faults, faults_in, sample }
 
-test "a category that's missing or faulty selects no profile" {
+test "a category that's missing or faulty selects no profile, and isn't reserved" {
   expect faults([("/document/category", "")]) == ["schema /document"]
-  category = each(`"csaf_vex "`, `["csaf_vex"]`, `"csaf_vex", "category": "csaf_vex"`)
+  category = each(
+    `"csaf_vex "`,
+    `["csaf_vex"]`,
+    `"csaf_vex", "category": "csaf_vex"`,
+    `"VEX", "category": "VEX"`,
+  )
   expect faults_in(sample([declared("HERE")]).replace(`"HERE"`, category))
     == ["schema /document/category"]
+}
+
+const reserved: List<Text> = ["6.1.26 /document/category"]
+
+test "a profile's name is reserved however it's set out, and then selects no profile" {
+  words = each("security incident response", "informational advisory", "security advisory", "v ex")
+  separator = each("", " ", "-", "_", "\t", " -_", "\u{A0}", "\u{3000}")
+  name = (each("", "csaf ", "cs af") + words).replace(" ", separator)
+  expect faults([declared(name.upper_ascii())]) == reserved
+  if Profile.from_name(name) is none { expect faults([declared(name)]) == reserved }
+}
+
+test "so is whatever else begins with csaf_, apart from csaf_base" {
+  category = each("csaf_x", "cSaF_notice", "CSAF_BASE", "csaf_Base", "csaf__base", "csaf_vex2")
+  expect faults([declared(category)]) == reserved
+}
+
+test "a category that's only close to those is free" {
+  category = each(
+    "csaf_base",
+    "csaf",
+    "base",
+    "CSAF Base",
+    "csaf-notice",
+    "my csaf_vex",
+    "csaf csaf vex",
+    "vex csaf",
+    "v.ex",
+    "vexing",
+    "advisory",
+    "\u{17F}ecurity advisory",
+    "security\u{2011}advisory",
+  )
+
+  expect faults([declared(category)]) == []
 }

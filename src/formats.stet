@@ -98,7 +98,7 @@ fn is_cve(text: Str) -> Bool {
 // The schema's patterns are JavaScript's, so these are its line terminators and its \s.
 fn is_line_break(c: Char) -> Bool { c is '\n' | '\r' | '\u{2028}' | '\u{2029}' }
 
-fn is_whitespace(c: Char) -> Bool {
+pub fn is_whitespace(c: Char) -> Bool {
   is_line_break(c)
     or c is '\t'..='\r' | ' ' | '\u{A0}' | '\u{1680}' | '\u{2000}'..='\u{200A}'
     or c is '\u{202F}' | '\u{205F}' | '\u{3000}' | '\u{FEFF}'

@@ -513,3 +513,35 @@ test "a lack of cover is reported beside a VEX's other faults, and after them" w
     expect run_command("vex.json") == CommandResult { exit_code: 1, stdout: report }
   })
 }
+
+test "a look-alike of a profile's name is reported at the category" with scenarios {
+  reserved = [("a", "Security Advisory"), ("b", "CSAF-VEX"), ("c", "V_eX"), ("d", "Csaf_notice")]
+  others = [("e", "CSAF Base"), ("f", "Example Security Advisory"), ("g", "csaf_vex ")]
+  var report = ""
+  for (name, category) in reserved {
+    report += """
+      {name}.json:1:27: error: category "{category}" is reserved, but isn't a profile's exact name [6.1.26]
+        at /document/category
+      {name}.json: invalid, 1 error
+
+      """
+  }
+
+  report += """
+    e.json: valid
+    f.json: valid
+    g.json:1:27: error: "category" must be one line with no whitespace, hyphen, underscore or dot at either end, not "csaf_vex " [schema]
+      at /document/category
+    g.json: invalid, 1 error
+
+    """
+
+  with_tool(() => {
+    for (name, category) in reserved[..] + others {
+      write_file("{name}.json", of_category(category))
+    }
+
+    expect run_command("a.json b.json c.json d.json e.json f.json g.json")
+      == CommandResult { exit_code: 1, stdout: report }
+  })
+}

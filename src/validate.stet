@@ -79,6 +79,7 @@ fn check(document: Document) -> List<Finding> {
   found += flags.check(advisory)
   found += identification.check(advisory)
   found += translation.check(advisory)
+  found += categories.check(advisory)
   if categories.declared_profile(advisory) is some(profile) {
     found += profiles.check(advisory, profile)
     if profile is :csaf_vex { found += cover.check(advisory) }
