@@ -54,7 +54,7 @@
   with `csaf_`, or matches one of the four, with or without `csaf`, once whitespace, hyphens and
   underscores are removed from both. Whitespace is JavaScript's `\s`, as in the schema.
 - `--profile` takes one of the four categories, and checks every file against that profile instead
-  of its own. A file with another category is an error.
+  of its own. A file with another category is an error. If the option is given twice, the last counts.
 - A category that's missing, is given twice or has another fault in its structure selects no profile,
   and isn't reported as reserved or as the wrong one. `--profile` still applies.
 - At one place, the other findings come first, then 6.1.26, `profile`, and the rows in order.

@@ -9,12 +9,17 @@ pub fn declared_profile(advisory: Advisory) -> Profile? {
   Profile.from_name(try category_of(advisory)?.text)
 }
 
-pub fn check(advisory: Advisory) -> List<Finding> {
+pub fn check(advisory: Advisory, required: Profile?) -> List<Finding> {
   category = category_of(advisory) else return []
   var found = List<Finding>()
   if is_look_alike(category.text) {
     message = "category {quoted(category.text)} is reserved, but isn't a profile's exact name"
     found.push(Finding(:reserved_category, category.value, message))
+  }
+
+  if required is some(profile) and category.text != profile.name {
+    message = "category must be {quoted(profile.name)}, not {quoted(category.text)}"
+    found.push(Finding(:wrong_category, category.value, message))
   }
 
   found

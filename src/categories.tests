@@ -46,3 +46,21 @@ test "a category that's only close to those is free" {
 
   expect faults([declared(category)]) == []
 }
+
+test "a required profile applies whatever is wrong with the category" {
+  (change, fault) = each(
+    (("/document/category", ""), "schema /document"),
+    (("/document/category", "7"), "schema /document/category"),
+    (("/document/category", `"VEX."`), "schema /document/category"),
+    (("/document", "7"), "schema /document"),
+  )
+
+  expect faults_in(sample([change]), :csaf_security_advisory)
+    == [fault, "6.1.27.5 /vulnerabilities/0"]
+}
+
+test "a required profile asks nothing of an object that isn't there" {
+  expect faults_in("[]", each(Profile.all)) == ["schema "]
+  expect faults_in(`{}`, :csaf_informational_advisory) == ["schema "]
+  expect faults_in(`{}`, :csaf_vex) == ["schema ", "6.1.27.4 ", "6.1.27.11 "]
+}

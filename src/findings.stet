@@ -29,6 +29,7 @@ pub table Check               | label: Str | is_error: Bool = true {
   repeated_involvement        | "6.1.24"
   repeated_hash_algorithm     | "6.1.25"
   reserved_category           | "6.1.26"
+  wrong_category              | "profile"
   missing_summary_note        | "6.1.27.1"
   missing_external_reference  | "6.1.27.2"
   unwanted_vulnerabilities    | "6.1.27.3"

@@ -5,6 +5,7 @@ import io
 import json
 import ./findings { Finding }
 import ./located
+import ./profiles { Profile }
 import ./report { Verdict }
 import ./rules
 import ./validate { TooLarge, validate }
@@ -14,11 +15,16 @@ import ./validate { TooLarge, validate }
 data Options {
   files: Files,     // an advisory in JSON, or - for standard input
   is_strict: Bool,  // treat every warning as an error
+  // require this profile of every file: csaf_security_incident_response,
+  // csaf_informational_advisory, csaf_security_advisory or csaf_vex
+  profile: Profile?,
 }
 
 type Files = List<cli.FileOrDash> where it.size > 0
 
-Options is cli.Cli { files as "FILE", is_strict as "--strict" }
+Options is cli.Cli {
+  files as "FILE", is_strict as "--strict", profile as "--profile NAME"
+}
 
 fn main() -> u8 {
   // No input crashes the command. The exceptions are all parts of `json.normalize`, which std
@@ -39,10 +45,10 @@ fn main() -> u8 {
 
   // Given a command line that names files, it exits as `check_files` says of those.
   claim after cli.read<Options>(_, _, _, _, _) returned given {
-    check_files(given.files, given.is_strict) returned _
+    check_files(given.files, given.is_strict, given.profile) returned _
   }
 
-  claim every check_files(_, _) returned code { result == code }
+  claim every check_files(_, _, _) returned code { result == code }
 
   // It always reads the command line, and exits as std/cli says of one that's wrong.
   claim cli.read<Options>(_, _, _, _, _) called
@@ -50,25 +56,26 @@ fn main() -> u8 {
   claim every cli.report(_) returned code { result == code }
 
   options = cli.read<Options>("csaf-validate") catch e { return cli.report(e) }
-  check_files(options.files, options.is_strict)
+  check_files(options.files, options.is_strict, options.profile)
 }
 
 // Returns the exit code.
-fn check_files(files: [cli.FileOrDash], is_strict: Bool) -> u8 {
+fn check_files(files: [cli.FileOrDash], is_strict: Bool, required: Profile?) -> u8 {
   // It's 0 only if every file was checked, and found to be valid.
   claim if result == 0 {
-    every file in files { check_file(file, is_strict) returned :valid }
+    every file in files { check_file(file, is_strict, required) returned :valid }
   }
 
   claim (result == 0)
-    == (check_file never failed and every check_file(_, _) returned verdict { verdict is :valid })
+    == (check_file never failed
+      and every check_file(_, _, _) returned verdict { verdict is :valid })
 
   // No file is judged more strictly than was asked, or less.
-  claim before check_file(_, strictly) { strictly == is_strict }
+  claim before check_file(_, strictly, profile) { strictly == is_strict and profile == required }
 
   var exit_code: u8 = 0
   for file in files {
-    verdict = check_file(file, is_strict) catch e {
+    verdict = check_file(file, is_strict, required) catch e {
       return io.report(2, "csaf-validate: output was lost: {e}")
     }
 
@@ -79,7 +86,7 @@ fn check_files(files: [cli.FileOrDash], is_strict: Bool) -> u8 {
 }
 
 // Fails only if the report can't be written.
-fn check_file(file: cli.FileOrDash, is_strict: Bool) -> Verdict {
+fn check_file(file: cli.FileOrDash, is_strict: Bool, required: Profile?) -> Verdict {
   // A file is only valid if all of it was read, and it's JSON that keeps the rules.
   claim if succeeds and result is :valid {
     any io.Reader.read_all(_, _) returned contents {
@@ -89,7 +96,7 @@ fn check_file(file: cli.FileOrDash, is_strict: Bool) -> Verdict {
 
   // Under --strict, it's only valid if it has no finding at all.
   claim if succeeds and result is :valid and is_strict {
-    any validate(_) returned all { all.is_empty() }
+    any validate(_, _) returned all { all.is_empty() }
   }
 
   claim before io.reader_or_stdin(path) { path == file.path() }
@@ -100,12 +107,12 @@ fn check_file(file: cli.FileOrDash, is_strict: Bool) -> Verdict {
   // Whatever was read is validated, and its findings alone decide the verdict.
   claim io.reader_or_stdin(_) called
   claim after io.reader_or_stdin(_) returned _ { io.Reader.read_all(_, _) called }
-  claim after io.Reader.read_all(_, _) returned contents { validate(contents) called }
+  claim after io.Reader.read_all(_, _) returned contents { validate(contents, required) called }
   claim if succeeds {
-    every validate(_) returned all { result == report.verdict(all, is_strict) }
+    every validate(_, _) returned all { result == report.verdict(all, is_strict) }
   }
 
-  found = validate(io.reader_or_stdin(file.path()).read_all(json.max_size)) catch e {
+  found = validate(io.reader_or_stdin(file.path()).read_all(json.max_size), required) catch e {
     match e {
       io.Error(io.Error { reason: :too_large, .. }) | TooLarge(_) =>
         Log.line("csaf-validate: {file}: can't check a file of 1 GiB or more")

@@ -545,3 +545,62 @@ test "a look-alike of a profile's name is reported at the category" with scenari
       == CommandResult { exit_code: 1, stdout: report }
   })
 }
+
+test "--profile checks every file against that profile instead of its own" with scenarios {
+  misspelled = described("CVE-2026-10001", [
+    `"product_status": {"fixed": ["GW-1"]}`,
+    `"titel": "Path traversal"`,
+  ])
+
+  report = """
+    vex.json: valid
+    base.json:1:27: error: category must be "csaf_vex", not "csaf_base" [profile]
+      at /document/category
+    base.json:4:1: error: csaf_vex needs "cve" or "ids" [6.1.27.8]
+      at /vulnerabilities/0
+    base.json:5:39: error: product "GW-1" needs a remediation [6.1.27.10]
+      at /vulnerabilities/0/product_status/known_affected/0
+    base.json: invalid, 3 errors
+    info.json:1:1: error: csaf_vex needs "product_tree" [6.1.27.4]
+    info.json:1:1: error: csaf_vex needs "vulnerabilities" [6.1.27.11]
+    info.json:1:27: error: category must be "csaf_vex", not "csaf_informational_advisory" [profile]
+      at /document/category
+    info.json: invalid, 3 errors
+    alike.json:1:27: error: category "VEX" is reserved, but isn't a profile's exact name [6.1.26]
+      at /document/category
+    alike.json:1:27: error: category must be "csaf_vex", not "VEX" [profile]
+      at /document/category
+    alike.json:7:10: error: CSAF 2.0 has no "titel" here, so its contents aren't checked [schema]
+      at /vulnerabilities/0/titel
+    alike.json: invalid, 3 errors
+
+    """
+
+  with_tool(() => {
+    write_file("vex.json", sound_vex())
+    write_file("base.json", unremedied("csaf_base"))
+    write_file("info.json", of_category("csaf_informational_advisory"))
+    write_file("alike.json", of_category("VEX", [one_product, listing([misspelled])]))
+    expect run_command("--strict --profile csaf_vex vex.json base.json info.json alike.json")
+      == CommandResult { exit_code: 1, stdout: report }
+  })
+}
+
+test "--profile takes each of the four categories, which --help lists" with scenarios {
+  name = each(Profile.all).name
+  with_tool(() => {
+    run = run_command("good --profile {name}")
+    expect run.exit_code == 1 and run.stdout.contains("must be \"{name}\", not \"csaf_base\"")
+    help = run_command("--help").stdout
+    expect help.contains("--profile NAME") and help.contains(name)
+  })
+}
+
+test "anything else after --profile is a wrong command line" with scenarios {
+  rest = each(" vex", " csaf_base", " CSAF_VEX", " csaf-vex", "=", "", " csaf_vex --profile vex")
+  with_tool(() => {
+    write_file("vex.json", sound_vex())
+    run = run_command("vex.json --profile{rest}")
+    expect run.exit_code == 2 and run.stdout.is_empty() and run.stderr.contains("--profile")
+  })
+}

@@ -11,6 +11,17 @@ pub type Profile =
   | csaf_security_advisory
   | csaf_vex
 
+pub Profile is Shown {
+  fn text(self) -> Text { @name }
+}
+
+// As a plain choice, std/cli would list the names with hyphens, and accept those too.
+pub Profile is FromText {
+  misfit = "must be the category of one of the four profiles"
+
+  fn read(text: Str) -> Profile? { Profile.from_name(text) }
+}
+
 // What a profile may require of each object of some kind. `demand` follows the profile's name.
 table Requirement    | check: Check                | object: Object | demand: Str {
   summary_note       | :missing_summary_note       | :document      | "needs a description, details, general or summary note"

@@ -1,5 +1,6 @@
 // Helpers for tests that change the sample advisory and validate it.
 import json
+import ./profiles { Profile }
 import ./validate { validate }
 
 const valid: Str = embed "../examples/valid.json"
@@ -54,8 +55,8 @@ pub fn harmless_cvss(version: Str) -> Text {
 }
 
 // Each finding's label and pointer.
-pub fn faults_in(advisory: Str) -> List<Text> {
-  validate(advisory).map(finding => "{finding.check.label} {finding.place.pointer}")
+pub fn faults_in(advisory: Str, required: Profile? = none) -> List<Text> {
+  validate(advisory, required).map(finding => "{finding.check.label} {finding.place.pointer}")
 }
 
 // The same, each followed by the pointer of the value that it conflicts with, if there is one.

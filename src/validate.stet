@@ -11,7 +11,7 @@ import ./history
 import ./identification
 import ./located { Document }
 import ./places
-import ./profiles
+import ./profiles { Profile }
 import ./rules
 import ./scores
 import ./statuses
@@ -21,8 +21,9 @@ import ./vulnerabilities
 
 pub data TooLarge {}
 
-// Returns the findings in the order of their places in the file.
-pub fn validate(file: [u8]) -> List<Finding> {
+// Returns the findings in the order of their places in the file. A required profile is checked
+// instead of the file's own.
+pub fn validate(file: [u8], required: Profile? = none) -> List<Finding> {
   // What can't be read never passes.
   claim if located.parse(file) fails { fails or has_error(result) }
   claim if located.parse(file) returns document { succeeds and judges(result, document) }
@@ -36,7 +37,7 @@ pub fn validate(file: [u8]) -> List<Finding> {
     return [Finding { check: :syntax, place, message: "the file {reason}" }]
   }
 
-  check(document)
+  check(document, required)
 }
 
 // Each of these tests is reported exactly when the document breaks its rule. A broken identifier
@@ -64,7 +65,7 @@ pub spec fn judges(found: [Finding], document: Document) -> Bool {
     and (has_error(found) or not rules.has_broken_identifier(document))
 }
 
-fn check(document: Document) -> List<Finding> {
+fn check(document: Document, required: Profile?) -> List<Finding> {
   claim judges(result, document)
 
   var found = List<Finding>()
@@ -79,8 +80,8 @@ fn check(document: Document) -> List<Finding> {
   found += flags.check(advisory)
   found += identification.check(advisory)
   found += translation.check(advisory)
-  found += categories.check(advisory)
-  if categories.declared_profile(advisory) is some(profile) {
+  found += categories.check(advisory, required)
+  if (required else categories.declared_profile(advisory)) is some(profile) {
     found += profiles.check(advisory, profile)
     if profile is :csaf_vex { found += cover.check(advisory) }
   }
