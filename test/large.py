@@ -48,7 +48,8 @@ def measure(name, text, errors):
         file.write(text)
     start = processor_time()
     run = subprocess.run([os.environ["PROGRAM"], name], capture_output=True, text=True, timeout=120)
-    summary = f"{name}: invalid, {errors:,} errors" if errors else f"{name}: valid"
+    count = "1 error" if errors == 1 else f"{errors:,} errors"
+    summary = f"{name}: invalid, {count}" if errors else f"{name}: valid"
     actual = (run.returncode, run.stderr, run.stdout.splitlines()[-1:])
     assert actual == (1 if errors else 0, "", [summary]), actual
     return (processor_time() - start) / len(text)
@@ -153,3 +154,40 @@ products = [{**product(id), "product_identification_helper": h} for id, h in zip
 crowded = scored(VECTOR + "/E:X" * length, "CRITICAL", **{id: 0 for id in ids})
 text = advisory({"full_product_names": products}, [crowded])
 check("long", text.replace(": 9.8", ": 8." + "9" * length), 5)
+
+
+def vex(tree, vulnerabilities):
+    described = {
+        "ids": [{"system_name": "s", "text": "t"}],
+        "notes": [{"category": "faq", "text": "t"}],
+    }
+    text = advisory(tree, [{**described, **each} for each in vulnerabilities])
+    return text.replace("csaf_base", "csaf_vex", 1)
+
+
+def covered(affected, unaffected, reference):
+    status = {"known_affected": affected, "known_not_affected": unaffected}
+    return {"product_status": status, **statements([reference])}
+
+
+# Many vulnerabilities list a few products each, and name a large group: the right one or not.
+for name, group, errors in [("vex-grouped", "low", 0), ("vex-misgrouped", "high", 3 * uses)]:
+    spread = [covered(ids[n : n + 2], [ids[half - 1 - n]], groups(group)) for n in range(uses)]
+    check(name, vex(tree, spread), errors)
+
+check("vex-wide", vex(flat, [covered(ids[:half], ids[half:], {"product_ids": ids})]), 0)
+bare = advisory(flat, [{"title": "t"}] * COUNT)
+check("vex-bare", bare.replace("csaf_base", "csaf_vex"), 3 * COUNT)
+
+# The other way round, the first product is in very many groups, and so is the second, in others.
+pairs = [{"group_id": id, "product_ids": [ids[n % 2], id]} for n, id in enumerate(ids[2:])]
+paired = {**flat, "product_groups": pairs}
+check("vex-popular", vex(paired, [covered(ids[:1], ids[1:2], groups(*ids[-2:]))] * uses), 0)
+check("vex-all-groups", vex(paired, [covered(ids[:half], ids[half:], groups(*ids[2:]))]), 0)
+
+# Each listing of the first has no remediation, and all but one are repeats.
+repeated = covered(ids[:1] * half, ids[1:2], groups(*ids[3::2]))
+check("vex-repeated", vex(paired, [repeated]), 2 * half - 1)
+
+category = "v" + " " * length + "ex"
+check("long-category", advisory(flat, fixed=ids[:1]).replace("csaf_base", category), 1)
