@@ -10,6 +10,8 @@ pub fn declared_profile(advisory: Advisory) -> Profile? {
 }
 
 pub fn check(advisory: Advisory, required: Profile?) -> List<Finding> {
+  claim every finding in result { finding.check.is_about_profile() }
+
   category = category_of(advisory) else return []
   var found = List<Finding>()
   if is_look_alike(category.text) {

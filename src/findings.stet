@@ -55,6 +55,13 @@ pub spec fn Check.is_about_history(self) -> Bool {
     or self is :mixed_versioning
 }
 
+pub spec fn Check.is_about_profile(self) -> Bool {
+  self is :reserved_category | :wrong_category | :missing_summary_note | :missing_external_reference
+    or self is :unwanted_vulnerabilities | :missing_product_tree | :missing_notes
+    or self is :missing_product_status | :missing_vex_status | :missing_vulnerability_id
+    or self is :missing_justification | :missing_remediation | :missing_vulnerabilities
+}
+
 pub data Place { position: Position, pointer: Text }
 
 // Where two values disagree, `place` is the one that's blamed and `related` is the other.

@@ -21,10 +21,10 @@ pub spec fn lister(value: Value?, name: Str) -> Value? {
 }
 
 spec fn is_root(value: Value?) -> Bool { value?.id == 0 }
-spec fn is_document(value: Value?) -> Bool { is_root(holder(value, "document")) }
+pub spec fn is_document(value: Value?) -> Bool { is_root(holder(value, "document")) }
 pub spec fn is_tracking(value: Value?) -> Bool { is_document(holder(value, "tracking")) }
 spec fn is_tree(value: Value?) -> Bool { is_root(holder(value, "product_tree")) }
-spec fn is_group(value: Value?) -> Bool { is_tree(lister(value, "product_groups")) }
+pub spec fn is_group(value: Value?) -> Bool { is_tree(lister(value, "product_groups")) }
 pub spec fn is_relationship(value: Value?) -> Bool { is_tree(lister(value, "relationships")) }
 pub spec fn is_vulnerability(value: Value?) -> Bool { is_root(lister(value, "vulnerabilities")) }
 spec fn is_score(value: Value?) -> Bool { is_vulnerability(lister(value, "scores")) }
@@ -102,6 +102,19 @@ pub proof fn schema_agrees(value: Value) {
   shapes_follow_the_table(value)
   objects_agree(value)
   identifiers_agree(value)
+}
+
+// It finds the objects that a profile is about, too.
+pub proof fn containers_agree(value: Value) {
+  require is_well_formed(value.document)
+  claim has_shape(value, :object(:advisory)) == (value.id == 0)
+  claim has_shape(value, :object(:document)) == is_document(value)
+  claim has_shape(value, :object(:product_group)) == is_group(value)
+  claim has_shape(value, :object(:vulnerability)) == is_vulnerability(value)
+
+  shapes_follow_the_table(value)
+  objects_agree(value)
+  prove fits_its_slot(value.document.value(value.id))
 }
 
 // It gives each CPE and package URL its format.

@@ -46,6 +46,8 @@ fn Profile.requirements(self) -> List<Requirement> {
 }
 
 pub fn check(advisory: Advisory, profile: Profile) -> List<Finding> {
+  claim every finding in result { finding.check.is_about_profile() }
+
   var found = List<Finding>()
   for requirement in profile.requirements() {
     for object in advisory.all(:object(requirement.object)) {

@@ -15,7 +15,7 @@ import ./profiles { Profile }
 import ./rules
 import ./scores
 import ./statuses
-import ./structure
+import ./structure { Advisory }
 import ./translation
 import ./vulnerabilities
 
@@ -37,7 +37,9 @@ pub fn validate(file: [u8], required: Profile? = none) -> List<Finding> {
     return [Finding { check: :syntax, place, message: "the file {reason}" }]
   }
 
-  check(document, required)
+  found = check(document, required)
+  proof faults_are_errors(found)
+  found
 }
 
 // Each of these tests is reported exactly when the document breaks its rule. A broken identifier
@@ -80,16 +82,21 @@ fn check(document: Document, required: Profile?) -> List<Finding> {
   found += flags.check(advisory)
   found += identification.check(advisory)
   found += translation.check(advisory)
-  found += categories.check(advisory, required)
-  if (required else categories.declared_profile(advisory)) is some(profile) {
-    found += profiles.check(advisory, profile)
-    if profile is :csaf_vex { found += cover.check(advisory) }
-  }
-
+  found += check_profile(advisory, required)
   prove if has_error(structural) { has_error(found) }
   proof identifiers_are_expected(document)
   prove judges(found, document)
   in_file_order(found)
+}
+
+fn check_profile(advisory: Advisory, required: Profile?) -> List<Finding> {
+  claim every finding in result { finding.check.is_about_profile() }
+
+  var found = categories.check(advisory, required)
+  profile = required else categories.declared_profile(advisory) else return found
+  found += profiles.check(advisory, profile)
+  if profile is :csaf_vex { found += cover.check(advisory) }
+  found
 }
 
 fn in_file_order(take found: List<Finding>) -> List<Finding> {
