@@ -2,7 +2,63 @@
 // only for claims, and has to be kept apart from the checks.
 import ./located { Document, Value }
 import ./places
+import ./profiles { Profile }
 import ./rules { Listing }
+
+// All the rows but 9 and 10.
+pub spec fn has_its_members(document: Document, profile: Profile) -> Bool {
+  opaque
+
+  every value: Value {
+    if value.document == document { suits(value, profile) }
+  }
+}
+
+pub spec fn suits(value: Value, profile: Profile) -> Bool {
+  is_root = value.id == 0
+  match profile {
+    :csaf_security_incident_response => not places.is_document(value) or is_explained(value)
+    :csaf_informational_advisory => (not places.is_document(value) or is_explained(value))
+      and not (is_root and gives(value, "vulnerabilities"))
+    :csaf_security_advisory => (not is_root
+        or (gives(value, "product_tree") and gives(value, "vulnerabilities")))
+      and (not places.is_vulnerability(value)
+        or (gives(value, "notes") and gives(value, "product_status")))
+    :csaf_vex => (not is_root or (gives(value, "product_tree") and gives(value, "vulnerabilities")))
+      and (not places.is_vulnerability(value) or is_vex_entry(value))
+  }
+}
+
+spec fn is_explained(document: Value) -> Bool {
+  has_summary(document) and has_external_reference(document)
+}
+
+spec fn has_summary(document: Value) -> Bool {
+  any note: Value {
+    note.is_item_of(document, "notes")
+      and category_of(note) is some("description" | "details" | "general" | "summary")
+  }
+}
+
+spec fn has_external_reference(document: Value) -> Bool {
+  any reference: Value {
+    reference.is_item_of(document, "references")
+      and reference.kind() is :object
+      and (category_of(reference) == "external" or not gives(reference, "category"))
+  }
+}
+
+spec fn is_vex_entry(vulnerability: Value) -> Bool {
+  statuses = vulnerability.member("product_status")
+  gives(vulnerability, "notes")
+    and (gives(vulnerability, "cve") or gives(vulnerability, "ids"))
+    and (gives(statuses, "fixed")
+      or gives(statuses, "known_affected")
+      or gives(statuses, "known_not_affected")
+      or gives(statuses, "under_investigation"))
+}
+
+spec fn gives(object: Value?, name: Str) -> Bool { object?.member(name) is not none }
 
 // Rows 9 and 10.
 pub spec fn covers_its_products(document: Document) -> Bool {

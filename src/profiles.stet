@@ -1,6 +1,10 @@
 // An advisory has what its profile requires.
+part proofs/profiles
+
 import ./findings { Check, Finding }
-import ./located { Value }
+import ./located { Document, Value }
+import ./places
+import ./profile_rules
 import ./schema { Object }
 import ./structure { Advisory }
 
@@ -47,17 +51,31 @@ fn Profile.requirements(self) -> List<Requirement> {
 
 pub fn check(advisory: Advisory, profile: Profile) -> List<Finding> {
   claim every finding in result { finding.check.is_about_profile() }
-
-  var found = List<Finding>()
-  for requirement in profile.requirements() {
-    for object in advisory.all(:object(requirement.object)) {
-      if requirement.is_met_by(object) { continue }
-      message = "{profile.name} {requirement.demand}"
-      found.push(Finding(requirement.check, requirement.blamed_in(object), message))
-    }
+  claim if structure.is_well_formed(advisory.document) {
+    result.is_empty() == profile_rules.has_its_members(advisory.document, profile)
   }
 
+  requirements = profile.requirements()
+  var found = List<Finding>()
+  for at, requirement in requirements {
+    invariant found.is_empty()
+      == every done in 0..at { requirements[done].is_met_in(advisory.document) }
+
+    found += find_unmet(advisory, requirement, profile)
+  }
+
+  proof requirements_agree(advisory.document, profile)
   found
+}
+
+fn find_unmet(advisory: Advisory, requirement: Requirement, profile: Profile) -> List<Finding> {
+  claim every finding in result { finding.check == requirement.check }
+  claim result.is_empty() == requirement.is_met_in(advisory.document)
+
+  message = "{profile.name} {requirement.demand}"
+  advisory.all(:object(requirement.object))
+    .filter(object => not requirement.is_met_by(object))
+    .map(object => Finding(requirement.check, requirement.blamed_in(object), message))
 }
 
 fn Requirement.is_met_by(self, object: Value) -> Bool {
