@@ -1,16 +1,36 @@
 // A document's category says which profile it keeps, and mustn't just seem to.
+part proofs/categories
+
 import ./findings { Finding, quoted }
 import ./formats
-import ./located { String }
+import ./located { Document, String, Value }
+import ./profile_rules
 import ./profiles { Profile }
+import ./schema { Object, Shape }
 import ./structure { Advisory }
 
+// The category of such a document is checked. Any other has an error in its structure.
+pub spec fn is_readable(document: Document) -> Bool {
+  structure.is_well_formed(document) and not structure.has_faulty_category(document)
+}
+
 pub fn declared_profile(advisory: Advisory) -> Profile? {
+  claim if is_readable(advisory.document) {
+    every profile: Profile {
+      (result == profile) == (profile_rules.category(advisory.document) == profile.name)
+    }
+  }
+
   Profile.from_name(try category_of(advisory)?.text)
 }
 
 pub fn check(advisory: Advisory, required: Profile?) -> List<Finding> {
   claim every finding in result { finding.check.is_about_profile() }
+  claim if is_readable(advisory.document) {
+    profile_rules.category(advisory.document) is some(name)
+      and result.is_empty()
+        == (not is_look_alike(name) and (required is none or required?.name == name))
+  }
 
   category = category_of(advisory) else return []
   var found = List<Finding>()
@@ -30,12 +50,16 @@ pub fn check(advisory: Advisory, required: Profile?) -> List<Finding> {
 // Returns none if it's missing or has a fault in its structure.
 fn category_of(advisory: Advisory) -> String? {
   from advisory
+  claim if is_readable(advisory.document) {
+    result is some(category) and profile_rules.category(advisory.document) == category.text
+  }
 
+  proof has_its_category(advisory.document)
   document = try advisory.document.root().member("document")
   advisory.faultless_member(document, "category")?.string()
 }
 
-fn is_look_alike(category: Str) -> Bool {
+pub fn is_look_alike(category: Str) -> Bool {
   if category == "csaf_base" or Profile.from_name(category) is not none { return false }
   lower = category.lower_ascii()
   bare = without_separators(lower)

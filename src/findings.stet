@@ -94,6 +94,10 @@ pub spec fn reports_history(found: [Finding]) -> Bool {
   any label: Check { label.is_about_history() and reports(found, label) }
 }
 
+pub spec fn reports_profile(found: [Finding]) -> Bool {
+  any label: Check { label.is_about_profile() and reports(found, label) }
+}
+
 pub spec fn has_error(found: [Finding]) -> Bool {
   any finding in found { finding.check.is_error }
 }

@@ -5,6 +5,7 @@ import io
 import json
 import ./findings { Finding }
 import ./located
+import ./profile_rules
 import ./profiles { Profile }
 import ./report { Verdict }
 import ./rules
@@ -90,7 +91,9 @@ fn check_file(file: cli.FileOrDash, is_strict: Bool, required: Profile?) -> Verd
   // A file is only valid if all of it was read, and it's JSON that keeps the rules.
   claim if succeeds and result is :valid {
     any io.Reader.read_all(_, _) returned contents {
-      located.parse(contents) returns document and rules.are_kept(document)
+      located.parse(contents) returns document
+        and rules.are_kept(document)
+        and profile_rules.are_kept(document, required)
     }
   }
 

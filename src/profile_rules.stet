@@ -1,9 +1,75 @@
 // What it is for a document to keep a profile, in the words of NOTES.md. Like rules.stet, this is
-// only for claims, and has to be kept apart from the checks.
+// only for claims, and has to be kept apart from the checks. It shares just their test of which
+// categories are look-alikes.
+import ./categories
 import ./located { Document, Value }
 import ./places
 import ./profiles { Profile }
 import ./rules { Listing }
+
+// No advisory that breaks these may pass. `required` is what --profile names.
+pub spec fn are_kept(document: Document, required: Profile?) -> Bool {
+  opaque
+
+  category(document) is some(name)
+    and not categories.is_look_alike(name)
+    and every profile: Profile {
+      (required != profile or name == profile.name)
+        and (name != profile.name or keeps(document, profile))
+    }
+}
+
+pub spec fn category(document: Document) -> Str? {
+  category_of(try document.root().member("document"))
+}
+
+pub spec fn keeps(document: Document, profile: Profile) -> Bool {
+  has_its_members(document, profile) and (profile != :csaf_vex or covers_its_products(document))
+}
+
+// What the readers of advisories rely on, whichever way the rules above are put together.
+pub proof fn readers_are_safe(document: Document, required: Profile?, listing: Listing) {
+  require are_kept(document, required)
+
+  // A feed gets no file of another kind.
+  claim if required is some(profile) {
+    category(document) == profile.name and keeps(document, profile)
+  }
+
+  spec is_in_vex = category(document) == "csaf_vex" and rules.is_in(document, listing)
+
+  // Nobody who's affected is left without a word on what to do about that very vulnerability.
+  claim if is_in_vex
+      and listing.status is :known_affected
+      and listing.product.text() is some(product) {
+    any remedy: Value {
+      places.lister(remedy, "remediations") == listing.vulnerability and covers(remedy, product)
+    }
+  }
+
+  // Nobody is told that they're safe without a reason.
+  claim if is_in_vex
+      and listing.status is :known_not_affected
+      and listing.product.text() is some(product) {
+    any reason: Value {
+      covers(reason, product)
+        and (places.lister(reason, "flags") == listing.vulnerability
+          or (places.lister(reason, "threats") == listing.vulnerability
+            and category_of(reason) == "impact"))
+    }
+  }
+
+  prove if is_in_vex { covers_its_products(document) } by {
+    prove Profile.csaf_vex.name == "csaf_vex"
+  }
+
+  prove every item: Value {
+    (not item.is_item_of(listing.vulnerability, "flags")
+        or places.lister(item, "flags") == listing.vulnerability)
+      and (not item.is_item_of(listing.vulnerability, "threats")
+        or places.lister(item, "threats") == listing.vulnerability)
+  }
+}
 
 // All the rows but 9 and 10.
 pub spec fn has_its_members(document: Document, profile: Profile) -> Bool {

@@ -69,6 +69,12 @@ pub fn Advisory.faultless_member(self, object: Value, name: Str) -> Value? {
     }
   }
 
+  claim if is_well_formed(@document) and not has_faulty_category(@document) {
+    if object.member(name) is some(member) and has_shape(member, :string(:document_category)) {
+      result == member
+    }
+  }
+
   member = try object.member(name)
   slot = try @slots[member.id]
   is_repeated = object.children().any(other => other.name() == name and other.id != member.id)
@@ -77,6 +83,7 @@ pub fn Advisory.faultless_member(self, object: Value, name: Str) -> Value? {
   }
 
   prove if has_expected_values(@document) { is_as_expected(@document.value(member.id)) }
+  prove has_faulty_category(@document) or not is_faulty_category(@document.value(member.id))
   if is_repeated or member.kind() != slot.kind() { return none }
   if unmet_expectation(member, slot.shape) is none { member } else { none }
 }
@@ -133,6 +140,20 @@ pub spec fn meets_expectation(value: Value, shape: Shape) -> Bool {
   }
 }
 
+pub spec fn has_faulty_category(document: Document) -> Bool {
+  opaque
+
+  any id in 0..document.size() { is_faulty_category(document.value(id)) }
+}
+
+spec fn is_faulty_category(value: Value) -> Bool {
+  opaque
+
+  has_shape(value, :string(:document_category))
+    and value.text() is some(text)
+    and not Format.document_category.accepts(text)
+}
+
 spec fn has_required(value: Value, object: Object) -> Bool {
   every member in object.members() {
     not member.is_required or value.member(member.name) is not none
@@ -156,6 +177,7 @@ pub fn check(document: Document, edit found: List<Finding>) -> Advisory {
   claim if is_about_structure(old found) { is_about_structure(found) }
   claim has_error(found) or is_well_formed(document)
   claim has_error(found) or has_expected_values(document)
+  claim has_error(found) or not has_faulty_category(document)
 
   var slots = List<Slot?>.filled(document.size(), none)
   slots[0] = Slot { shape: :object(:advisory) }
@@ -176,6 +198,8 @@ pub fn check(document: Document, edit found: List<Finding>) -> Advisory {
 
     // The same goes for its form, choice or range.
     invariant has_error(found) or every done in 0..id { is_as_expected(document.value(done)) }
+    invariant has_error(found)
+      or every done in 0..id { not is_faulty_category(document.value(done)) }
 
     slot = slots[id] else continue
     value = document.value(id)
@@ -192,6 +216,7 @@ fn check_value(value: Value, children: [Value], slot: Slot, edit found: List<Fin
   claim only_adds(old found, found)
   claim has_error(found) or fits_its_slot(value)
   claim has_error(found) or is_as_expected(value)
+  claim has_error(found) or not is_faulty_category(value)
 
   if value.kind() != slot.kind() {
     found.push(fault(value, "must be {slot.kind().description}, not {value.kind().description}"))
@@ -267,6 +292,10 @@ fn unmet_expectation(value: Value, shape: Shape) -> Text? {
   claim if result is none { meets_expectation(value, shape) }
   claim if shape is :score | :choice(_) | :string(:text) and meets_expectation(value, shape) {
     result is none
+  }
+
+  claim if shape is :string(:document_category) and value.text() is some(text) {
+    (result is none) == Format.document_category.accepts(text)
   }
 
   match shape {

@@ -5,12 +5,13 @@ import ./categories
 import ./cover
 import ./cycles
 import ./definitions
-import ./findings { Finding, Place, has_error, reports, reports_history }
+import ./findings { Finding, Place, has_error, reports, reports_history, reports_profile }
 import ./flags
 import ./history
 import ./identification
 import ./located { Document }
 import ./places
+import ./profile_rules
 import ./profiles { Profile }
 import ./rules
 import ./scores
@@ -29,6 +30,14 @@ pub fn validate(file: [u8], required: Profile? = none) -> List<Finding> {
   claim if located.parse(file) returns document { succeeds and judges(result, document) }
   claim if located.parse(file) returns document {
     succeeds and (has_error(result) or rules.are_kept(document))
+  }
+
+  claim if located.parse(file) returns document {
+    succeeds and judges_profile(result, document, required)
+  }
+
+  claim if located.parse(file) returns document {
+    succeeds and (has_error(result) or profile_rules.are_kept(document, required))
   }
 
   document = located.parse(file) catch e {
@@ -67,8 +76,18 @@ pub spec fn judges(found: [Finding], document: Document) -> Bool {
     and (has_error(found) or not rules.has_broken_identifier(document))
 }
 
+// A test of the category or the profile is reported exactly when one of their rules is broken.
+pub spec fn judges_profile(found: [Finding], document: Document, required: Profile?) -> Bool {
+  if categories.is_readable(document) {
+    reports_profile(found) != profile_rules.are_kept(document, required)
+  } else {
+    has_error(found)
+  }
+}
+
 fn check(document: Document, required: Profile?) -> List<Finding> {
   claim judges(result, document)
+  claim judges_profile(result, document, required)
 
   var found = List<Finding>()
   advisory = structure.check(document, edit found)
@@ -82,15 +101,23 @@ fn check(document: Document, required: Profile?) -> List<Finding> {
   found += flags.check(advisory)
   found += identification.check(advisory)
   found += translation.check(advisory)
-  found += check_profile(advisory, required)
+  prove not reports_profile(found)
+  about_profile = check_profile(advisory, required)
+  prove if about_profile.first() is some(first) { reports(about_profile, first.check) }
+  prove reports_profile(about_profile) != about_profile.is_empty()
+  found += about_profile
   prove if has_error(structural) { has_error(found) }
   proof identifiers_are_expected(document)
   prove judges(found, document)
+  prove judges_profile(found, document, required)
   in_file_order(found)
 }
 
 fn check_profile(advisory: Advisory, required: Profile?) -> List<Finding> {
   claim every finding in result { finding.check.is_about_profile() }
+  claim if categories.is_readable(advisory.document) {
+    result.is_empty() == profile_rules.are_kept(advisory.document, required)
+  }
 
   var found = categories.check(advisory, required)
   profile = required else categories.declared_profile(advisory) else return found

@@ -17,7 +17,7 @@ proof fn identifiers_are_expected(document: Document) {
 }
 
 proof fn faults_are_errors(found: [Finding]) {
-  claim if reports_history(found) { has_error(found) }
+  claim if reports_history(found) or reports_profile(found) { has_error(found) }
   claim every label: findings.Check {
     if reports(found, label) and label != :unknown_member { has_error(found) }
   }
