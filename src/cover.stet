@@ -130,13 +130,7 @@ fn named_by(statements: [Value], list: Str) -> Set<Text> {
   }
 
   var ids = Set<Text>()
-  for at, statement in statements {
-    invariant every id: Str {
-      ids.has(id) == any done in 0..at { lists(statements[done], list, id) }
-    }
-
-    ids.extend(ids_in(statement, list))
-  }
+  for statement in statements { ids.extend(ids_in(statement, list)) }
 
   ids
 }

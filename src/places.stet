@@ -112,7 +112,6 @@ pub proof fn containers_agree(value: Value) {
   claim has_shape(value, :object(:product_group)) == is_group(value)
   claim has_shape(value, :object(:vulnerability)) == is_vulnerability(value)
 
-  shapes_follow_the_table(value)
   objects_agree(value)
   prove fits_its_slot(value.document.value(value.id))
 }

@@ -59,9 +59,7 @@ pub proof fn readers_are_safe(document: Document, required: Profile?, listing: L
     }
   }
 
-  prove if is_in_vex { covers_its_products(document) } by {
-    prove Profile.csaf_vex.name == "csaf_vex"
-  }
+  prove if is_in_vex { covers_its_products(document) }
 
   prove every item: Value {
     (not item.is_item_of(listing.vulnerability, "flags")

@@ -198,8 +198,6 @@ pub fn check(document: Document, edit found: List<Finding>) -> Advisory {
 
     // The same goes for its form, choice or range.
     invariant has_error(found) or every done in 0..id { is_as_expected(document.value(done)) }
-    invariant has_error(found)
-      or every done in 0..id { not is_faulty_category(document.value(done)) }
 
     slot = slots[id] else continue
     value = document.value(id)

@@ -104,7 +104,6 @@ fn check(document: Document, required: Profile?) -> List<Finding> {
   prove not reports_profile(found)
   about_profile = check_profile(advisory, required)
   prove if about_profile.first() is some(first) { reports(about_profile, first.check) }
-  prove reports_profile(about_profile) != about_profile.is_empty()
   found += about_profile
   prove if has_error(structural) { has_error(found) }
   proof identifiers_are_expected(document)

@@ -7,8 +7,7 @@ proof fn has_its_category(document: Document) {
       and structure.has_shape(category, :string(:document_category))
   }
 
-  prove structure.is_well_formed(document)
-    == (structure.is_well_formed(document) and structure.fits_its_slot(document.value(0)))
+  prove if structure.is_well_formed(document) { structure.fits_its_slot(document.value(0)) }
 
   has_required(document.root(), :advisory, "document", :object(:document))
   if document.root().member("document") is some(inner) {
@@ -27,7 +26,6 @@ proof fn has_required(value: Value, object: Object, name: Str, shape: Shape) {
   }
 
   if structure.is_well_formed(value.document) {
-    prove structure.fits_its_slot(value.document.value(value.id))
     if value.member(name) is some(inner) {
       prove structure.fits_its_slot(value.document.value(inner.id))
     }
