@@ -32,6 +32,11 @@ A member that CSAF doesn't define is only a warning, since the standard allows o
 status hides its products from every check, so run with `--strict` before you publish. It makes
 every warning an error, so that a file passes only if it has no finding at all.
 
+An advisory is held to the profile that its category declares: `csaf_security_incident_response`,
+`csaf_informational_advisory`, `csaf_security_advisory` or `csaf_vex`. For a feed that takes only one
+of those, name it, as in `--profile csaf_vex`. Every file is then checked against that profile
+instead of its own, and one with another category is invalid.
+
 ## What it checks
 
 | Area | Tests | |
@@ -44,13 +49,14 @@ every warning an error, so that a file passes only if it has no finding at all.
 | | 6.1.29, 6.1.32 | Remediations and flags name their products |
 | Scores | schema, 6.1.9 | A vector has the form of its CVSS version, and a CVSS 3 `baseSeverity` fits its `baseScore` |
 | Revision history | 6.1.14, 6.1.16 to 6.1.22, 6.1.30 | It's in order, has no gaps or repeats, uses one kind of number, and agrees with the version and the status |
+| Profiles | 6.1.26, profile | A category doesn't just look like a profile's name, and is the one that `--profile` names |
+| | 6.1.27.1 to 6.1.27.11 | An advisory has what its profile requires, which NOTES.md lists. In a VEX, each known affected product has a remediation, and each known not affected one has a flag or an impact threat |
 | Translations | 6.1.15, 6.1.28 | A translator names a source language, which differs from the document's |
 
 ## What it leaves out
 
 "Valid" means only that the checks above found no error. These aren't checked:
 
-- **Profiles** (6.1.26, 6.1.27), such as what a `csaf_vex` or `csaf_security_advisory` must contain.
 - **Score calculations** (the rest of 6.1.9), and whether a vector agrees with its other members
   (6.1.10). Of the CVSS schemas (6.1.8), only the required members are checked, and others get no
   warning, even if they're misspelled.
@@ -63,9 +69,9 @@ every warning an error, so that a file passes only if it has no finding at all.
 ## How far it's verified
 
 The proofs start from the tree of values that the JSON reader returns, and end at the exit code.
-src/rules.stet states the rules, on the standard's paths in src/places.stet and the forms of strings
-in src/forms.stet. What's under a member that CSAF doesn't define, such as a misspelled status, is
-outside every rule.
+src/rules.stet and src/profile_rules.stet state the rules, on the standard's paths in src/places.stet
+and the forms of strings in src/forms.stet. What's under a member that CSAF doesn't define, such as a
+misspelled status, is outside every rule.
 
 **Proved,** for files of any size and depth:
 
@@ -86,6 +92,14 @@ outside every rule.
 - In a well-formed file whose strings and numbers have no other fault of structure, a vector is
   faulted exactly when one breaks its version's form, and a severity (6.1.9) exactly when one isn't
   what its score is given. Which severity a score is given is only tested.
+- No advisory passes that breaks a row of its profile. So no VEX passes in which a known affected
+  product lacks a remediation, or a known not affected product lacks both a flag and an impact
+  threat, for that vulnerability.
+- With `--profile`, and apart from `--help`, the exit code is 0 only if every file declares that
+  profile and keeps it.
+- A well-formed file whose category has no fault of structure has a finding about its category or
+  profile exactly when the category is a look-alike or isn't the required one, or a row of its
+  profile is broken. Which categories are look-alikes is only tested.
 - Each file that can be read is validated, and is "invalid" exactly when a finding is an error, or
   under `--strict` exactly when it has any finding. So with `--strict`, and apart from `--help`, the
   exit code is 0 only if every file was checked and has no finding.
@@ -102,20 +116,24 @@ outside every rule.
   as the checks.
 - Which severity a score is given, for every hundredth from 0 to 10 in several spellings. The proofs
   use the same function as the check.
+- Which categories are look-alikes, which have a fault of structure, and which words `--profile`
+  takes. The proofs use the same functions as the command.
 - That an unknown member gets its warning, and that a package URL with a name passes.
 - The schema's table, such as which members are required. Only where it finds IDs, relationships,
-  statuses, CPEs, package URLs, scores and the tracking section is proved. So "a valid advisory
-  passes" is proved only in that the tests above raise no false alarm.
-- All the other checks, each finding's place and wording, which of the history's tests is named,
-  and the report. Plain models check the number and places of the findings about products, groups,
-  statuses, remediations, flags, scores and the history.
+  groups, vulnerabilities, statuses, CPEs, package URLs, scores, the category and the tracking section
+  is proved. So "a valid advisory passes" is proved only in that the tests above raise no false alarm.
+- All the other checks, each finding's place and wording, which of the history's or a profile's
+  tests is named, and the report. Plain models check the number and places of the findings about
+  products, groups, statuses, remediations, flags, scores, a VEX's cover and the history.
 - Which of 1 and 2 is the exit code of a run that doesn't pass.
-- That large advisories take time in proportion to their size. One kind doesn't: if many
+- That large advisories take time in proportion to their size. Two kinds don't. If many
   vulnerabilities flag large groups whose products other flags tell apart, each takes about 2
-  milliseconds for every million products.
+  milliseconds for every million products. And in a VEX, a listed product takes a lookup for each
+  group that it's in, or for each that its vulnerability names if those are fewer.
 
 The standard's own test files weren't available, so the rules and paths are as the author knew them.
 The proofs assume the claims of Stet's libraries.
 
 A million products, or branches a million deep, take under 5 seconds (files of 50 to 180 MB), and
-10 to 22 times the file's size in memory. A file that's mostly one-digit numbers takes 55 times.
+10 to 22 times the file's size in memory. A file that's mostly one-digit numbers takes 55 times. A VEX
+with a million products takes about 3.5 seconds, and up to 7 if it has a million groups too.
