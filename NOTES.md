@@ -49,7 +49,7 @@
   of both definitions.
 - For rows 3 to 8 and 11, a malformed member counts as present. Other malformed values are passed
   over, but a statement covers its products whatever else is wrong with it. As in 6.1.1, any string
-  is an ID, even an empty one. Of a member that's given twice, the first is read.
+  is an ID, even an empty one. A row that looks for a member that's given twice reads the first.
 - Any category but those four and `csaf_base` is reserved (6.1.26) if, ignoring ASCII case, it begins
   with `csaf_`, or matches one of the four, with or without `csaf`, once whitespace, hyphens and
   underscores are removed from both. Whitespace is JavaScript's `\s`, as in the schema.
