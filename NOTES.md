@@ -1,10 +1,9 @@
 # Notes
 
 ## Open questions about the spec
-- **Does a VEX whose `product_status` isn't an object fail 6.1.27.7 too?** It does here, since it has
-  none of the four statuses. The file is invalid either way.
-- **Should a category with a Unicode dash, such as U+2011, count as a look-alike?** It doesn't. A
-  hyphen is the ASCII one, as in the schema's pattern for a category.
+- **Should `--warn` be able to pass a file that breaks one of the rules that must always hold?** Its
+  ticket takes any numbered test, but doesn't lift those rules. So they win: the option accepts such
+  a test, but its findings stay errors. They're listed under "Other rules".
 - The text of the standard wasn't at hand. The schema and the test numbers are from memory.
 
 ## Rules that must always hold
@@ -23,9 +22,29 @@
 9. No VEX passes in which a known affected product lacks a remediation, or a known not affected
    product lacks both a flag and an impact threat, for that vulnerability.
 10. With `--profile`, the exit code is 0 only if every file declares that profile and keeps it.
+11. `--warn` never hides a finding, and never changes the severity of another test's finding.
 
 ## Other rules
-- Under `--strict`, a warning is printed and counted as an error, with the same message.
+- Under `--strict`, a warning is printed and counted as an error, with the same message, even if
+  `--warn` names its test.
+- `--warn` takes the whole number of a test that the report can print. So `json`, `schema`, `profile`
+  and a test that's left out, such as 6.1.8, are a wrong command line.
+- A named test's errors are printed and counted as warnings, except for these:
+
+  | Stays an error | When | For rule |
+  |-|-|-|
+  | 6.1.6 | always | 2 |
+  | 6.1.1, 6.1.2 | always | 3 |
+  | 6.1.3 | always | 4 |
+  | 6.1.14, 6.1.16, 6.1.21 | always | 5 |
+  | 6.1.19, 6.1.20, 6.1.30 | if the history breaks rule 5, and none of the three above says so | 5 |
+  | 6.1.9 | always | 8 |
+  | 6.1.27.9, 6.1.27.10 | always | 9 |
+  | the rest of 6.1.27 | with `--profile` | 10 |
+- 6.1.14, 6.1.16 and 6.1.21 ignore pre-release parts, and skip a history with two kinds of number.
+  Rule 5 does neither. For it, the integer 2 ranks as 2.0.0, and pre-releases rank as in SemVer. The
+  version has to be of the same kind as a highest revision, and outside a draft have its pre-release
+  part too.
 - `/document/category`, compared exactly, selects a profile: incident
   (`csaf_security_incident_response`), informational (`csaf_informational_advisory`), security
   (`csaf_security_advisory`) or VEX (`csaf_vex`). To break one of its rows is an error.
@@ -50,9 +69,11 @@
 - For rows 3 to 8 and 11, a malformed member counts as present. Other malformed values are passed
   over, but a statement covers its products whatever else is wrong with it. As in 6.1.1, any string
   is an ID, even an empty one. A row that looks for a member that's given twice reads the first.
+- A VEX whose `product_status` isn't an object has none of the four statuses, so it fails row 7 too.
 - Any category but those four and `csaf_base` is reserved (6.1.26) if, ignoring ASCII case, it begins
   with `csaf_`, or matches one of the four, with or without `csaf`, once whitespace, hyphens and
-  underscores are removed from both. Whitespace is JavaScript's `\s`, as in the schema.
+  underscores are removed from both. Whitespace is JavaScript's `\s`, as in the schema. A Unicode
+  dash, such as U+2011, isn't a hyphen.
 - `--profile` takes one of the four categories, and checks every file against that profile instead
   of its own. A file with another category is an error. If the option is given twice, the last counts.
 - A category that's missing, is given twice or has another fault in its structure selects no profile,
