@@ -49,6 +49,20 @@ pub table Check               | label: Str | is_error: Bool = true {
   repeated_flag               | "6.1.33"
 }
 
+pub Check is Shown {
+  fn text(self) -> Text { @label }
+}
+
+// A command line can name only a numbered test.
+pub Check is FromText {
+  misfit = "must be the whole number of one test as the report prints it, such as 6.1.27.5"
+
+  fn read(text: Str) -> Check? {
+    if not text.starts_with("6.") { return none }
+    Check.all.first_where(check => check.label == text)
+  }
+}
+
 pub spec fn Check.is_about_history(self) -> Bool {
   self is :unsorted_history | :not_latest_version | :should_be_draft | :unreleased_revision
     or self is :prerelease_revision | :released_prerelease | :missing_revision | :repeated_revision
@@ -69,6 +83,22 @@ pub data Finding { check: Check, place: Place, message: Text, related: Place? = 
 
 pub fn Finding.new(check: Check, value: Value, message: Str, related: Value? = none) -> Finding {
   Finding { check, place: place_of(value), message, related: related.map(other => place_of(other)) }
+}
+
+// Whether --warn can make this a warning. It can't if a file could then pass that breaks one of the
+// rules in NOTES.md that must always hold.
+pub fn Finding.may_warn(self, is_profile_required: Bool) -> Bool {
+  match @check {
+    :undefined_group | :redefined_group | :repeated_score | :missing_source_language => true
+    :should_be_draft | :unreleased_revision | :repeated_revision | :repeated_cve => true
+    :repeated_involvement | :repeated_hash_algorithm | :reserved_category | :same_language => true
+    :remediation_without_product | :range_as_version | :flag_without_product => true
+    :repeated_flag => true
+    :missing_summary_note | :missing_external_reference | :unwanted_vulnerabilities
+      | :missing_product_tree | :missing_notes | :missing_product_status | :missing_vex_status
+      | :missing_vulnerability_id | :missing_vulnerabilities => not is_profile_required
+    else => false
+  }
 }
 
 fn place_of(value: Value) -> Place {

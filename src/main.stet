@@ -3,11 +3,11 @@ must only panic explicitly
 import cli
 import io
 import json
-import ./findings { Finding }
+import ./findings { Check, Finding }
 import ./located
 import ./profile_rules
 import ./profiles { Profile }
-import ./report { Verdict }
+import ./report { Policy, Verdict }
 import ./rules
 import ./validate { TooLarge, validate }
 
@@ -19,12 +19,15 @@ data Options {
   // require this profile of every file: csaf_security_incident_response,
   // csaf_informational_advisory, csaf_security_advisory or csaf_vex
   profile: Profile?,
+  // make the errors of this test, such as 6.1.31, warnings. Give it once for each
+  // test. Errors that no advisory may pass with stay errors, as README.md lists
+  warned: List<Check>,
 }
 
 type Files = List<cli.FileOrDash> where it.size > 0
 
 Options is cli.Cli {
-  files as "FILE", is_strict as "--strict", profile as "--profile NAME"
+  files as "FILE", is_strict as "--strict", profile as "--profile NAME", warned as "--warn TEST"
 }
 
 fn main() -> u8 {
@@ -46,10 +49,15 @@ fn main() -> u8 {
 
   // Given a command line that names files, it exits as `check_files` says of those.
   claim after cli.read<Options>(_, _, _, _, _) returned given {
-    check_files(given.files, given.is_strict, given.profile) returned _
+    any check_files(files, policy) returned _ {
+      files == given.files
+        and policy.is_strict == given.is_strict
+        and policy.required == given.profile
+        and policy.warned == given.warned
+    }
   }
 
-  claim every check_files(_, _, _) returned code { result == code }
+  claim every check_files(_, _) returned code { result == code }
 
   // It always reads the command line, and exits as std/cli says of one that's wrong.
   claim cli.read<Options>(_, _, _, _, _) called
@@ -57,26 +65,26 @@ fn main() -> u8 {
   claim every cli.report(_) returned code { result == code }
 
   options = cli.read<Options>("csaf-validate") catch e { return cli.report(e) }
-  check_files(options.files, options.is_strict, options.profile)
+  Options { files, is_strict, profile, warned } = options
+  check_files(files, Policy { is_strict, required: profile, warned })
 }
 
 // Returns the exit code.
-fn check_files(files: [cli.FileOrDash], is_strict: Bool, required: Profile?) -> u8 {
+fn check_files(files: [cli.FileOrDash], policy: Policy) -> u8 {
   // It's 0 only if every file was checked, and found to be valid.
   claim if result == 0 {
-    every file in files { check_file(file, is_strict, required) returned :valid }
+    every file in files { check_file(file, policy) returned :valid }
   }
 
   claim (result == 0)
-    == (check_file never failed
-      and every check_file(_, _, _) returned verdict { verdict is :valid })
+    == (check_file never failed and every check_file(_, _) returned verdict { verdict is :valid })
 
   // No file is judged more strictly than was asked, or less.
-  claim before check_file(_, strictly, profile) { strictly == is_strict and profile == required }
+  claim before check_file(_, applied) { applied == policy }
 
   var exit_code: u8 = 0
   for file in files {
-    verdict = check_file(file, is_strict, required) catch e {
+    verdict = check_file(file, policy) catch e {
       return io.report(2, "csaf-validate: output was lost: {e}")
     }
 
@@ -87,18 +95,18 @@ fn check_files(files: [cli.FileOrDash], is_strict: Bool, required: Profile?) -> 
 }
 
 // Fails only if the report can't be written.
-fn check_file(file: cli.FileOrDash, is_strict: Bool, required: Profile?) -> Verdict {
-  // A file is only valid if all of it was read, and it's JSON that keeps the rules.
-  claim if succeeds and result is :valid {
+fn check_file(file: cli.FileOrDash, policy: Policy) -> Verdict {
+  // Without --warn, a file is only valid if all of it was read, and it's JSON that keeps the rules.
+  claim if succeeds and result is :valid and policy.warned.is_empty() {
     any io.Reader.read_all(_, _) returned contents {
       located.parse(contents) returns document
         and rules.are_kept(document)
-        and profile_rules.are_kept(document, required)
+        and profile_rules.are_kept(document, policy.required)
     }
   }
 
   // Under --strict, it's only valid if it has no finding at all.
-  claim if succeeds and result is :valid and is_strict {
+  claim if succeeds and result is :valid and policy.is_strict {
     any validate(_, _) returned all { all.is_empty() }
   }
 
@@ -110,12 +118,18 @@ fn check_file(file: cli.FileOrDash, is_strict: Bool, required: Profile?) -> Verd
   // Whatever was read is validated, and its findings alone decide the verdict.
   claim io.reader_or_stdin(_) called
   claim after io.reader_or_stdin(_) returned _ { io.Reader.read_all(_, _) called }
-  claim after io.Reader.read_all(_, _) returned contents { validate(contents, required) called }
-  claim if succeeds {
-    every validate(_, _) returned all { result == report.verdict(all, is_strict) }
+  claim after io.Reader.read_all(_, _) returned contents {
+    validate(contents, policy.required) called
   }
 
-  found = validate(io.reader_or_stdin(file.path()).read_all(json.max_size), required) catch e {
+  claim if succeeds {
+    every validate(_, _) returned all { result == report.verdict(all, policy) }
+  }
+
+  found = validate(
+    io.reader_or_stdin(file.path()).read_all(json.max_size),
+    policy.required,
+  ) catch e {
     match e {
       io.Error(io.Error { reason: :too_large, .. }) | TooLarge(_) =>
         Log.line("csaf-validate: {file}: can't check a file of 1 GiB or more")
@@ -125,13 +139,13 @@ fn check_file(file: cli.FileOrDash, is_strict: Bool, required: Profile?) -> Verd
     return :unchecked
   }
 
-  print_report(if file.path() is none { "<stdin>" } else { file.text() }, found, is_strict)
-  report.verdict(found, is_strict)
+  print_report(if file.path() is none { "<stdin>" } else { file.text() }, found, policy)
+  report.verdict(found, policy)
 }
 
-fn print_report(file_name: Str, found: [Finding], is_strict: Bool) {
+fn print_report(file_name: Str, found: [Finding], policy: Policy) {
   io.with_stdout(add => {
-    for finding in found { add(report.describe(file_name, finding, is_strict)) }
-    add(report.summary(file_name, found, is_strict))
+    for finding in found { add(report.describe(file_name, finding, policy)) }
+    add(report.summary(file_name, found, policy))
   })
 }

@@ -604,3 +604,181 @@ test "anything else after --profile is a wrong command line" with scenarios {
     expect run.exit_code == 2 and run.stdout.is_empty() and run.stderr.contains("--profile")
   })
 }
+
+// A tree with a version of each name. Its products are P1, P2 and so on.
+fn versions(names: [Str]) -> Text {
+  var branches = List<Text>()
+  for at, name in names {
+    product = "\{\"name\": \"Gateway\", \"product_id\": \"P{at + 1}\"}"
+    branches.push(
+      "\{\"category\": \"product_version\", \"name\": \"{name}\", \"product\": {product}}"
+    )
+  }
+
+  `"product_tree": {"branches": [` + branches.join(", ") + "]}"
+}
+
+const p1_fixed = `"product_status": {"fixed": ["P1"]}`
+
+fn with_published(scene: fn()) {
+  noteless = "\{\"cve\": \"CVE-2026-1000\",\n{p1_fixed}}"
+  twice = [
+    described("CVE-2026-1000", [p1_fixed]),
+    described("CVE-2026-1000", [p1_fixed, `"title": "Again"`]),
+  ]
+
+  security = "csaf_security_advisory"
+  with_tool(() => {
+    write_file("a.json", of_category("csaf_base", [versions(["1.0", "all versions"])]))
+    write_file("b.json", of_category(security, [versions(["<2.0"]), listing([noteless])]))
+    write_file(
+      "c.json",
+      of_category("csaf_base", [versions(["1.0"]), listing(twice)], [`"owner": "PSIRT"`]),
+    )
+    write_file("d.json", of_category(security, [versions(["1.0"])]))
+    write_file("e.json", of_category("csaf_base", [versions(["1.0"])]))
+    scene()
+  })
+}
+
+const a_warned = """
+  a.json:2:171: warning: "all versions" is a range, so its category must be "product_version_range" [6.1.31]
+    at /product_tree/branches/1/name
+  a.json: valid, 1 warning
+
+  """
+
+fn b_findings(severity_of_notes: Str) -> Text {
+  """
+    b.json:2:71: warning: "<2.0" is a range, so its category must be "product_version_range" [6.1.31]
+      at /product_tree/branches/0/name
+    b.json:4:1: {severity_of_notes}: csaf_security_advisory needs "notes" [6.1.27.5]
+      at /vulnerabilities/0
+
+    """
+}
+
+test "--warn makes a test's errors warnings, and no other test's" with scenarios {
+  with_published(() => {
+    expect run_command("--warn 6.1.31 a.json") == CommandResult { stdout: a_warned }
+    expect run_command("--warn 6.1.31 --warn 6.1.31 b.json") == CommandResult {
+      exit_code: 1,
+      stdout: b_findings("error") + "b.json: invalid, 1 error, 1 warning\n",
+    }
+  })
+}
+
+test "each --warn applies to every file, wherever it stands" with scenarios {
+  report = a_warned + b_findings("warning") + "b.json: valid, 2 warnings\ne.json: valid\n"
+  with_published(() => {
+    expect run_command("--warn 6.1.27.5 a.json b.json e.json --warn 6.1.31")
+      == CommandResult { stdout: report }
+  })
+}
+
+test "a named test keeps its see line, and is counted with the other warnings" with scenarios {
+  report = """
+    c.json:1:435: warning: CSAF 2.0 has no "owner" here, so its contents aren't checked [schema]
+      at /document/owner
+    c.json:7:9: warning: "CVE-2026-1000" is used by more than one vulnerability [6.1.23]
+      at /vulnerabilities/1/cve
+      see /vulnerabilities/0/cve (4:9)
+    c.json: valid, 2 warnings
+
+    """
+
+  with_published(() => {
+    expect run_command("--warn 6.1.23 c.json") == CommandResult { stdout: report }
+  })
+}
+
+test "--strict makes a named test an error again" with scenarios {
+  report = a_warned.replace("warning", "error").replace("valid", "invalid")
+  with_published(() => {
+    expect run_command(each("--strict --warn 6.1.31 a.json", "--warn 6.1.31 a.json --strict"))
+      == CommandResult { exit_code: 1, stdout: report }
+  })
+}
+
+test "a test's number doesn't stand for a longer one" with scenarios {
+  report = """
+    d.json:1:1: error: csaf_security_advisory needs "vulnerabilities" [6.1.27.11]
+    d.json: invalid, 1 error
+
+    """
+
+  with_published(() => {
+    expect run_command("--warn 6.1.27.1 d.json") == CommandResult { exit_code: 1, stdout: report }
+  })
+}
+
+// Every number that the report can print.
+fn test_numbers() -> List<Text> {
+  List.filled_by(33, at => at + 1).filter(n => n is not 8 | 10..=13 | 27).map(n => "6.1.{n}")
+    + List.filled_by(11, at => "6.1.27.{at + 1}")
+}
+
+fn warn_of_all() -> Text { test_numbers().map(number => "--warn {number}").join(" ") }
+
+test "--warn takes every test's number, and --help lists it" with scenarios {
+  with_tool(() => {
+    expect run_command("{warn_of_all()} good") == CommandResult { stdout: "good: valid\n" }
+    expect run_command("--help").stdout.contains("--warn TEST")
+  })
+}
+
+test "anything else after --warn is a wrong command line" with scenarios {
+  with_published(() => {
+    labels = ["schema", "json", "profile", "range_as_version", "[6.1.31]", "6.1.31,6.1.23"]
+    numbers = ["6.1.27", "6.1.99", "6.1.8", "6.1.031", "6.1.31.", "6.", "6.1.31 --warn 6.1"]
+    for value in labels[..] + numbers {
+      for command in ["--warn {value} e.json", "e.json --warn {value}"] {
+        run = run_command(command)
+        expect run.exit_code == 2 and run.stdout.is_empty() and run.stderr.contains("--warn")
+      }
+    }
+
+    run = run_command(each("e.json --warn", "e.json --warn="))
+    expect run.exit_code == 2 and run.stdout.is_empty() and run.stderr.contains("--warn")
+  })
+}
+
+test "--warn passes no file that breaks a rule that must always hold" with scenarios {
+  uncovered = described("CVE-2026-10001", [
+    `"product_status": {"known_affected": ["GW-1"], "known_not_affected": ["OS"]}`,
+  ])
+
+  (label, input) = each(
+    ("6.1.1", about_gateway([`{"product_status": {"fixed": ["GW-9"]}}`])),
+    (
+      "6.1.2",
+      laid_out([`{"name": "a", "product_id": "P"}`, `{"name": "b", "product_id": "P"}`], []),
+    ),
+    ("6.1.3", sound_vex().replace(`"product_reference": "GW-1"`, `"product_reference": "GW-1:OS"`)),
+    ("6.1.6", about_gateway([`{"product_status": {"fixed": ["GW"], "last_affected": ["GW"]}}`])),
+    ("6.1.9", about_gateway([scored("3.1", worst_vector, "9.8", "LOW")])),
+    ("6.1.16", of_category("csaf_base").replace(`"version": "1"`, `"version": "2"`)),
+    ("6.1.21", of_category("csaf_base").replace(`"1"`, `"2"`)),
+    ("6.1.27.9", vex([uncovered])),
+    ("6.1.27.10", vex([uncovered])),
+    ("schema", about_gateway([scored("3.1", "hello", "9.8")])),
+  )
+
+  with_tool(() => {
+    run = run_command("{warn_of_all()} -", input: input)
+    expect run.exit_code == 1 and run.stdout.contains("[{label}]")
+    expect run == run_command("-", input: input)
+  })
+}
+
+test "under --profile, --warn passes no file that breaks a row of it" with scenarios {
+  with_published(() => {
+    expect run_command("--profile csaf_security_advisory {warn_of_all()} b.json") == CommandResult {
+      exit_code: 1,
+      stdout: b_findings("error") + "b.json: invalid, 1 error, 1 warning\n",
+    }
+
+    expect run_command("--profile csaf_vex {warn_of_all()} e.json")
+      == run_command("--profile csaf_vex e.json")
+  })
+}

@@ -1,6 +1,7 @@
 // Turns a file's findings into a verdict and the text that's printed.
 import printf
-import ./findings { Finding }
+import ./findings { Check, Finding }
+import ./profiles { Profile }
 
 // A later case outweighs an earlier one, when several files are checked.
 pub table Verdict | exit_code: u8 {
@@ -9,37 +10,41 @@ pub table Verdict | exit_code: u8 {
   unchecked       | 2
 }
 
-pub fn verdict(found: [Finding], is_strict: Bool) -> Verdict {
-  claim if is_strict {
+// What the command line asks of every file, by --strict, --profile and --warn.
+pub data Policy { is_strict: Bool = false, required: Profile? = none, warned: List<Check> = [] }
+
+pub fn verdict(found: [Finding], policy: Policy) -> Verdict {
+  claim if policy.is_strict {
     result == if found.is_empty() { :valid } else { :invalid }
-  } else {
+  } else if policy.warned.is_empty() {
     result == if found.any(finding => finding.check.is_error) { :invalid } else { :valid }
   }
 
-  if error_count(found, is_strict) > 0 { :invalid } else { :valid }
+  if error_count(found, policy) > 0 { :invalid } else { :valid }
 }
 
-fn counts_as_error(finding: Finding, is_strict: Bool) -> Bool {
-  is_strict or finding.check.is_error
+fn counts_as_error(finding: Finding, policy: Policy) -> Bool {
+  is_warned = policy.warned.has(finding.check) and finding.may_warn(policy.required is not none)
+  policy.is_strict or (finding.check.is_error and not is_warned)
 }
 
-fn error_count(found: [Finding], is_strict: Bool) -> Int {
-  found.count(finding => counts_as_error(finding, is_strict))
+fn error_count(found: [Finding], policy: Policy) -> Int {
+  found.count(finding => counts_as_error(finding, policy))
 }
 
-pub fn describe(file_name: Str, finding: Finding, is_strict: Bool) -> Text {
+pub fn describe(file_name: Str, finding: Finding, policy: Policy) -> Text {
   Finding { check, place, message, related } = finding
-  severity = if counts_as_error(finding, is_strict) { "error" } else { "warning" }
+  severity = if counts_as_error(finding, policy) { "error" } else { "warning" }
   var text = line("{file_name}:{place.position}: {severity}: {message} [{check.label}]")
   if not place.pointer.is_empty() { text += line("  at {place.pointer}") }
   if related is some(other) { text += line("  see {other.pointer} ({other.position})") }
   text
 }
 
-pub fn summary(file_name: Str, found: [Finding], is_strict: Bool) -> Text {
-  errors = error_count(found, is_strict)
+pub fn summary(file_name: Str, found: [Finding], policy: Policy) -> Text {
+  errors = error_count(found, policy)
   warnings = found.size - errors
-  var text = "{file_name}: {verdict(found, is_strict).name}"
+  var text = "{file_name}: {verdict(found, policy).name}"
   if errors > 0 { text += ", {errors.with_noun("error", "errors")}" }
   if warnings > 0 { text += ", {warnings.with_noun("warning", "warnings")}" }
   line(text)
