@@ -79,7 +79,15 @@ pub spec fn Check.is_about_profile(self) -> Bool {
 pub data Place { position: Position, pointer: Text }
 
 // Where two values disagree, `place` is the one that's blamed and `related` is the other.
-pub data Finding { check: Check, place: Place, message: Text, related: Place? = none }
+pub data Finding {
+  check: Check,
+  place: Place,
+  message: Text,
+  related: Place? = none,
+  // It's about a history that's out of order, has a gap or disagrees with its version, though no
+  // finding says so.
+  hides_disorder: Bool = false,
+}
 
 pub fn Finding.new(check: Check, value: Value, message: Str, related: Value? = none) -> Finding {
   Finding { check, place: place_of(value), message, related: related.map(other => place_of(other)) }
@@ -94,6 +102,7 @@ pub fn Finding.may_warn(self, is_profile_required: Bool) -> Bool {
     :repeated_involvement | :repeated_hash_algorithm | :reserved_category | :same_language => true
     :remediation_without_product | :range_as_version | :flag_without_product => true
     :repeated_flag => true
+    :prerelease_revision | :released_prerelease | :mixed_versioning => not @hides_disorder
     :missing_summary_note | :missing_external_reference | :unwanted_vulnerabilities
       | :missing_product_tree | :missing_notes | :missing_product_status | :missing_vex_status
       | :missing_vulnerability_id | :missing_vulnerabilities => not is_profile_required

@@ -100,11 +100,32 @@ fn check_history(
   var found = find_repeated(numbers) + check_revision_numbers(numbers, is_released)
   if is_released and current is some(label) { found += check_released_version(label) }
 
-  // A history with two kinds of number has no order to check.
   mixed = find_mixed(current, numbers)
-  if not mixed.is_empty() { return found + mixed }
-  if revisions is some(all) { found += check_order(current, all) + find_gaps(numbers) }
+  found += mixed
+  all = revisions else return found
+  disorder = check_order(current, all) + find_gaps(numbers)
+  if mixed.is_empty() and not disorder.is_empty() { return found + disorder }
+
+  // Two kinds of number, or a pre-release, are reported in place of the disorder that they hide.
+  if not found.is_empty() and current is some(label) {
+    hides_disorder = not disorder.is_empty() or not is_exact(label.version, all, is_released)
+    for edit finding in found { finding.hides_disorder = hides_disorder }
+  }
+
   found
+}
+
+// Checks what `check_order` ignores, which is pre-release parts and the version's kind of number.
+fn is_exact(current: Version, revisions: [Revision], is_released: Bool) -> Bool {
+  by_date = revisions.map(revision => (revision.date, revision.number.version.rank())).sorted()
+  ranks = by_date.map(((_, rank)) => rank)
+  highest = ranks.last() else return false
+  ranks.is_sorted() and revisions.any(revision => {
+    number = revision.number.version
+    number.rank() == highest
+      and number.scheme == current.scheme
+      and (not is_released or number.prerelease == current.prerelease)
+  })
 }
 
 fn check_order(current: Label?, revisions: [Revision]) -> List<Finding> {
@@ -174,7 +195,7 @@ fn check_revision_number(number: Label, is_released: Bool) -> List<Finding> {
   claim result.is_empty() == rules.may_list(number.version, is_released)
 
   var found = List<Finding>()
-  if number.version.is_prerelease {
+  if number.version.is_prerelease() {
     message = "the revision history can't list the pre-release {number.quoted()}"
     found.push(Finding(:prerelease_revision, number.written.value, message))
   }
@@ -191,7 +212,7 @@ fn check_released_version(current: Label) -> List<Finding> {
   claim are_about_history(result)
   claim result.is_empty() == rules.may_list(current.version, is_released: true)
 
-  if current.version.is_prerelease {
+  if current.version.is_prerelease() {
     message = "only a draft may have the pre-release version {current.quoted()}"
     [Finding(:released_prerelease, current.written.value, message)]
   } else if current.version.is_initial_development() {

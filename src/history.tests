@@ -1,5 +1,8 @@
 import time
+import ./findings { Check }
+import ./report { Policy }
 import ./samples { faults, faults_and_causes_in, messages, sample }
+import ./validate { validate }
 
 // The changes that give the sample this status, version, and revisions with numbers and dates.
 fn tracking(status: Str, current: Str, revisions: [(Text, Text)]) -> List<(Text, Text)> {
@@ -16,11 +19,20 @@ fn tracking(status: Str, current: Str, revisions: [(Text, Text)]) -> List<(Text,
 
 fn day(n: Int) -> Text { "2026-03-{(n + 1).zero_pad(2)}T00:00:00Z" }
 
-// The labels of the findings for revisions that are a day apart.
-fn labels(status: Str, current: Str, numbers: Str) -> List<Text> {
+// The sample, with revisions that are a day apart.
+fn daily(status: Str, current: Str, numbers: Str) -> Text {
   var revisions = List<(Text, Text)>()
   for at, number in numbers.words().list() { revisions.push((number, day(at))) }
-  faults(tracking(status, current, revisions)).map(fault => "{fault.cut(' ').0}")
+  sample(tracking(status, current, revisions))
+}
+
+fn labels(status: Str, current: Str, numbers: Str) -> List<Text> {
+  validate(daily(status, current, numbers)).map(finding => "{finding.check.label}")
+}
+
+// Whether it's valid when --warn names every test.
+fn can_pass(advisory: Str) -> Bool {
+  report.verdict(validate(advisory), Policy { warned: Check.all }) is :valid
 }
 
 test "valid histories pass" {
@@ -43,6 +55,43 @@ test "each rule has its own finding" {
   expect labels("final", "1", "1 1") == ["6.1.22"]
   expect labels("final", "2", "1.0.0 2") == ["6.1.30"]
   expect labels("final", "1.0.0", "1") == ["6.1.30"]
+}
+
+test "--warn can pass a blemished history that's in step with its version" {
+  (status, current, numbers) = each(
+    ("final", "0.9.0", "0.9.0"),
+    ("final", "1", "0 1 1"),
+    ("final", "2", "1.0.0 2"),
+    ("final", "1.0.0", "1.0.0-rc.9 1.0.0-rc.10 1.0.0"),
+    ("final", "1.0.0-rc+b", "1.0.0-rc"),
+    ("draft", "1.0.0-rc.2", "1.0.0-rc.1"),
+  )
+
+  expect labels(status, current, numbers) != [] and can_pass(daily(status, current, numbers))
+}
+
+test "--warn can't pass a history that's out of step, whichever test reports it" {
+  (current, numbers, label) = each(
+    ("3", "2 1 3", "6.1.14"),
+    ("3", "2 1.0.0 3", "6.1.30"),
+    ("3", "1.0.0 3", "6.1.30"),
+    ("1", "1 2.0.0", "6.1.30"),
+    ("1.0.0", "1", "6.1.30"),
+    ("1.0.0", "1.0.0 1.0.0-rc", "6.1.19"),
+    ("1.0.0", "1.0.0-rc", "6.1.19"),
+    ("1.0.0-rc", "1.0.0", "6.1.20"),
+  )
+
+  expect labels("final", current, numbers) == [label]
+  expect not can_pass(daily("final", current, numbers))
+  expect not can_pass(daily("final", "1.0.0", "1.0.0-rc.10 1.0.0-rc.9 1.0.0"))
+  expect not can_pass(daily("final", "1.0.0-rc.2", "1.0.0-rc.1"))
+}
+
+test "a pre-release can be a warning beside a finding that says the history is out of step" {
+  found = validate(daily("final", "3.0.0", "1.0.0-rc 3.0.0"))
+  expect report.summary("f", found, Policy { warned: Check.all })
+    == "f: invalid, 1 error, 1 warning\n"
 }
 
 test "a gap names the first version that's missing, however large the next is" {
@@ -272,11 +321,52 @@ fn History.order_faults(self) -> List<Text> {
 
 test "a history has just the findings that a plain model says, in their places" (story: Story) {
   history = story.history()
-  revisions = history.entries.map(entry => entry.written())
-  advisory = sample(tracking(history.status.name, history.current.written(), revisions))
-  found = faults_and_causes_in(advisory)
+  found = faults_and_causes_in(history.advisory())
   expect found.sorted() == (history.naming_faults() + history.order_faults()).sorted()
   if story.slips.is_empty() and (story.status is :draft or not story.starts_at_zero) {
     expect found == []
+  }
+}
+
+fn Name.rank(self) -> ((i128, i128, i128), Bool) { (@release, @suffix is not :prerelease) }
+
+// Rule 5 in NOTES.md.
+fn History.is_in_step(self) -> Bool {
+  names = @entries.map(entry => entry.name)
+  majors = names.map(name => name.release.0)
+  @entries.all(a => @entries.all(b => not (a.time < b.time and a.name.rank() > b.name.rank())))
+    and majors.all(major => major <= 1 or majors.has(major - 1))
+    and names.any(name => {
+      names.all(other => other.rank() <= name.rank())
+        and name.is_semantic == @current.is_semantic
+        and name.release == @current.release
+        and (@status is :draft or name.rank() == @current.rank())
+    })
+}
+
+fn History.advisory(self) -> Text {
+  sample(tracking(@status.name, @current.written(), @entries.map(entry => entry.written())))
+}
+
+test "--warn can pass just the histories that the model says are in step" (story: Story) {
+  history = story.history()
+  is_spoiled = history.entries.any(entry => entry.has_bad_number or entry.has_bad_date)
+  expect can_pass(history.advisory()) == (history.is_in_step() and not is_spoiled)
+}
+
+test "so it can of every history of two revisions, with ties, pre-releases and both kinds" {
+  var names = List<Name>()
+  for major in 1..=2 {
+    name = Name { is_semantic: true, release: (major, 0, 0) }
+    names += [name, Name { ..name, suffix: :prerelease }, Name { ..name, is_semantic: false }]
+  }
+
+  (status, current, time) = (each(Status.draft, Status.final), each(names), each(0, 1))
+  for name in names {
+    first = Entry { name, time: 0, offset: :utc, has_bad_number: false, has_bad_date: false }
+    for other in names {
+      history = History { status, current, entries: [first, Entry { ..first, name: other, time }] }
+      expect can_pass(history.advisory()) == history.is_in_step()
+    }
   }
 }

@@ -33,7 +33,7 @@ fn error_count(found: [Finding], policy: Policy) -> Int {
 }
 
 pub fn describe(file_name: Str, finding: Finding, policy: Policy) -> Text {
-  Finding { check, place, message, related } = finding
+  Finding { check, place, message, related, hides_disorder: _ } = finding
   severity = if counts_as_error(finding, policy) { "error" } else { "warning" }
   var text = line("{file_name}:{place.position}: {severity}: {message} [{check.label}]")
   if not place.pointer.is_empty() { text += line("  at {place.pointer}") }

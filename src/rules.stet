@@ -228,7 +228,7 @@ pub spec fn is_sound(current: Label, revisions: [Revision], is_released: Bool) -
 
 // A history has no pre-release, and only a draft's has a version before 1.
 pub spec fn may_list(number: Version, is_released: Bool) -> Bool {
-  not number.is_prerelease and (not is_released or number.release.major.value() >= 1)
+  not number.is_prerelease() and (not is_released or number.release.major.value() >= 1)
 }
 
 pub spec fn has_no_repeat(numbers: [Label]) -> Bool {

@@ -77,8 +77,20 @@ pub data Release { major: Number, minor: Number = Number.zero(), patch: Number =
 
 Release is Ordered
 
+// One of the dotted names in a pre-release part. Numbers come first, by size, and then words.
+pub data Identifier { is_word: Bool, digit_count: Size, text: Text }
+
+Identifier is Ordered
+
 // Build metadata is dropped, since no comparison may use it.
-pub data Version { scheme: Scheme, release: Release, is_prerelease: Bool = false }
+pub data Version { scheme: Scheme, release: Release, prerelease: List<Identifier> = [] }
+
+pub fn Version.is_prerelease(self) -> Bool { not @prerelease.is_empty() }
+
+// Orders versions as SemVer does, so a release comes after its pre-releases.
+pub fn Version.rank(self) -> (Release, Bool, List<Identifier>) {
+  (@release, not @is_prerelease(), @prerelease)
+}
 
 // Whether this is 0 or 0.y.z, which are for the time before the first release.
 pub fn Version.is_initial_development(self) -> Bool {
@@ -108,7 +120,13 @@ pub fn parse(text: Str) -> Version? {
     patch: try Number.parse(patch),
   }
 
-  Version { scheme: :semantic, release, is_prerelease: prerelease is not none }
+  names = prerelease else return Version { scheme: :semantic, release }
+  Version { scheme: :semantic, release, prerelease: names.split('.').map(name => identifier(name)) }
+}
+
+fn identifier(text: Str) -> Identifier {
+  is_word = not is_digits(text)
+  Identifier { is_word, digit_count: if is_word { 0 } else { text.size }, text }
 }
 
 fn is_digits(text: Str) -> Bool { not text.is_empty() and text.bytes.all(c => c.is_digit()) }

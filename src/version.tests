@@ -10,13 +10,22 @@ test "anything else is refused" {
 
 test "a hyphen in build metadata doesn't make a pre-release" {
   expect parse("1.0.0+a-b") == parse("1.0.0")
-  expect parse("1.0.0-a+b")?.is_prerelease == true
+  expect parse("1.0.0-a+b")?.is_prerelease() == true
 }
 
 test "releases compare by number, part by part" (a: (u8, u8, u8), b: (u8, u8, u8)) {
   first = try parse("{a.0}.{a.1}.{a.2}")
   second = try parse("{b.0}.{b.1}.{b.2}")
   expect (first.release < second.release) == (a < b)
+}
+
+test "pre-releases rank as in SemVer's own example" {
+  parts = [
+    "-9", "-10", "-alpha", "-alpha.1", "-alpha.beta", "-beta", "-beta.2", "-beta.11", "-rc.1",
+  ]
+  texts = parts.map(part => "1.0.0{part}") + ["1", "1.0.1-0"]
+  (a, b) = (each(0..texts.size), each(0..texts.size))
+  expect ((try parse(texts[a])).rank() < (try parse(texts[b])).rank()) == (a < b)
 }
 
 test "the next number is one more" {
