@@ -30,6 +30,7 @@ pub fn check(advisory: Advisory, required: Profile?) -> List<Finding> {
     profile_rules.category(advisory.document) is some(name)
       and result.is_empty()
         == (not is_look_alike(name) and (required is none or required?.name == name))
+      and (required is none or result.is_empty() or findings.reports(result, :wrong_category))
   }
 
   category = category_of(advisory) else return []

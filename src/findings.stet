@@ -141,6 +141,13 @@ pub spec fn has_error(found: [Finding]) -> Bool {
   any finding in found { finding.check.is_error }
 }
 
+// Whether --warn leaves an error, even if it names every test.
+pub spec fn has_firm_error(found: [Finding], is_profile_required: Bool) -> Bool {
+  any finding in found {
+    finding.check.is_error and not finding.may_warn(is_profile_required)
+  }
+}
+
 pub proof fn reports_only(found: [Finding], check: Check) {
   require every finding in found { finding.check == check }
   claim every other: Check {

@@ -1,7 +1,7 @@
 // The revision history is in order and complete, and agrees with the document's version and status.
 part proofs/history
 
-import ./findings { Finding, quoted }
+import ./findings { Finding, has_firm_error, quoted }
 import ./instant { Instant }
 import ./located { String, Value }
 import ./places
@@ -21,6 +21,11 @@ pub fn check(advisory: Advisory) -> List<Finding> {
     findings.reports_history(result) == rules.has_faulty_history(advisory.document)
   }
 
+  claim if structure.is_well_formed(advisory.document) {
+    has_firm_error(result, is_profile_required: false)
+      or not rules.has_disordered_history(advisory.document)
+  }
+
   trackings = advisory.all(:object(:tracking))
   prove every tracking in trackings {
     if structure.is_well_formed(advisory.document) {
@@ -36,6 +41,11 @@ pub fn check(advisory: Advisory) -> List<Finding> {
     invariant are_about_history(found)
     invariant if structure.is_well_formed(advisory.document) {
       found.is_empty() == every done in 0..at { rules.has_sound_history(trackings[done]) }
+    }
+
+    invariant if structure.is_well_formed(advisory.document) {
+      has_firm_error(found, is_profile_required: false)
+        or every done in 0..at { not rules.is_disordered(trackings[done]) }
     }
 
     found += check_tracking(tracking)
@@ -62,6 +72,9 @@ pub fn check(advisory: Advisory) -> List<Finding> {
 fn check_tracking(tracking: Value) -> List<Finding> {
   claim are_about_history(result)
   claim if is_readable(tracking) { result.is_empty() == rules.has_sound_history(tracking) }
+  claim if is_readable(tracking) {
+    has_firm_error(result, is_profile_required: false) or not rules.is_disordered(tracking)
+  }
 
   items = tracking.items_of("revision_history")
   current = read_label(tracking, "version")
@@ -95,6 +108,7 @@ fn check_history(
       and not all.is_empty()
       and numbers == all.map(revision => revision.number) {
     result.is_empty() == rules.is_sound(label, all, is_released)
+      and (has_firm_error(result, is_profile_required: false) or rules.is_in_step(label, all))
   }
 
   var found = find_repeated(numbers) + check_revision_numbers(numbers, is_released)
@@ -107,12 +121,21 @@ fn check_history(
   if mixed.is_empty() and not disorder.is_empty() { return found + disorder }
 
   // Two kinds of number, or a pre-release, are reported in place of the disorder that they hide.
-  if not found.is_empty() and current is some(label) {
-    hides_disorder = not disorder.is_empty() or not is_exact(label.version, all, is_released)
-    for edit finding in found { finding.hides_disorder = hides_disorder }
+  if found.is_empty() { return found }
+  label = current else return found
+  if disorder.is_empty() and is_exact(label.version, all, is_released) { return found }
+  prove mixed.is_empty() or findings.reports(found, mixed[0].check)
+  hiding_disorder(found)
+}
+
+fn hiding_disorder(found: [Finding]) -> List<Finding> {
+  claim result.size == found.size
+  claim if are_about_history(found) { are_about_history(result) }
+  claim if findings.reports(found, :mixed_versioning) {
+    has_firm_error(result, is_profile_required: false)
   }
 
-  found
+  found.map(finding => Finding { ..finding, hides_disorder: true })
 }
 
 // Checks what `check_order` ignores, which is pre-release parts and the version's kind of number.
@@ -129,7 +152,7 @@ fn is_exact(current: Version, revisions: [Revision], is_released: Bool) -> Bool 
 }
 
 fn check_order(current: Label?, revisions: [Revision]) -> List<Finding> {
-  claim are_about_history(result)
+  claim every finding in result { finding.check is :unsorted_history | :not_latest_version }
   claim if current is some(label) and not revisions.is_empty() {
     result.is_empty() == (rules.is_in_order(revisions) and rules.is_highest(label, revisions))
   }

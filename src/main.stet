@@ -105,6 +105,15 @@ fn check_file(file: cli.FileOrDash, policy: Policy) -> Verdict {
     }
   }
 
+  // Whatever --warn names, the same goes for the rules that must always hold.
+  claim if succeeds and result is :valid {
+    any io.Reader.read_all(_, _) returned contents {
+      located.parse(contents) returns document
+        and rules.firm_ones_are_kept(document)
+        and profile_rules.firm_ones_are_kept(document, policy.required)
+    }
+  }
+
   // Under --strict, it's only valid if it has no finding at all.
   claim if succeeds and result is :valid and policy.is_strict {
     any validate(_, _) returned all { all.is_empty() }
@@ -126,6 +135,10 @@ fn check_file(file: cli.FileOrDash, policy: Policy) -> Verdict {
     every validate(_, _) returned all { result == report.verdict(all, policy) }
   }
 
+  claim if succeeds {
+    after validate(_, _) returned all { print_report(_, all, policy) returned _ }
+  }
+
   found = validate(
     io.reader_or_stdin(file.path()).read_all(json.max_size),
     policy.required,
@@ -144,6 +157,11 @@ fn check_file(file: cli.FileOrDash, policy: Policy) -> Verdict {
 }
 
 fn print_report(file_name: Str, found: [Finding], policy: Policy) {
+  // No finding is left out, whatever the policy.
+  claim if succeeds {
+    every finding in found { report.describe(file_name, finding, policy) called }
+  }
+
   io.with_stdout(add => {
     for finding in found { add(report.describe(file_name, finding, policy)) }
     add(report.summary(file_name, found, policy))

@@ -7,7 +7,8 @@ import ./places
 import ./profiles { Profile }
 import ./rules { Listing }
 
-// No advisory that breaks these may pass. `required` is what --profile names.
+// No advisory that breaks these may pass, unless --warn names the test. `required` is what
+// --profile names.
 pub spec fn are_kept(document: Document, required: Profile?) -> Bool {
   opaque
 
@@ -17,6 +18,12 @@ pub spec fn are_kept(document: Document, required: Profile?) -> Bool {
       (required != profile or name == profile.name)
         and (name != profile.name or keeps(document, profile))
     }
+}
+
+// No advisory that breaks these may pass, whatever --warn names.
+pub spec fn firm_ones_are_kept(document: Document, required: Profile?) -> Bool {
+  (required is none or are_kept(document, required))
+    and (category(document) != "csaf_vex" or covers_its_products(document))
 }
 
 pub spec fn category(document: Document) -> Str? {
@@ -29,7 +36,7 @@ pub spec fn keeps(document: Document, profile: Profile) -> Bool {
 
 // What the readers of advisories rely on, whichever way the rules above are put together.
 pub proof fn readers_are_safe(document: Document, required: Profile?, listing: Listing) {
-  require are_kept(document, required)
+  require are_kept(document, required) or firm_ones_are_kept(document, required)
 
   // A feed gets no file of another kind.
   claim if required is some(profile) {

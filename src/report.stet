@@ -16,14 +16,24 @@ pub data Policy { is_strict: Bool = false, required: Profile? = none, warned: Li
 pub fn verdict(found: [Finding], policy: Policy) -> Verdict {
   claim if policy.is_strict {
     result == if found.is_empty() { :valid } else { :invalid }
-  } else if policy.warned.is_empty() {
-    result == if found.any(finding => finding.check.is_error) { :invalid } else { :valid }
+  } else {
+    is_failed = findings.has_firm_error(found, policy.required is not none)
+      or any finding in found {
+        finding.check.is_error and not policy.warned.has(finding.check)
+      }
+
+    result == if is_failed { :invalid } else { :valid }
   }
 
   if error_count(found, policy) > 0 { :invalid } else { :valid }
 }
 
 fn counts_as_error(finding: Finding, policy: Policy) -> Bool {
+  // --warn never changes the severity of a test that it doesn't name.
+  claim if not policy.warned.has(finding.check) {
+    result == (policy.is_strict or finding.check.is_error)
+  }
+
   is_warned = policy.warned.has(finding.check) and finding.may_warn(policy.required is not none)
   policy.is_strict or (finding.check.is_error and not is_warned)
 }

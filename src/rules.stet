@@ -13,16 +13,22 @@ import ./schema { Role, Status }
 import ./structure
 import ./version { Version }
 
-// No advisory that breaks one of these may pass.
+// No advisory that breaks one of these may pass, unless --warn names its test.
 pub spec fn are_kept(document: Document) -> Bool {
+  firm_ones_are_kept(document)
+    and not uses_undefined(document, :group_use, :group_definition)
+    and not defines_twice(document, :group_definition)
+    and not has_faulty_history(document)
+}
+
+// No advisory that breaks one of these may pass, whatever --warn names.
+pub spec fn firm_ones_are_kept(document: Document) -> Bool {
   structure.is_well_formed(document)
     and not uses_undefined(document, :product_use, :product_definition)
     and not defines_twice(document, :product_definition)
-    and not uses_undefined(document, :group_use, :group_definition)
-    and not defines_twice(document, :group_definition)
     and not defines_in_a_circle(document)
     and not contradicts_itself(document)
-    and not has_faulty_history(document)
+    and not has_disordered_history(document)
     and not has_broken_identifier(document)
     and not has_broken_vector(document)
     and not has_wrong_severity(document)
@@ -199,6 +205,31 @@ pub spec fn has_sound_history(tracking: Value) -> Bool {
       items.filter_map(item => revision_in(item)),
       status == "final" or status == "interim",
     )
+}
+
+pub spec fn has_disordered_history(document: Document) -> Bool {
+  opaque
+
+  any tracking: Value {
+    tracking.document == document and places.is_tracking(tracking) and is_disordered(tracking)
+  }
+}
+
+pub spec fn is_disordered(tracking: Value) -> Bool {
+  opaque
+
+  current = label_in(tracking, "version") else return true
+  not is_in_step(
+    current,
+    tracking.items_of("revision_history").filter_map(item => revision_in(item)),
+  )
+}
+
+// The part of `is_sound` that --warn can't waive.
+pub spec fn is_in_step(current: Label, revisions: [Revision]) -> Bool {
+  has_no_gap(revisions.map(revision => revision.number))
+    and is_in_order(revisions)
+    and is_highest(current, revisions)
 }
 
 pub spec fn label_in(object: Value, name: Str) -> Label? {

@@ -5,7 +5,9 @@ import ./categories
 import ./cover
 import ./cycles
 import ./definitions
-import ./findings { Finding, Place, has_error, reports, reports_history, reports_profile }
+import ./findings {
+  Finding, Place, has_error, has_firm_error, reports, reports_history, reports_profile,
+}
 import ./flags
 import ./history
 import ./identification
@@ -26,7 +28,7 @@ pub data TooLarge {}
 // instead of the file's own.
 pub fn validate(file: [u8], required: Profile? = none) -> List<Finding> {
   // What can't be read never passes.
-  claim if located.parse(file) fails { fails or has_error(result) }
+  claim if located.parse(file) fails { fails or has_firm_error(result, is_profile_required: false) }
   claim if located.parse(file) returns document { succeeds and judges(result, document) }
   claim if located.parse(file) returns document {
     succeeds and (has_error(result) or rules.are_kept(document))
@@ -38,6 +40,11 @@ pub fn validate(file: [u8], required: Profile? = none) -> List<Finding> {
 
   claim if located.parse(file) returns document {
     succeeds and (has_error(result) or profile_rules.are_kept(document, required))
+  }
+
+  // What breaks a rule that must always hold has an error that --warn can't make a warning.
+  claim if located.parse(file) returns document {
+    succeeds and upholds_firm_rules(result, document, required)
   }
 
   document = located.parse(file) catch e {
@@ -85,9 +92,15 @@ pub spec fn judges_profile(found: [Finding], document: Document, required: Profi
   }
 }
 
+pub spec fn upholds_firm_rules(found: [Finding], document: Document, required: Profile?) -> Bool {
+  has_firm_error(found, required is not none)
+    or (rules.firm_ones_are_kept(document) and profile_rules.firm_ones_are_kept(document, required))
+}
+
 fn check(document: Document, required: Profile?) -> List<Finding> {
   claim judges(result, document)
   claim judges_profile(result, document, required)
+  claim upholds_firm_rules(result, document, required)
 
   var found = List<Finding>()
   advisory = structure.check(document, edit found)
@@ -109,6 +122,8 @@ fn check(document: Document, required: Profile?) -> List<Finding> {
   proof identifiers_are_expected(document)
   prove judges(found, document)
   prove judges_profile(found, document, required)
+  prove if has_error(structural) { has_firm_error(found, required is not none) }
+  prove upholds_firm_rules(found, document, required)
   in_file_order(found)
 }
 
@@ -118,15 +133,35 @@ fn check_profile(advisory: Advisory, required: Profile?) -> List<Finding> {
     result.is_empty() == profile_rules.are_kept(advisory.document, required)
   }
 
+  claim if categories.is_readable(advisory.document) {
+    has_firm_error(result, required is not none)
+      or profile_rules.firm_ones_are_kept(advisory.document, required)
+  }
+
   var found = categories.check(advisory, required)
   profile = required else categories.declared_profile(advisory) else return found
-  found += profiles.check(advisory, profile)
-  if profile is :csaf_vex { found += cover.check(advisory) }
+  unmet = profiles.check(advisory, profile)
+  uncovered = if profile is :csaf_vex { cover.check(advisory) } else { List<Finding>() }
+  prove if required is not none and unmet.first() is some(first) {
+    not first.may_warn(true) and has_firm_error(unmet, true)
+  }
+
+  prove if uncovered.first() is some(first) {
+    not first.may_warn(required is not none) and has_firm_error(uncovered, required is not none)
+  }
+
+  found += unmet
+  found += uncovered
+  prove if required is not none and not has_firm_error(found, true) { found.is_empty() }
   found
 }
 
 fn in_file_order(take found: List<Finding>) -> List<Finding> {
   claim has_error(result) == has_error(old found)
+  claim every is_required: Bool {
+    has_firm_error(result, is_required) == has_firm_error(old found, is_required)
+  }
+
   claim every label: findings.Check { reports(result, label) == reports(old found, label) }
 
   found.sorted_by(finding => finding.place.position)
