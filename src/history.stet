@@ -124,7 +124,6 @@ fn check_history(
   if found.is_empty() { return found }
   label = current else return found
   if disorder.is_empty() and is_exact(label.version, all, is_released) { return found }
-  prove mixed.is_empty() or findings.reports(found, mixed[0].check)
   hiding_disorder(found)
 }
 

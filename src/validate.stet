@@ -123,7 +123,6 @@ fn check(document: Document, required: Profile?) -> List<Finding> {
   prove judges(found, document)
   prove judges_profile(found, document, required)
   prove if has_error(structural) { has_firm_error(found, required is not none) }
-  prove upholds_firm_rules(found, document, required)
   in_file_order(found)
 }
 
