@@ -77,20 +77,13 @@ pub data Release { major: Number, minor: Number = Number.zero(), patch: Number =
 
 Release is Ordered
 
-// One of the dotted names in a pre-release part. Numbers come first, by size, and then words.
-pub data Identifier { is_word: Bool, digit_count: Size, text: Text }
-
-Identifier is Ordered
-
-// Build metadata is dropped, since no comparison may use it.
-pub data Version { scheme: Scheme, release: Release, prerelease: List<Identifier> = [] }
+// Build metadata is dropped, since no comparison may use it. `prerelease` is a `sort_key`.
+pub data Version { scheme: Scheme, release: Release, prerelease: Text = "" }
 
 pub fn Version.is_prerelease(self) -> Bool { not @prerelease.is_empty() }
 
 // Orders versions as SemVer does, so a release comes after its pre-releases.
-pub fn Version.rank(self) -> (Release, Bool, List<Identifier>) {
-  (@release, not @is_prerelease(), @prerelease)
-}
+pub fn Version.rank(self) -> (Release, Bool, Text) { (@release, not @is_prerelease(), @prerelease) }
 
 // Whether this is 0 or 0.y.z, which are for the time before the first release.
 pub fn Version.is_initial_development(self) -> Bool {
@@ -121,12 +114,20 @@ pub fn parse(text: Str) -> Version? {
   }
 
   names = prerelease else return Version { scheme: :semantic, release }
-  Version { scheme: :semantic, release, prerelease: names.split('.').map(name => identifier(name)) }
+  Version { scheme: :semantic, release, prerelease: sort_key(names) }
 }
 
-fn identifier(text: Str) -> Identifier {
-  is_word = not is_digits(text)
-  Identifier { is_word, digit_count: if is_word { 0 } else { text.size }, text }
+// Respells a pre-release part so that it compares as text: name by name, with numbers before words,
+// and a longer number after a shorter one. Space and # are below all that a name can hold, and ~ is
+// above.
+fn sort_key(prerelease: Str) -> Text {
+  var key = ""
+  for name in prerelease.split('.') {
+    if is_digits(name) { key += "#" + "~".repeat(name.size) }
+    key += "{name} "
+  }
+
+  key
 }
 
 fn is_digits(text: Str) -> Bool { not text.is_empty() and text.bytes.all(c => c.is_digit()) }

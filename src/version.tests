@@ -28,6 +28,11 @@ test "pre-releases rank as in SemVer's own example" {
   expect ((try parse(texts[a])).rank() < (try parse(texts[b])).rank()) == (a < b)
 }
 
+test "a name that begins another ranks below it, and a number below any word" {
+  (low, high) = each(("a.z", "a-"), ("9.z", "10"), ("99", "-"), ("99", "1a"), ("10a", "9a"))
+  expect (try parse("1.0.0-{low}")).rank() < (try parse("1.0.0-{high}")).rank()
+}
+
 test "the next number is one more" {
   n = each(0..1200)
   expect Number.parse("{n}")?.next() == Number.parse("{n + 1}")
