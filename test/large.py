@@ -42,21 +42,23 @@ def processor_time():
     return usage.ru_utime + usage.ru_stime
 
 
-def measure(name, text, errors):
+def measure(name, text, errors, warnings=0, warned=()):
     """Returns the processor time that it took for each byte of the file."""
     with open(name, "w") as file:
         file.write(text)
     start = processor_time()
-    run = subprocess.run([os.environ["PROGRAM"], name], capture_output=True, text=True, timeout=120)
+    command = [os.environ["PROGRAM"], name] + [f"--warn={test}" for test in warned]
+    run = subprocess.run(command, capture_output=True, text=True, timeout=120)
     count = "1 error" if errors == 1 else f"{errors:,} errors"
     summary = f"{name}: invalid, {count}" if errors else f"{name}: valid"
+    summary += f", {warnings:,} warnings" if warnings else ""
     actual = (run.returncode, run.stderr, run.stdout.splitlines()[-1:])
     assert actual == (1 if errors else 0, "", [summary]), actual
     return (processor_time() - start) / len(text)
 
 
-def check(name, text, errors):
-    ratio = measure(name, text, errors) / plain_pace
+def check(name, text, errors, warnings=0, warned=()):
+    ratio = measure(name, text, errors, warnings, warned) / plain_pace
     assert ratio < 25, f"{name} took {ratio:.0f} times as long for each byte as a plain advisory"
 
 
@@ -178,6 +180,8 @@ for name, group, errors in [("vex-grouped", "low", 0), ("vex-misgrouped", "high"
 check("vex-wide", vex(flat, [covered(ids[:half], ids[half:], {"product_ids": ids})]), 0)
 bare = advisory(flat, [{"title": "t"}] * COUNT)
 check("vex-bare", bare.replace("csaf_base", "csaf_vex"), 3 * COUNT)
+rows = ["6.1.27.5", "6.1.27.8"]
+check("vex-bare-warned", bare.replace("csaf_base", "csaf_vex"), COUNT, 2 * COUNT, rows)
 
 # The other way round, the first product is in very many groups, and so is the second, in others.
 pairs = [{"group_id": id, "product_ids": [ids[n % 2], id]} for n, id in enumerate(ids[2:])]
@@ -191,3 +195,18 @@ check("vex-repeated", vex(paired, [repeated]), 2 * half - 1)
 
 category = "v" + " " * length + "ex"
 check("long-category", advisory(flat, fixed=ids[:1]).replace("csaf_base", category), 1)
+
+
+def history(version, numbers):
+    revisions = [{"date": DATE, "number": number, "summary": "s"} for number in numbers]
+    tracking = {**DOCUMENT["tracking"], "version": version, "revision_history": revisions}
+    return json.dumps({"document": {**DOCUMENT, "tracking": tracking}})
+
+
+# Long histories with a blemish in each revision, which --warn waives unless it hides a disorder.
+candidates = [f"1.0.0-rc.{n}" for n in reversed(range(COUNT))] + ["1.0.0-rc.5" + ".1" * length]
+check("candidates", history("1.0.0", candidates + ["1.0.0"]), 0, COUNT + 1, ["6.1.19"])
+check("candidates-only", history("1.0.0", candidates), COUNT + 1, 0, ["6.1.19"])
+mixed = [f"{n + 1}.0.0" for n in range(COUNT)] + [f"{COUNT + 1}"]
+check("mixed", history(mixed[-1], mixed), 0, COUNT, ["6.1.30"])
+check("mixed-gap", history(mixed[-1], mixed[1:]), COUNT - 1, 0, ["6.1.30"])
