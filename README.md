@@ -37,6 +37,29 @@ An advisory is held to the profile that its category declares: `csaf_security_in
 of those, name it, as in `--profile csaf_vex`. Every file is then checked against that profile
 instead of its own, and one with another category is invalid.
 
+An advisory that's already published may have a blemish that isn't worth a new revision. `--warn TEST`
+turns that test's errors into warnings, in every file. Give it once for each test, with the whole
+number as the report prints it:
+
+    tmp/main --warn 6.1.31 --warn 6.1.27.5 old.json
+
+prints, for a file with a version named `all versions`,
+
+    old.json:2:171: warning: "all versions" is a range, so its category must be "product_version_range" [6.1.31]
+      at /product_tree/branches/1/name
+    old.json: valid, 1 warning
+
+`--strict` makes those errors again. And some faults must never pass, so they **stay errors even if
+`--warn` names their test:**
+
+- A product that's undefined, defined twice or circular (6.1.1 to 6.1.3), or has contradictory
+  statuses (6.1.6).
+- A wrong severity (6.1.9).
+- A history that's out of order, has a gap or disagrees with its version (6.1.14, 6.1.16, 6.1.21).
+  That includes a pre-release or two kinds of number (6.1.19, 6.1.20, 6.1.30), where that's the only
+  sign of it.
+- A product that a VEX doesn't cover (6.1.27.9, 6.1.27.10), and with `--profile`, all of 6.1.27.
+
 ## What it checks
 
 | Area | Tests | |
@@ -75,10 +98,15 @@ misspelled status, is outside every rule.
 
 **Proved,** for files of any size and depth:
 
-- Apart from `--help`, the exit code is 0 only if each file was read whole, is well formed, and
-  breaks none of the rules below. *Well formed* means that each value in the schema has its JSON
-  type, no list is empty, no object lacks a required member or repeats a name, and versions and
-  dates parse.
+- Apart from `--help`, the exit code is 0 only if each file was read whole, is well formed, and,
+  without `--warn`, breaks none of the rules below. *Well formed* means that each value in the schema
+  has its JSON type, no list is empty, no object lacks a required member or repeats a name, and
+  versions and dates parse.
+- Whatever `--warn` names, no file passes with an undefined, twice defined or circular product, a
+  contradiction, or a broken CPE, package URL, vector or severity. Nor does one whose history is out
+  of order, skips a major version or doesn't end at its version, going by major, minor and patch.
+  Pre-release parts, and whether the version is the same kind of number, are only tested there.
+- `--warn` doesn't change whether a finding of a test that it doesn't name counts as an error.
 - An undefined product or group (6.1.1, 6.1.4), or one that's defined twice (6.1.2, 6.1.5), is
   reported exactly when the file has one.
 - In a well-formed file, a cycle (6.1.3) is reported exactly when a product is defined in terms of
@@ -92,17 +120,18 @@ misspelled status, is outside every rule.
 - In a well-formed file whose strings and numbers have no other fault of structure, a vector is
   faulted exactly when one breaks its version's form, and a severity (6.1.9) exactly when one isn't
   what its score is given. Which severity a score is given is only tested.
-- No advisory passes that breaks a row of its profile. So no VEX passes in which a known affected
-  product lacks a remediation, or a known not affected product lacks both a flag and an impact
-  threat, for that vulnerability.
+- Without `--warn`, no advisory passes that breaks a row of its profile. With it or without, no VEX
+  passes in which a known affected product lacks a remediation, or a known not affected product lacks
+  both a flag and an impact threat, for that vulnerability.
 - With `--profile`, and apart from `--help`, the exit code is 0 only if every file declares that
-  profile and keeps it.
+  profile and keeps it, whatever `--warn` names.
 - A well-formed file whose category has no fault of structure has a finding about its category or
   profile exactly when the category is a look-alike or isn't the required one, or a row of its
   profile is broken. Which categories are look-alikes is only tested.
-- Each file that can be read is validated, and is "invalid" exactly when a finding is an error, or
-  under `--strict` exactly when it has any finding. So with `--strict`, and apart from `--help`, the
-  exit code is 0 only if every file was checked and has no finding.
+- Each file that can be read is validated, and is "invalid" exactly when it has an error that
+  `--warn` doesn't name or can't turn into a warning, or under `--strict` exactly when it has any
+  finding. So with `--strict`, and apart from `--help`, the exit code is 0 only if every file was
+  checked and has no finding.
 - No more than 1 GiB of a file is read.
 - No input makes the command panic, except perhaps inside std's `json.normalize`, which compares the
   items of lists that must be unique. That's only tested. Running out of memory or time isn't
@@ -118,6 +147,9 @@ misspelled status, is outside every rule.
   use the same function as the check.
 - Which categories are look-alikes, which have a fault of structure, and which words `--profile`
   takes. The proofs use the same functions as the command.
+- Which words `--warn` takes, and that it does turn the errors into warnings that aren't listed above
+  as staying. For a history, a plain model checks that. That each finding is printed with the same
+  words under `--warn` is only tested too, though it's proved that the report describes every one.
 - That an unknown member gets its warning, and that a package URL with a name passes.
 - The schema's table, such as which members are required. Only where it finds IDs, relationships,
   groups, vulnerabilities, statuses, CPEs, package URLs, scores, the category and the tracking section

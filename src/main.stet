@@ -19,8 +19,8 @@ data Options {
   // require this profile of every file: csaf_security_incident_response,
   // csaf_informational_advisory, csaf_security_advisory or csaf_vex
   profile: Profile?,
-  // make the errors of this test, such as 6.1.31, warnings. Give it once for each
-  // test. Errors that no advisory may pass with stay errors, as README.md lists
+  // turn the errors of this test, such as 6.1.31, into warnings, apart from those
+  // that must never pass, such as a contradiction or an undefined product
   warned: List<Check>,
 }
 
