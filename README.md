@@ -96,42 +96,45 @@ src/rules.stet and src/profile_rules.stet state the rules, on the standard's pat
 and the forms of strings in src/forms.stet. What's under a member that CSAF doesn't define, such as a
 misspelled status, is outside every rule.
 
-**Proved,** for files of any size and depth:
+A file is *well formed* if each value in the schema has its JSON type, no list is empty, no object
+lacks a required member or repeats a name, and its versions and dates parse.
 
-- Apart from `--help`, the exit code is 0 only if each file was read whole, is well formed, and,
-  without `--warn`, breaks none of the rules below. *Well formed* means that each value in the schema
-  has its JSON type, no list is empty, no object lacks a required member or repeats a name, and
-  versions and dates parse.
-- Whatever `--warn` names, no file passes with an undefined, twice defined or circular product, a
-  contradiction, or a broken CPE, package URL, vector or severity. Nor does one whose history is out
-  of order, skips a major version or doesn't end at its version, going by major, minor and patch.
-  Pre-release parts, and whether the version is the same kind of number, are only tested there.
-- `--warn` doesn't change whether a finding of a test that it doesn't name counts as an error.
-- An undefined product or group (6.1.1, 6.1.4), or one that's defined twice (6.1.2, 6.1.5), is
-  reported exactly when the file has one.
-- In a well-formed file, a cycle (6.1.3) is reported exactly when a product is defined in terms of
-  itself, and a contradiction (6.1.6) exactly when a vulnerability puts a product in two status
-  groups.
-- In a well-formed file, the revision history is faulted exactly when it's out of order, skips a
-  major version, repeats a number, mixes kinds of number, lists a pre-release, or disagrees with the
-  document's version or status. Numbers of any length are compared as whole numbers.
-- A CPE that has neither of the two forms in NOTES.md is an error, and so is a package URL with no
-  name. The test of a CPE's form accepts exactly the strings that have one.
-- In a well-formed file whose strings and numbers have no other fault of structure, a vector is
-  faulted exactly when one breaks its version's form, and a severity (6.1.9) exactly when one isn't
-  what its score is given. Which severity a score is given is only tested.
-- Without `--warn`, no advisory passes that breaks a row of its profile. With it or without, no VEX
-  passes in which a known affected product lacks a remediation, or a known not affected product lacks
-  both a flag and an impact threat, for that vulnerability.
-- With `--profile`, and apart from `--help`, the exit code is 0 only if every file declares that
-  profile and keeps it, whatever `--warn` names.
-- A well-formed file whose category has no fault of structure has a finding about its category or
-  profile exactly when the category is a look-alike or isn't the required one, or a row of its
-  profile is broken. Which categories are look-alikes is only tested.
-- Each file that can be read is validated, and is "invalid" exactly when it has an error that
-  `--warn` doesn't name or can't turn into a warning, or under `--strict` exactly when it has any
-  finding. So with `--strict`, and apart from `--help`, the exit code is 0 only if every file was
-  checked and has no finding.
+**Proved of a run that exits with 0,** other than `--help`, for files of any size and depth. Whatever
+`--warn` names:
+
+- Every file was read whole, and is well formed.
+- No product is undefined, defined twice or defined in terms of itself.
+- No vulnerability puts a product in two status groups.
+- Each CPE and vector has the form in NOTES.md, each package URL has a name, and each CVSS 3
+  `baseSeverity` fits its `baseScore`.
+- The revision history is in order, skips no major version and ends at the document's version, going
+  by major, minor and patch.
+- In a VEX, each known affected product has a remediation, and each known not affected one has a flag
+  or an impact threat, for that vulnerability.
+- With `--profile`, every file declares that profile and has all that it requires.
+- With `--strict`, no file has any finding.
+
+And without `--warn`:
+
+- No group is undefined or defined twice.
+- The history repeats no number, uses one kind of number, lists no pre-release, and fits the
+  document's status.
+- Each file has all that its own profile requires, and its category isn't a look-alike of a profile's.
+
+**Proved of false alarms.** In a well-formed file, each of these faults is found exactly when the file
+has one. That means at least one finding, and not one for each place.
+
+- A product or group that's undefined or defined twice, a product that's defined in terms of itself,
+  or a contradiction (6.1.1 to 6.1.6).
+- A history that breaks one of the rules above.
+- A broken vector or a wrong severity, if no string or number has another fault of structure.
+- A category that's a look-alike or isn't the one that `--profile` names, or a profile that isn't
+  kept, if the category has no fault of structure.
+
+**Also proved:**
+
+- Without `--strict`, a file is invalid exactly when it has an error that `--warn` doesn't name or
+  can't turn into a warning. `--warn` doesn't change whether another test's finding is an error.
 - No more than 1 GiB of a file is read.
 - No input makes the command panic, except perhaps inside std's `json.normalize`, which compares the
   items of lists that must be unique. That's only tested. Running out of memory or time isn't
@@ -139,24 +142,27 @@ misspelled status, is outside every rule.
 
 **Only tested:**
 
+- The printed report: that every finding appears in it, with the same words under `--warn`, and that
+  its "valid" or "invalid" agrees with the exit code.
+- That the remaining files are still checked after one is invalid or can't be read.
 - That the reader's tree says what the file's text does, and that it accepts just what's JSON. It's
   compared with std/json.
-- Which texts are versions and dates, and what they stand for. The proofs use the same two parsers
-  as the checks.
-- Which severity a score is given, for every hundredth from 0 to 10 in several spellings. The proofs
-  use the same function as the check.
-- Which categories are look-alikes, which have a fault of structure, and which words `--profile`
-  takes. The proofs use the same functions as the command.
-- Which words `--warn` takes, and that it does turn the errors into warnings that aren't listed above
-  as staying. For a history, a plain model checks that. That each finding is printed with the same
-  words under `--warn` is only tested too, though it's proved that the report describes every one.
-- That an unknown member gets its warning, and that a package URL with a name passes.
+- These, for which the proofs use the same functions as the command:
+  - Which texts are versions and dates, and what they stand for.
+  - Which severity fits a score. That's tested for every hundredth from 0 to 10, in several spellings.
+  - Which categories are look-alikes, and which have a fault of structure.
+  - How the command line is read, including which words `--profile` and `--warn` take.
+- That `--warn` does turn errors into warnings, apart from those listed above as staying.
+- That `--warn` passes no history whose pre-release parts are out of order or disagree with the
+  version, or whose latest revision is a different kind of number from the version. A plain model
+  checks that.
+- That an unknown member gets its warning, and that a file with a good CPE or package URL passes.
 - The schema's table, such as which members are required. Only where it finds IDs, relationships,
   groups, vulnerabilities, statuses, CPEs, package URLs, scores, the category and the tracking section
-  is proved. So "a valid advisory passes" is proved only in that the tests above raise no false alarm.
-- All the other checks, each finding's place and wording, which of the history's or a profile's
-  tests is named, and the report. Plain models check the number and places of the findings about
-  products, groups, statuses, remediations, flags, scores, a VEX's cover and the history.
+  is proved. So "a valid advisory passes" is proved only for the false alarms above.
+- All the other checks, each finding's place and wording, and which of the history's or a profile's
+  tests is named. Plain models check the number and places of the findings about products, groups,
+  statuses, remediations, flags, scores, a VEX's cover and the history.
 - Which of 1 and 2 is the exit code of a run that doesn't pass.
 - That large advisories take time in proportion to their size. Two kinds don't. If many
   vulnerabilities flag large groups whose products other flags tell apart, each takes about 2
