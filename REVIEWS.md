@@ -69,3 +69,50 @@ All of it ran on the built program, and found no other bug.
   advisory would have them.
 - Wrong command lines, a folder, a link, pipes, `-` twice, an endless file, a name that isn't UTF-8,
   a full disk for the report, and test/large.py at five times its size.
+
+## 2027-01-06, second review, at 111e8c7
+
+No new bug. The code is the same as in the review above, so its two bugs are still open.
+
+### For the owner to decide
+
+Each was seen, and could hurt a user. The first matters most.
+
+- **With `--warn 6.1.23`, a product may be both affected and not affected by one CVE.** Give
+  examples/valid.json this member:
+
+      "vulnerabilities": [
+        {"cve": "CVE-2026-10001", "product_status": {"known_affected": ["GW-1.0"]}},
+        {"cve": "CVE-2026-10001", "product_status": {"known_not_affected": ["GW-1.0"]}}]
+
+  It gets `valid, 1 warning` and exit code 0, and the warning mentions only the repeated CVE. That's
+  right if SPEC.md's "one vulnerability" is one item of the list, as in 6.1.6. If it's one CVE, this
+  breaks rule 2 of NOTES.md, which `--warn` mustn't lift.
+- Two more contradictions pass with no finding, even under `--strict`:
+  - The same two items, with equal `ids` in place of the CVE.
+  - Two product IDs with the same name and package URL, one `known_affected` and the other `fixed`.
+- Without `--strict`, examples/faulty.json passes once its list is misspelled `vulnerabilites`.
+- These pass even with `--strict`:
+  - The category `"csaf\u200b_vex"`, with a zero-width space. It looks like a VEX, but has no profile.
+  - An `attackVector` of PHYSICAL beside a vector with `AV:N`.
+  - A `current_release_date` six years before the `initial_release_date` and every revision.
+  - The URIs `https://`, `https:/example.com` and `https://example.com:port/`.
+- README.md says that a member that CSAF doesn't define is only a warning, but in a branch it's an
+  error too. The program looks right, since the standard's schema allows a branch just three members.
+
+### What was tried
+
+All of it ran on the built program. The standard's patterns and required members were from memory.
+
+- 18,000 to 64,000 near misses each of dates, versions, language tags, CVEs, CWEs, CPEs and URIs,
+  against regular expressions. Only URIs differed, by passing, as README.md says they may.
+- 10,000 random files against a model of 6.1.7, 6.1.15, 6.1.23 to 6.1.25, 6.1.28, 6.1.29, 6.1.32 and
+  the profiles' rows other than cover, with and without `--profile`. They had shuffled members, escaped
+  names, emoji, CRLF and byte-order marks. Every error's pointer, line, column and order agreed.
+- Each member of examples/complete.json removed in turn. The places of syntax errors and bad bytes,
+  one item in two spellings, and control characters in the names of members and files.
+- Files named `-h`, `./-` and `@a`, and repeated, shortened or empty options. Slow and non-blocking
+  pipes, a FIFO, closed input and output, and 30,000 files in one run with only 64 descriptors.
+- A file of exactly 1 GiB, and one a byte shorter. 300,000 involvements, scores, CVEs, hashes, unknown
+  members, similar long IDs and tangled relationships, each in under 4 seconds. Twenty large files in
+  one run took no more memory than one.
