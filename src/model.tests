@@ -20,9 +20,14 @@ table Status          | group: Str? {
   recommended         | none
 }
 
+table Cve | text: Str {
+  early   | "CVE-2026-1000"
+  late    | "CVE-2026-10000"
+}
+
 data Group { id: Id, products: Set<Id> }
 data Remark { statement: Statement, products: Set<Id>, groups: Set<Id> }
-data Vulnerability { statuses: Map<Status, Set<Id>>, remarks: List<Remark> }
+data Vulnerability { cve: Cve?, statuses: Map<Status, Set<Id>>, remarks: List<Remark> }
 type Vulnerabilities = List<Vulnerability> where it.size <= 3
 
 pub type Plan {
@@ -46,7 +51,11 @@ type Role =
 data Mention { id: Id, role: Role, pointer: Text }
 
 // Notes each ID as it's written, and the faults that need no other part of the advisory.
-type Writer { mentions: List<Mention> = [], faults: List<Text> = [] }
+type Writer {
+  mentions: List<Mention> = [],
+  faults: List<Text> = [],
+  first_owners: Map<Cve, Text> = Map(),
+}
 
 fn object(members: [Text]) -> Text { "\{" + members.join(",") + "}" }
 fn member(name: Str, value: Str) -> Text { "\"{name}\":{value}" }
@@ -164,6 +173,12 @@ fn Writer.remark(edit self, remark: Remark, owner: Str, position: Int) -> Text {
 
 fn Writer.vulnerability(edit self, vulnerability: Vulnerability, owner: Str) -> Text {
   var members: List<Text> = [`"title":"t"`], lists = List<Text>()
+  if vulnerability.cve is some(cve) {
+    members.push(member("cve", json.quote(cve.text)))
+    first = @first_owners.get_or_insert(cve, owner)
+    if first != owner { @faults.push("6.1.23 {owner}/cve see {first}/cve") }
+  }
+
   for status, products in vulnerability.statuses {
     lists += @ids(status.name, products.keys(), :status(owner, status), "{owner}/product_status")
   }
@@ -241,11 +256,23 @@ fn Plan.covered_before(self, mention: Mention, earlier: [Mention]) -> Mention? {
   none
 }
 
+// What an owner's statuses are about: its CVE, or else just itself.
+fn Plan.subject_of(self, owner: Str) -> Text {
+  for at, vulnerability in @vulnerabilities {
+    if owner == "/vulnerabilities/{at}" and vulnerability.cve is some(cve) { return cve.text }
+  }
+
+  owner
+}
+
 // The first listing of the product for its vulnerability, if that's in another status group.
-fn contradicted(mention: Mention, earlier: [Mention]) -> Mention? {
+fn Plan.contradicted(self, mention: Mention, earlier: [Mention]) -> Mention? {
   :status(owner, status) = mention.role else return none
   first = try earlier.first_where(each => {
-    each.id == mention.id and each.role is :status(o, s) and o == owner and s.group is not none
+    each.id == mention.id
+      and each.role is :status(o, s)
+      and @subject_of(o) == @subject_of(owner)
+      and s.group is not none
   })
 
   if first.role is :status(_, s) and status.group is not none and s.group != status.group {
@@ -266,12 +293,13 @@ fn Plan.is_covered(self, product: Id, owner: Str, kinds: [Statement], all: [Ment
   })
 }
 
-// A plan's vulnerabilities have no notes or IDs.
+// A plan's vulnerabilities have no `notes` or `ids`.
 fn Plan.faults_as_vex(self, mentions: [Mention]) -> List<Text> {
   var faults = List<Text>()
   if @vulnerabilities.is_empty() { faults.push("6.1.27.11 ") }
   for at, vulnerability in @vulnerabilities {
-    faults += ["6.1.27.5 /vulnerabilities/{at}", "6.1.27.8 /vulnerabilities/{at}"]
+    faults.push("6.1.27.5 /vulnerabilities/{at}")
+    if vulnerability.cve is none { faults.push("6.1.27.8 /vulnerabilities/{at}") }
     has_status = vulnerability.statuses.any((status, products) => {
       status is :fixed | :known_affected | :known_not_affected | :under_investigation
         and not products.is_empty()
@@ -315,7 +343,7 @@ pub fn Plan.expected_faults(self) -> List<Text> {
     }
 
     if role is :part(whole) and @contents_of(id).has(whole) { faults.push("6.1.3 {pointer}") }
-    if contradicted(mention, earlier) is some(first) {
+    if @contradicted(mention, earlier) is some(first) {
       faults.push("6.1.6 {pointer} see {first.pointer}")
     }
 
@@ -332,7 +360,7 @@ pub fn Plan.expected_faults(self) -> List<Text> {
 pub fn Plan.with_only_flags(self) -> Plan {
   remarks =
     @vulnerabilities.flat_map(each => each.remarks).map(each => Remark { ..each, statement: :flag })
-  Plan { ..self, vulnerabilities: [Vulnerability { statuses: Map(), remarks }] }
+  Plan { ..self, vulnerabilities: [Vulnerability { cve: none, statuses: Map(), remarks }] }
 }
 
 // Keeps the first vulnerability, and follows it with a copy whose remarks are backwards.
@@ -353,4 +381,15 @@ pub fn Plan.with_all_listed(self) -> Plan {
 
   vulnerabilities = @vulnerabilities.map(each => Vulnerability { ..each, statuses })
   Plan { ..self, vulnerabilities, is_vex: true }
+}
+
+// Items with one CVE seldom list the same product, so this adds one product to each of their lists.
+pub fn Plan.with_common_product(self) -> Plan {
+  var vulnerabilities = List<Vulnerability>()
+  for each in @vulnerabilities {
+    lists = each.statuses.map((status, products) => (status, products.union(Set.of([Id.a]))))
+    vulnerabilities.push(Vulnerability { ..each, statuses: Map.of_pairs(lists) })
+  }
+
+  Plan { ..self, vulnerabilities }
 }

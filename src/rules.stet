@@ -150,7 +150,7 @@ pub spec fn contradicts_itself(document: Document) -> Bool {
   }
 }
 
-// A vulnerability gives a product a status.
+// An item of `vulnerabilities` gives a product a status.
 pub data Listing { vulnerability: Value, status: Status, product: Value }
 
 pub spec fn is_in(document: Document, listing: Listing) -> Bool {
@@ -162,9 +162,14 @@ pub spec fn is_in(document: Document, listing: Listing) -> Bool {
 }
 
 pub spec fn conflict(a: Listing, b: Listing) -> Bool {
-  a.vulnerability == b.vulnerability
+  are_one_vulnerability(a.vulnerability, b.vulnerability)
     and a.product.text() == b.product.text()
     and contradict(a.status, b.status)
+}
+
+// A reader looks a vulnerability up by its CVE, and may find any of the items that have it.
+pub spec fn are_one_vulnerability(a: Value, b: Value) -> Bool {
+  a == b or (a.member("cve")?.text() is some(cve) and b.member("cve")?.text() == cve)
 }
 
 // The rule in SPEC.md's words. It doesn't use `statuses.group_of`, so that it checks that table

@@ -46,3 +46,10 @@ test "one vulnerability's flags count for nothing in the next, by the plain mode
   flagged = plan.with_only_flags().with_echo()
   expect faults_and_causes_in(flagged.written()).sorted() == flagged.expected_faults().sorted()
 }
+
+test "statuses conflict across just those items that have one CVE, by the plain model" (
+  plan: Plan,
+) {
+  listed = plan.with_common_product()
+  expect faults_and_causes_in(listed.written()).sorted() == listed.expected_faults().sorted()
+}
