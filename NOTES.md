@@ -10,7 +10,7 @@
 1. Without `--strict`, a valid advisory passes, whatever warnings it gets, unless `--profile` names a
    profile that it doesn't declare. A product may have several statuses of one group, may be
    recommended whatever else it is, and may have different statuses for different vulnerabilities.
-2. No advisory passes that puts a product in two status groups for one vulnerability.
+2. No advisory passes that puts a product in two status groups for one vulnerability, or for one CVE.
 3. No advisory passes that uses a product without defining it, or defines one twice, however deep
    the definition is.
 4. No advisory passes that defines a product in terms of itself, however long the chain is.
@@ -110,6 +110,10 @@
 - IDs are compared exactly, once JSON's escapes are decoded. Case and whitespace count. An ID with
   half a surrogate pair is an error, and elsewhere a half reads as U+FFFD. Products and groups may
   have the same ID.
+- For 6.1.6, all the items of `vulnerabilities` whose `cve` is the same string, even a malformed one,
+  are one vulnerability. Each listing is blamed whose group differs from its product's first in the
+  file. Equal `ids` don't join items, nor does having no `cve`. Every other test, including a VEX's
+  cover, takes each item alone.
 - A status belongs to the ID that's listed, and doesn't pass between a relationship and its parts.
 - Of two definitions or statuses that conflict, the later in the file is blamed. Every reference on
   a cycle is reported.

@@ -67,7 +67,7 @@ prints, for a file with a version named `all versions`,
 | Structure | json, schema | Syntax, required members, types, choices, empty or repeated items, and the forms of dates, URIs, versions, language tags, hashes, IDs, CPE names and package URLs |
 | Product tree | 6.1.1 to 6.1.5 | Each product and group in use is defined exactly once, and no product in terms of itself |
 | | 6.1.25, 6.1.31 | A file has one hash for each algorithm, and a version isn't a range |
-| Statuses | 6.1.6 | For one vulnerability, a product is in at most one of: affected, known not affected, fixed, under investigation |
+| Statuses | 6.1.6 | For one vulnerability, a product is in at most one of: affected, known not affected, fixed, under investigation. Items with the same `cve` are one vulnerability here |
 | Vulnerabilities | 6.1.7, 6.1.23, 6.1.24, 6.1.33 | No score, CVE, involvement or flag is given twice |
 | | 6.1.29, 6.1.32 | Remediations and flags name their products |
 | Scores | schema, 6.1.9 | A vector has the form of its CVSS version, and a CVSS 3 `baseSeverity` fits its `baseScore` |
@@ -104,7 +104,7 @@ lacks a required member or repeats a name, and its versions and dates parse.
 
 - Every file was read whole, and is well formed.
 - No product is undefined, defined twice or defined in terms of itself.
-- No vulnerability puts a product in two status groups.
+- No product is in two status groups for one item of `vulnerabilities`, or for items with one CVE.
 - Each CPE and vector has the form in NOTES.md, each package URL has a name, and each CVSS 3
   `baseSeverity` fits its `baseScore`.
 - The revision history is in order, skips no major version and ends at the document's version, going

@@ -1,8 +1,9 @@
-// For one vulnerability, no product is in more than one status group.
+// For one vulnerability, no product is in more than one status group. Here all the items of
+// `vulnerabilities` that have the same CVE are one vulnerability.
 part proofs/statuses
 
 import ./findings { Finding, quoted, reports }
-import ./located { String, Value }
+import ./located { Id, String, Value }
 import ./places
 import ./repeats
 import ./rules { contradict }
@@ -22,35 +23,91 @@ table group_of(status: Status) -> Group? {
 // One product in one of a vulnerability's status lists.
 data Listing { status: Status, product: String }
 
+// What a `product_status` is about. One with no CVE stands alone.
+type Subject = cve(Str) | alone(Id)
+
 pub fn check(advisory: Advisory) -> List<Finding> {
   claim every finding in result { finding.check is :contradicting_status }
   claim if structure.is_well_formed(advisory.document) {
     reports(result, :contradicting_status) == rules.contradicts_itself(advisory.document)
   }
 
-  all_lists = advisory.all(:object(:product_status))
+  vulnerabilities = lists_by_vulnerability(advisory)
   var found = List<Finding>()
-  for at, lists in all_lists {
-    invariant found.is_empty() == every done in 0..at { not has_conflict(all_lists[done]) }
+  for at, all_lists in vulnerabilities {
+    invariant found.is_empty() == every done in 0..at { not has_conflict(vulnerabilities[done]) }
 
-    found += check_lists(lists)
+    found += check_lists(all_lists)
   }
 
   proof findings.reports_only(found, :contradicting_status)
   prove if structure.is_well_formed(advisory.document) {
     found.is_empty() != rules.contradicts_itself(advisory.document)
   } by {
-    conflicts_are_in_lists(advisory.document, all_lists)
+    conflicts_are_in_lists(advisory.document, vulnerabilities)
   }
 
   found
 }
 
-fn check_lists(product_status: Value) -> List<Finding> {
-  claim every finding in result { finding.check is :contradicting_status }
-  claim result.is_empty() != has_conflict(product_status)
+// For each vulnerability, returns the `product_status` of each of its items, in the file's order.
+fn lists_by_vulnerability(advisory: Advisory) -> List<List<Value>> {
+  from advisory
+  claim if structure.is_well_formed(advisory.document) { are_gathered(result, advisory.document) }
 
-  find_contradictions(listings_in(product_status))
+  cves = cves_by_lists(advisory.all(:object(:vulnerability)))
+  all_lists = advisory.all(:object(:product_status))
+  groups = all_lists.group_by(lists => subject_of(lists, cves))
+  prove every a: Value {
+    every b: Value {
+      if structure.is_well_formed(advisory.document) {
+        belong_together(a, b, advisory.document)
+          == (all_lists.has(a) and all_lists.has(b) and subject_of(a, cves) == subject_of(b, cves))
+      }
+    }
+  } by {
+    cve_is_found(a, advisory, cves)
+    cve_is_found(b, advisory, cves)
+  }
+
+  prove every lists in all_lists {
+    groups.get(subject_of(lists, cves)) is some(group)
+      and groups.values().has(group)
+      and every other in all_lists {
+        subject_of(other, cves) != subject_of(lists, cves) or group.has(other)
+      }
+  }
+
+  groups.values()
+}
+
+// Each item's CVE, by the place of its `product_status`.
+fn cves_by_lists(items: [Value]) -> Map<Id, Str> {
+  from items
+  claim are_cves_of(result, items)
+
+  var cves = Map<Id, Str>()
+  for at, item in items {
+    invariant are_cves_of(cves, items[..at])
+
+    lists = item.member("product_status") else continue
+    cves[lists.id] = item.member("cve")?.text() else continue
+  }
+
+  cves
+}
+
+fn subject_of(lists: Value, cves: Map<Id, Str>) -> Subject {
+  from cves
+
+  if cves.get(lists.id) is some(cve) { :cve(cve) } else { :alone(lists.id) }
+}
+
+fn check_lists(all_lists: [Value]) -> List<Finding> {
+  claim every finding in result { finding.check is :contradicting_status }
+  claim result.is_empty() != has_conflict(all_lists)
+
+  find_contradictions(all_lists.flat_map(lists => listings_in(lists)))
 }
 
 // They're in the order that they're written, so that it's the later of two that's blamed.

@@ -1,4 +1,4 @@
-import ./samples { faults, messages }
+import ./samples { faults, faults_in, messages, sample }
 
 const statuses = "/vulnerabilities/0/product_status"
 
@@ -51,4 +51,26 @@ test "a contradiction is found beside other faults" {
     "6.1.1 {statuses}/known_affected/0",
     "6.1.6 {statuses}/known_affected/0",
   ]
+}
+
+test "items are joined by any one string as their CVE, however it's escaped" {
+  (first, second, are_joined) = each(
+    (`"CVE-2026-1000"`, `"CVE-2026-100\u0030"`, true),
+    (`"bogus"`, `"bogus"`, true),
+    (`"CVE-2026-1000"`, `"cve-2026-1000"`, false),
+    (`"CVE-2026-1000"`, `"CVE-2026-01000"`, false),
+    ("7", "7", false),
+  )
+
+  items = `[{"cve": "<1>", "product_status": {"fixed": ["OS"]}},`
+    + `{"product_status": {"known_affected": ["OS"]}, "cve": "<2>"}]`
+  input = sample([("/vulnerabilities", items)]).replace(`"<1>"`, first).replace(`"<2>"`, second)
+  expect faults_in(input).has("6.1.6 /vulnerabilities/1/product_status/known_affected/0")
+    == are_joined
+}
+
+test "an item's second product_status is checked by itself" {
+  twice = `{"fixed": ["OS"]}, "product_status": {"known_affected": ["OS"], "first_fixed": ["OS"]}`
+  expect faults_in(sample([(statuses, `"HERE"`)]).replace(`"HERE"`, twice))
+    == ["schema {statuses}", "6.1.6 {statuses}/first_fixed/0"]
 }

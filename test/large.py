@@ -68,6 +68,13 @@ wide = advisory(flat, known_affected=ids, last_affected=ids, recommended=ids)
 plain_pace = measure("wide", wide, 0)
 check("contradictory", advisory(flat, known_affected=ids, fixed=ids), COUNT)
 
+# Each item has a CVE of its own, or all have the same one, and the last contradicts the others.
+lists = [{"fixed": [id]} for id in ids] + [{"known_affected": ids}]
+apart = [{"cve": f"CVE-2026-{n:04}", "product_status": each} for n, each in enumerate(lists)]
+check("cves-apart", advisory(flat, apart), 0)
+shared = [{**each, "cve": "CVE-2026-1000"} for each in apart]
+check("cves-shared", advisory(flat, shared), COUNT, COUNT, ["6.1.23"])
+
 # Each product is installed on the next, and the last on the base or on the first.
 for name, last_host, errors in [("chain", "base", 0), ("cycle", ids[0], COUNT)]:
     relationships = [

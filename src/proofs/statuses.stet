@@ -1,4 +1,5 @@
-// Proves that a conflict in one product_status is a conflict by the rule, and the other way round.
+// Proves that a conflict in one vulnerability's lists is a conflict by the rule, and the other way
+// round.
 part of statuses
 
 spec fn Listing.is_in(self, product_status: Value) -> Bool {
@@ -7,43 +8,111 @@ spec fn Listing.is_in(self, product_status: Value) -> Bool {
   @product.value.is_item_of(product_status, @status.name) and @product.value.text() == @product.text
 }
 
-spec fn Listing.conflicts_with(self, other: Listing, product_status: Value) -> Bool {
-  @is_in(product_status)
-    and other.is_in(product_status)
-    and @product.text == other.product.text
-    and contradict(@status, other.status)
+spec fn Listing.is_in_any(self, all_lists: [Value]) -> Bool {
+  any lists in all_lists { @is_in(lists) }
 }
 
-spec fn has_conflict(product_status: Value) -> Bool {
+spec fn Listing.conflicts_with(self, other: Listing) -> Bool {
+  @product.text == other.product.text and contradict(@status, other.status)
+}
+
+spec fn has_conflict(all_lists: [Value]) -> Bool {
   opaque
 
   any a: Listing {
-    any b: Listing { a.conflicts_with(b, product_status) }
+    any b: Listing {
+      a.is_in_any(all_lists) and b.is_in_any(all_lists) and a.conflicts_with(b)
+    }
   }
 }
 
-proof fn conflicts_are_in_lists(document: located.Document, all_lists: [Value]) {
-  require structure.is_well_formed(document)
-  require every lists: Value {
-    all_lists.has(lists)
-      == (lists.document == document and structure.has_shape(lists, :object(:product_status)))
+// Each is the `product_status` of an item, and the two items are one vulnerability.
+spec fn belong_together(a: Value, b: Value, document: located.Document) -> Bool {
+  opaque
+
+  a.document == document
+    and b.document == document
+    and places.is_product_status(a)
+    and places.is_product_status(b)
+    and a.parent() is some(first)
+    and b.parent() is some(second)
+    and rules.are_one_vulnerability(first, second)
+}
+
+spec fn are_gathered(vulnerabilities: [List<Value>], document: located.Document) -> Bool {
+  every a: Value {
+    every b: Value {
+      belong_together(a, b, document)
+        == any lists in vulnerabilities { lists.has(a) and lists.has(b) }
+    }
+  }
+}
+
+spec fn are_cves_of(cves: Map<Id, Str>, items: [Value]) -> Bool {
+  (every item in items {
+    if item.member("product_status") is some(lists) and item.member("cve")?.text() is not none {
+      cves.has(lists.id)
+    }
+  })
+    and every id, cve in cves {
+      any item in items {
+        item.member("product_status")?.id == id and item.member("cve")?.text() == cve
+      }
+    }
+}
+
+proof fn cve_is_found(lists: Value, advisory: Advisory, cves: Map<Id, Str>) {
+  require structure.is_well_formed(advisory.document)
+  require are_cves_of(cves, advisory.all(:object(:vulnerability)))
+  claim if lists.document == advisory.document {
+    structure.has_shape(lists, :object(:product_status)) == places.is_product_status(lists)
   }
 
-  claim rules.contradicts_itself(document) == any lists in all_lists { has_conflict(lists) }
+  claim if lists.document == advisory.document and places.is_product_status(lists) {
+    lists.parent() is some(item)
+      and item.member("product_status") == lists
+      and cves.get(lists.id) == item.member("cve")?.text()
+  }
 
-  prove every lists in all_lists {
-    every a: Listing {
-      every b: Listing {
-        if a.conflicts_with(b, lists) { rules.contradicts_itself(document) }
+  places.schema_agrees(lists)
+  if lists.document == advisory.document
+      and places.is_product_status(lists)
+      and lists.parent() is some(item) {
+    places.containers_agree(item)
+    places.lookups_agree(item, "product_status")
+    places.lookups_agree(lists, "")
+  }
+}
+
+proof fn conflicts_are_in_lists(document: located.Document, vulnerabilities: [List<Value>]) {
+  require structure.is_well_formed(document) and are_gathered(vulnerabilities, document)
+  claim rules.contradicts_itself(document)
+    == any all_lists in vulnerabilities { has_conflict(all_lists) }
+
+  prove every all_lists in vulnerabilities {
+    every x in all_lists {
+      every y in all_lists {
+        every a: Listing {
+          every b: Listing {
+            if a.is_in(x) and b.is_in(y) and a.conflicts_with(b) {
+              rules.contradicts_itself(document)
+            }
+          }
+        }
       }
     }
   } by {
-    places.schema_agrees(lists)
-    places.lookups_agree(lists, a.status.name)
-    places.lookups_agree(lists, b.status.name)
-    if lists.parent() is some(vulnerability) {
-      spec first = rules.Listing { vulnerability, status: a.status, product: a.product.value }
-      spec second = rules.Listing { vulnerability, status: b.status, product: b.product.value }
+    prove belong_together(x, y, document)
+    places.lookups_agree(x, a.status.name)
+    places.lookups_agree(y, b.status.name)
+    if x.parent() is some(one) and y.parent() is some(other) {
+      spec first = rules.Listing { vulnerability: one, status: a.status, product: a.product.value }
+      spec second = rules.Listing {
+        vulnerability: other,
+        status: b.status,
+        product: b.product.value,
+      }
+
       prove rules.is_in(document, first)
         and rules.is_in(document, second)
         and rules.conflict(first, second)
@@ -53,22 +122,23 @@ proof fn conflicts_are_in_lists(document: located.Document, all_lists: [Value]) 
   prove every a: rules.Listing {
     every b: rules.Listing {
       if rules.is_in(document, a) and rules.is_in(document, b) and rules.conflict(a, b) {
-        any lists in all_lists { has_conflict(lists) }
+        any all_lists in vulnerabilities { has_conflict(all_lists) }
       }
     }
   } by {
-    places.lookups_agree(a.vulnerability, "product_status")
-    if places.lister(a.product, a.status.name) is some(lists)
-        and a.product.string() is some(first)
-        and b.product.string() is some(second) {
-      places.schema_agrees(lists)
-      places.lookups_agree(lists, a.status.name)
-      places.lookups_agree(lists, b.status.name)
-      prove Listing { status: a.status, product: first }.conflicts_with(
-        Listing { status: b.status, product: second },
-        lists,
-      )
-      prove has_conflict(lists) and all_lists.has(lists)
+    if places.lister(a.product, a.status.name) is some(x)
+        and places.lister(b.product, b.status.name) is some(y)
+        and a.product.string() is some(one)
+        and b.product.string() is some(other) {
+      places.lookups_agree(x, a.status.name)
+      places.lookups_agree(y, b.status.name)
+      spec first = Listing { status: a.status, product: one }
+      spec second = Listing { status: b.status, product: other }
+      prove first.is_in(x) and second.is_in(y) and first.conflicts_with(second)
+      prove belong_together(x, y, document)
+      prove every all_lists in vulnerabilities {
+        if all_lists.has(x) and all_lists.has(y) { has_conflict(all_lists) }
+      }
     }
   }
 }
