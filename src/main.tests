@@ -515,19 +515,34 @@ test "a lack of cover is reported beside a VEX's other faults, and after them" w
 }
 
 test "a look-alike of a profile's name is reported at the category" with scenarios {
-  reserved = [("a", "Security Advisory"), ("b", "CSAF-VEX"), ("c", "V_eX"), ("d", "Csaf_notice")]
-  others = [("e", "CSAF Base"), ("f", "Example Security Advisory"), ("g", "csaf_vex ")]
+  matching = [
+    ("a", "Security Advisory", "csaf_security_advisory"),
+    ("b", "CSAF-VEX", "csaf_vex"),
+    ("c", "V_eX", "csaf_vex"),
+  ]
+
+  others = [
+    ("d", "Csaf_notice"),
+    ("e", "CSAF Base"),
+    ("f", "Example Security Advisory"),
+    ("g", "csaf_vex "),
+  ]
   var report = ""
-  for (name, category) in reserved {
+  for (name, category, profile) in matching {
     report += """
+      {name}.json:1:1: error: {profile} needs "product_tree" [6.1.27.4]
+      {name}.json:1:1: error: {profile} needs "vulnerabilities" [6.1.27.11]
       {name}.json:1:27: error: category "{category}" is reserved, but isn't a profile's exact name [6.1.26]
         at /document/category
-      {name}.json: invalid, 1 error
+      {name}.json: invalid, 3 errors
 
       """
   }
 
   report += """
+    d.json:1:27: error: category "Csaf_notice" is reserved, but isn't a profile's exact name [6.1.26]
+      at /document/category
+    d.json: invalid, 1 error
     e.json: valid
     f.json: valid
     g.json:1:27: error: "category" must be one line with no whitespace, hyphen, underscore or dot at either end, not "csaf_vex " [schema]
@@ -537,10 +552,8 @@ test "a look-alike of a profile's name is reported at the category" with scenari
     """
 
   with_tool(() => {
-    for (name, category) in reserved[..] + others {
-      write_file("{name}.json", of_category(category))
-    }
-
+    for (name, category, _) in matching { write_file("{name}.json", of_category(category)) }
+    for (name, category) in others { write_file("{name}.json", of_category(category)) }
     expect run_command("a.json b.json c.json d.json e.json f.json g.json")
       == CommandResult { exit_code: 1, stdout: report }
   })
@@ -892,5 +905,40 @@ test "items with one CVE may agree, and nothing but a CVE joins items" with scen
     write_file("agree.json", about_p1_and_p2("csaf_base", agree))
     write_file("apart.json", about_p1_and_p2("csaf_base", apart))
     expect run_command("--warn 6.1.23 agree.json apart.json") == CommandResult { stdout: report }
+  })
+}
+
+test "a misspelled category is checked against the profile that it matches" with scenarios {
+  files = [
+    ("vex.json", "CSAF-VEX", cve_item(1000, p1_affected, [overflow])),
+    ("kept.json", "CSAF_VEX", cve_item(1000, p1_affected, [overflow, p1_remedied])),
+    ("security.json", "Security Advisory", cve_item(1000, p1_affected)),
+    ("notice.json", "Csaf_notice", cve_item(1000, p1_affected)),
+  ]
+
+  report = """
+    vex.json:1:27: warning: category "CSAF-VEX" is reserved, but isn't a profile's exact name [6.1.26]
+      at /document/category
+    vex.json:5:39: error: product "P1" needs a remediation [6.1.27.10]
+      at /vulnerabilities/0/product_status/known_affected/0
+    vex.json: invalid, 1 error, 1 warning
+    kept.json:1:27: warning: category "CSAF_VEX" is reserved, but isn't a profile's exact name [6.1.26]
+      at /document/category
+    kept.json: valid, 1 warning
+    security.json:1:27: warning: category "Security Advisory" is reserved, but isn't a profile's exact name [6.1.26]
+      at /document/category
+    security.json:4:1: warning: csaf_security_advisory needs "notes" [6.1.27.5]
+      at /vulnerabilities/0
+    security.json: valid, 2 warnings
+    notice.json:1:27: warning: category "Csaf_notice" is reserved, but isn't a profile's exact name [6.1.26]
+      at /document/category
+    notice.json: valid, 1 warning
+
+    """
+
+  with_tool(() => {
+    for (name, category, item) in files { write_file(name, about_p1_and_p2(category, [item])) }
+    expect run_command("--warn 6.1.26 --warn 6.1.27.5 vex.json kept.json security.json notice.json")
+      == CommandResult { exit_code: 1, stdout: report }
   })
 }
