@@ -60,11 +60,23 @@ fn category_of(advisory: Advisory) -> String? {
   advisory.faultless_member(document, "category")?.string()
 }
 
+fn is_exact(category: Str) -> Bool {
+  category == "csaf_base" or Profile.from_name(category) is not none
+}
+
 pub fn is_look_alike(category: Str) -> Bool {
-  if category == "csaf_base" or Profile.from_name(category) is not none { return false }
-  lower = category.lower_ascii()
-  bare = without_separators(lower)
-  lower.starts_with("csaf_") or Profile.all.any(profile => {
+  if is_exact(category) { return false }
+  category.lower_ascii().starts_with("csaf_") or profile_matching(category) is not none
+}
+
+// The profile that has this name, ignoring case, separators and whether it begins with "csaf".
+pub fn profile_matching(category: Str) -> Profile? {
+  claim every profile: Profile { category != profile.name or result == profile }
+  claim category != "csaf_base" or result is none
+
+  if is_exact(category) { return Profile.from_name(category) }
+  bare = without_separators(category.lower_ascii())
+  Profile.all.first_where(profile => {
     name = without_separators(profile.name)
     bare == name or bare == name.trim_prefix("csaf")
   })

@@ -76,6 +76,11 @@ pub spec fn Check.is_about_profile(self) -> Bool {
     or self is :missing_justification | :missing_remediation | :missing_vulnerabilities
 }
 
+// Whether it's one of the rows of 6.1.27.
+pub spec fn Check.is_row(self) -> Bool {
+  @is_about_profile() and self is not :reserved_category | :wrong_category
+}
+
 pub data Place { position: Position, pointer: Text }
 
 // Where two values disagree, `place` is the one that's blamed and `related` is the other.
@@ -135,6 +140,10 @@ pub spec fn reports_history(found: [Finding]) -> Bool {
 
 pub spec fn reports_profile(found: [Finding]) -> Bool {
   any label: Check { label.is_about_profile() and reports(found, label) }
+}
+
+pub spec fn reports_row(found: [Finding]) -> Bool {
+  any label: Check { label.is_row() and reports(found, label) }
 }
 
 pub spec fn has_error(found: [Finding]) -> Bool {

@@ -1,6 +1,6 @@
 // What it is for a document to keep a profile, in the words of NOTES.md. Like rules.stet, this is
-// only for claims, and has to be kept apart from the checks. It shares just their test of which
-// categories are look-alikes.
+// only for claims, and has to be kept apart from the checks. It shares just their tests of which
+// categories are look-alikes, and of which profile.
 import ./categories
 import ./located { Document, Value }
 import ./places
@@ -23,7 +23,13 @@ pub spec fn are_kept(document: Document, required: Profile?) -> Bool {
 // No advisory that breaks these may pass, whatever --warn names.
 pub spec fn firm_ones_are_kept(document: Document, required: Profile?) -> Bool {
   (required is none or are_kept(document, required))
-    and (category(document) != "csaf_vex" or covers_its_products(document))
+    and (not declares(document, :csaf_vex) or covers_its_products(document))
+}
+
+// Its category is the profile's name, spelled exactly or not.
+pub spec fn declares(document: Document, profile: Profile) -> Bool {
+  category(document) is some(name)
+    and (name == profile.name or categories.profile_matching(name) == profile)
 }
 
 pub spec fn category(document: Document) -> Str? {
@@ -43,7 +49,7 @@ pub proof fn readers_are_safe(document: Document, required: Profile?, listing: L
     category(document) == profile.name and keeps(document, profile)
   }
 
-  spec is_in_vex = category(document) == "csaf_vex" and rules.is_in(document, listing)
+  spec is_in_vex = declares(document, :csaf_vex) and rules.is_in(document, listing)
 
   // Nobody who's affected is left without a word on what to do about that very vulnerability.
   claim if is_in_vex

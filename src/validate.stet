@@ -6,7 +6,7 @@ import ./cover
 import ./cycles
 import ./definitions
 import ./findings {
-  Finding, Place, has_error, has_firm_error, reports, reports_history, reports_profile,
+  Finding, Place, has_error, has_firm_error, reports, reports_history, reports_profile, reports_row,
 }
 import ./flags
 import ./history
@@ -40,6 +40,10 @@ pub fn validate(file: [u8], required: Profile? = none) -> List<Finding> {
 
   claim if located.parse(file) returns document {
     succeeds and (has_error(result) or profile_rules.are_kept(document, required))
+  }
+
+  claim if located.parse(file) returns document {
+    succeeds and (required is not none or judges_rows(result, document))
   }
 
   // What breaks a rule that must always hold has an error that --warn can't make a warning.
@@ -92,6 +96,16 @@ pub spec fn judges_profile(found: [Finding], document: Document, required: Profi
   }
 }
 
+// However a category spells a profile's name, a row is reported exactly when the document doesn't
+// keep that profile. A category that matches none is held to no row.
+pub spec fn judges_rows(found: [Finding], document: Document) -> Bool {
+  if categories.is_readable(document) {
+    reports_row(found) == any profile: Profile {
+      profile_rules.declares(document, profile) and not profile_rules.keeps(document, profile)
+    }
+  }
+}
+
 pub spec fn upholds_firm_rules(found: [Finding], document: Document, required: Profile?) -> Bool {
   has_firm_error(found, required is not none)
     or (rules.firm_ones_are_kept(document) and profile_rules.firm_ones_are_kept(document, required))
@@ -100,6 +114,7 @@ pub spec fn upholds_firm_rules(found: [Finding], document: Document, required: P
 fn check(document: Document, required: Profile?) -> List<Finding> {
   claim judges(result, document)
   claim judges_profile(result, document, required)
+  claim required is not none or judges_rows(result, document)
   claim upholds_firm_rules(result, document, required)
 
   var found = List<Finding>()
@@ -132,6 +147,7 @@ fn check_profile(advisory: Advisory, required: Profile?) -> List<Finding> {
     result.is_empty() == profile_rules.are_kept(advisory.document, required)
   }
 
+  claim required is not none or judges_rows(result, advisory.document)
   claim if categories.is_readable(advisory.document) {
     has_firm_error(result, required is not none)
       or profile_rules.firm_ones_are_kept(advisory.document, required)
