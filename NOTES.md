@@ -23,6 +23,8 @@
    product lacks both a flag and an impact threat, for that vulnerability.
 10. With `--profile`, the exit code is 0 only if every file declares that profile and keeps it.
 11. `--warn` never hides a finding, and never changes the severity of another test's finding.
+12. An advisory whose category matches a profile's name is never checked less than if it were spelled
+    exactly, unless the category has a fault in its structure.
 
 ## Other rules
 - Under `--strict`, a warning is printed and counted as an error, with the same message, even if
@@ -45,7 +47,7 @@
   Rule 5 does neither. For it, the integer 2 ranks as 2.0.0, and pre-releases rank as in SemVer. The
   version has to be of the same kind as a highest revision, and outside a draft have its pre-release
   part too.
-- `/document/category`, compared exactly, selects a profile: incident
+- `/document/category` selects a profile: incident
   (`csaf_security_incident_response`), informational (`csaf_informational_advisory`), security
   (`csaf_security_advisory`) or VEX (`csaf_vex`). To break one of its rows is an error.
 
@@ -74,6 +76,9 @@
   with `csaf_`, or matches one of the four, with or without `csaf`, once whitespace, hyphens and
   underscores are removed from both. Whitespace is JavaScript's `\s`, as in the schema. A Unicode
   dash, such as U+2011, isn't a hyphen.
+- A reserved category that matches one of the four selects that profile too, and `--warn` treats its
+  rows as if the name were exact. Their messages give the exact name. One that matches none selects
+  no profile.
 - `--profile` takes one of the four categories, and checks every file against that profile instead
   of its own. A file with another category is an error. If the option is given twice, the last counts.
 - A category that's missing, is given twice or has another fault in its structure selects no profile,

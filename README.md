@@ -37,6 +37,11 @@ An advisory is held to the profile that its category declares: `csaf_security_in
 of those, name it, as in `--profile csaf_vex`. Every file is then checked against that profile
 instead of its own, and one with another category is invalid.
 
+A category that matches one of those names apart from case, whitespace, hyphens, underscores or the
+leading `csaf`, such as `CSAF-VEX` or `Security Advisory`, is an error (6.1.26), and the file is still
+held to that profile. A reserved category that matches none, such as `Csaf_notice`, **selects no
+profile.** Nor does one with a fault in its structure, such as a space at its end.
+
 An advisory that's already published may have a blemish that isn't worth a new revision. `--warn TEST`
 turns that test's errors into warnings, in every file. Give it once for each test, with the whole
 number as the report prints it:
@@ -110,7 +115,7 @@ lacks a required member or repeats a name, and its versions and dates parse.
 - The revision history is in order, skips no major version and ends at the document's version, going
   by major, minor and patch.
 - In a VEX, each known affected product has a remediation, and each known not affected one has a flag
-  or an impact threat, for that vulnerability.
+  or an impact threat, in the same item of `vulnerabilities`. That goes for a misspelled category too.
 - With `--profile`, every file declares that profile and has all that it requires.
 - With `--strict`, no file has any finding.
 
@@ -130,6 +135,8 @@ has one. That means at least one finding, and not one for each place.
 - A broken vector or a wrong severity, if no string or number has another fault of structure.
 - A category that's a look-alike or isn't the one that `--profile` names, or a profile that isn't
   kept, if the category has no fault of structure.
+- Without `--profile`, a broken row of the profile that the category matches, however it's spelled
+  (6.1.27), again if the category has no fault of structure.
 
 **Also proved:**
 
@@ -150,7 +157,8 @@ has one. That means at least one finding, and not one for each place.
 - These, for which the proofs use the same functions as the command:
   - Which texts are versions and dates, and what they stand for.
   - Which severity fits a score. That's tested for every hundredth from 0 to 10, in several spellings.
-  - Which categories are look-alikes, and which have a fault of structure.
+  - Which categories are look-alikes, which profile a misspelled one matches, and which have
+    a fault of structure.
   - How the command line is read, including which words `--profile` and `--warn` take.
 - That `--warn` does turn errors into warnings, apart from those listed above as staying.
 - That `--warn` passes no history whose pre-release parts are out of order or disagree with the

@@ -1,4 +1,4 @@
-// A document's category says which profile it keeps, and mustn't just seem to.
+// A document's category says which profile it keeps, and has to spell that profile's name exactly.
 part proofs/categories
 
 import ./findings { Finding, quoted }
@@ -17,15 +17,15 @@ pub spec fn is_readable(document: Document) -> Bool {
 pub fn declared_profile(advisory: Advisory) -> Profile? {
   claim if is_readable(advisory.document) {
     every profile: Profile {
-      (result == profile) == (profile_rules.category(advisory.document) == profile.name)
+      (result == profile) == profile_rules.declares(advisory.document, profile)
     }
   }
 
-  Profile.from_name(try category_of(advisory)?.text)
+  profile_matching(try category_of(advisory)?.text)
 }
 
 pub fn check(advisory: Advisory, required: Profile?) -> List<Finding> {
-  claim every finding in result { finding.check.is_about_profile() }
+  claim every finding in result { finding.check is :reserved_category | :wrong_category }
   claim if is_readable(advisory.document) {
     profile_rules.category(advisory.document) is some(name)
       and result.is_empty()

@@ -50,8 +50,7 @@ fn Profile.requirements(self) -> List<Requirement> {
 }
 
 pub fn check(advisory: Advisory, profile: Profile) -> List<Finding> {
-  claim every finding in result { finding.check.is_about_profile() }
-  claim every finding in result { finding.check is not :reserved_category }
+  claim every finding in result { finding.check.is_row() }
   claim if structure.is_well_formed(advisory.document) {
     result.is_empty() == profile_rules.has_its_members(advisory.document, profile)
   }

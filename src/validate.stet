@@ -168,6 +168,9 @@ fn check_profile(advisory: Advisory, required: Profile?) -> List<Finding> {
   found += unmet
   found += uncovered
   prove if required is not none and not has_firm_error(found, true) { found.is_empty() }
+  prove if unmet.first() is some(first) { reports(found, first.check) and reports_row(found) }
+  prove if uncovered.first() is some(first) { reports(found, first.check) and reports_row(found) }
+  prove reports_row(found) != (unmet.is_empty() and uncovered.is_empty())
   found
 }
 
