@@ -942,3 +942,36 @@ test "a misspelled category is checked against the profile that it matches" with
       == CommandResult { exit_code: 1, stdout: report }
   })
 }
+
+// G is defined as A and B, and again as these products. One flag names G, and another the product.
+fn flagged_beside_g(again: Str, product: Str) -> Text {
+  groups = `"product_groups": [{"group_id": "G", "product_ids": ["A", "B"]}, `
+    + "\{\"group_id\": \"G\", \"product_ids\": [{again}]}]}"
+  flags = `{"flags": [{"label": "component_not_present", "group_ids": ["G"]}, `
+    + "\{\"label\": \"vulnerable_code_not_present\", \"product_ids\": [\"{product}\"]}]}"
+  of_category("csaf_base", [gateways(["A", "B", "C", "D"]), groups, listing([flags])])
+}
+
+test "a flag on a group flags the products of all its definitions, once each" with scenarios {
+  report = """
+    two.json:3:79: warning: group "G" is defined more than once [6.1.5]
+      at /product_tree/product_groups/1/group_id
+      see /product_tree/product_groups/0/group_id (3:33)
+    two.json:5:125: error: product "A" has more than one flag [6.1.33]
+      at /vulnerabilities/0/flags/1/product_ids/0
+      see /vulnerabilities/0/flags/0/group_ids/0 (5:61)
+    two.json: invalid, 1 error, 1 warning
+    one.json:3:79: warning: group "G" is defined more than once [6.1.5]
+      at /product_tree/product_groups/1/group_id
+      see /product_tree/product_groups/0/group_id (3:33)
+    one.json: valid, 1 warning
+
+    """
+
+  with_tool(() => {
+    write_file("two.json", flagged_beside_g(`"C", "D"`, "A"))
+    write_file("one.json", flagged_beside_g(`"B", "C"`, "D"))
+    expect run_command("--warn 6.1.5 two.json one.json")
+      == CommandResult { exit_code: 1, stdout: report }
+  })
+}
