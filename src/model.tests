@@ -227,10 +227,10 @@ fn Plan.contents_of(self, product: Id) -> Set<Id> {
   contents
 }
 
-// The products that a mention gives a statement. Of a group's definitions, the last one counts.
+// The products that a mention gives a statement. A group has those of all its definitions.
 fn Plan.covered_by(self, mention: Mention) -> List<Id> {
   if mention.role is :product_use(_, _, _) { return [mention.id] }
-  @groups.last_where(group => group.id == mention.id)?.products.keys() else []
+  @groups.filter(group => group.id == mention.id).flat_map(group => group.products.keys())
 }
 
 // Which vulnerability a mention is in, and in what.
@@ -392,4 +392,14 @@ pub fn Plan.with_common_product(self) -> Plan {
   }
 
   Plan { ..self, vulnerabilities }
+}
+
+// A group that's named is seldom defined twice, so this gives each product of each group a
+// definition of its own.
+pub fn Plan.with_split_groups(self) -> Plan {
+  groups = @groups.flat_map(group => {
+    group.products.map(product => Group { id: group.id, products: Set.of([product]) })
+  })
+
+  Plan { ..self, groups }
 }

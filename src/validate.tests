@@ -53,3 +53,16 @@ test "statuses conflict across just those items that have one CVE, by the plain 
   listed = plan.with_common_product()
   expect faults_and_causes_in(listed.written()).sorted() == listed.expected_faults().sorted()
 }
+
+// This leaves out 6.1.4, since splitting a group with no products leaves it undefined.
+fn faults_of_vulnerabilities(plan: Plan) -> List<Text> {
+  faults_in(plan.written())
+    .filter(fault => fault.contains(" /vulnerabilities") and not fault.starts_with("6.1.4 "))
+}
+
+test "a group means the same to flags and to cover, however it's split into definitions" (
+  plan: Plan,
+) {
+  whole = each(plan.with_only_flags(), plan.with_all_listed())
+  expect faults_of_vulnerabilities(whole.with_split_groups()) == faults_of_vulnerabilities(whole)
+}
