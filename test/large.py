@@ -200,8 +200,9 @@ check("vex-all-groups", vex(paired, [covered(ids[:half], ids[half:], groups(*ids
 repeated = covered(ids[:1] * half, ids[1:2], groups(*ids[3::2]))
 check("vex-repeated", vex(paired, [repeated]), 2 * half - 1)
 
+# This category is reserved and selects the VEX profile, whose rows 5 and 8 the file breaks.
 category = "v" + " " * length + "ex"
-check("long-category", advisory(flat, fixed=ids[:1]).replace("csaf_base", category), 1)
+check("long-category", advisory(flat, fixed=ids[:1]).replace("csaf_base", category), 3)
 
 
 def history(version, numbers):
