@@ -66,8 +66,9 @@
   | .11 | security, VEX | the outermost object | `vulnerabilities` |
 - A flag, remediation or threat covers a product only within its own vulnerability, by naming it or
   one of its groups. Cover doesn't pass between a relationship and its parts. An undefined product
-  still needs cover, and an undefined group gives none. A group that's defined twice has the products
-  of both definitions.
+  still needs cover, and an undefined group gives none.
+- A group has the products of all its definitions, for cover and for 6.1.33. A product that's in
+  several of them still gets just one flag from a flag on that group.
 - For rows 3 to 8 and 11, a malformed member counts as present. Other malformed values are passed
   over, but a statement covers its products whatever else is wrong with it. As in 6.1.1, any string
   is an ID, even an empty one. A row that looks for a member that's given twice reads the first.

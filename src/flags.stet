@@ -40,7 +40,8 @@ pub fn check(advisory: Advisory) -> List<Finding> {
   found
 }
 
-// The products of each group that one of the flags names.
+// The products of each group that one of the flags names, from all of its definitions. So a product
+// may be in its list more than once.
 fn flagged_groups(advisory: Advisory, flags: [Value]) -> Map<Text, List<String>> {
   from advisory
 
@@ -48,7 +49,9 @@ fn flagged_groups(advisory: Advisory, flags: [Value]) -> Map<Text, List<String>>
   var groups = Map<Text, List<String>>()
   for group in advisory.all(:object(:product_group)) {
     id = group.member("group_id")?.text() else continue
-    if named.has(id) { groups[id] = group.strings_of("product_ids") }
+    if named.has(id) {
+      groups.get_or_insert(id, []) += group.strings_of("product_ids")
+    }
   }
 
   groups

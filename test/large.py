@@ -135,6 +135,12 @@ singly = statements([{"product_ids": ids[:half]}, {"product_ids": ids[half:]}])
 by_group = statements([groups("low"), groups("high")])
 check("groups-singly", advisory(tree, [singly] + [by_group] * uses), 0)
 
+# Here one group is defined many times, and each definition overlaps the next.
+pieces = [{"group_id": "split", "product_ids": ids[n : n + 2]} for n in range(half)]
+spread = [statements([groups("split"), {"product_ids": [ids[0]]}])] * uses
+text = advisory({**flat, "product_groups": pieces}, spread)
+check("groups-split", text, uses, half - 1, ["6.1.5"])
+
 
 def identified(**helper):
     products = [{**product(id), "product_identification_helper": helper} for id in ids]
