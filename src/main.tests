@@ -975,3 +975,32 @@ test "a flag on a group flags the products of all its definitions, once each" wi
       == CommandResult { exit_code: 1, stdout: report }
   })
 }
+
+test "a range is no version, even if it's pasted with unusual spaces" with scenarios {
+  names = [
+    ("a.json", "all\u{A0}versions", true),
+    ("b.json", "4.2 and\u{3000}earlier", true),
+    ("c.json", "4.2\u{A0}small", false),
+    ("d.json", "4.2\u{202F}Prior", true),
+  ]
+
+  with_tool(() => {
+    var report = ""
+    for (file, name, is_range) in names {
+      write_file(file, of_category("csaf_base", [versions([name])]))
+      report += if is_range {
+        """
+          {file}:2:71: error: "{name}" is a range, so its category must be "product_version_range" [6.1.31]
+            at /product_tree/branches/0/name
+          {file}: invalid, 1 error
+
+          """
+      } else {
+        "{file}: valid\n"
+      }
+    }
+
+    expect run_command("a.json b.json c.json d.json")
+      == CommandResult { exit_code: 1, stdout: report }
+  })
+}
