@@ -1,3 +1,4 @@
+import ./categories
 import ./samples { faults }
 
 const branch = "/product_tree/branches/0/branches/0/branches/0"
@@ -10,6 +11,18 @@ test "a product version isn't a range" {
 
 test "a version may have a range's word inside a longer one" {
   expect faults([("{branch}/name", each(`"2.0-small"`, `"after-eight"`))]) == []
+}
+
+// The codes of the characters that pass, in the Basic Multilingual Plane, which has all whitespace.
+fn codes_where(passes: fn(Char) -> Bool) -> List<Int> {
+  List.filled_by(0x10000, code => code).filter(code => Char.of(u32(code)) is some(c) and passes(c))
+}
+
+test "just the characters that are whitespace in a category set off a version's words" {
+  whitespace = codes_where(c => c is not '-' | '_' and categories.is_look_alike("v{c}ex"))
+  expect whitespace.size == 25  // That's how many JavaScript's \s matches.
+  expect codes_where(c => c is not '<' | '>' and is_range("4.2{c}Prior")) == whitespace
+  expect codes_where(c => c is not '<' | '>' and is_range("{c}all{c}{c}4")) == whitespace
 }
 
 test "a file has one hash for each algorithm" {
