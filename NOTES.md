@@ -131,7 +131,7 @@
 - A final or interim document with a pre-release version fails 6.1.17 too, but only 6.1.20 is shown.
 - Involvements have the same date if they name the same instant. Those with no date never conflict.
 - A version's name is a range if it has `<` or `>`, or one of the words after, all, before, earlier,
-  later, prior and versions, set off by whitespace.
+  later, prior and versions, set off by whitespace. That means the same characters as in a category.
 - A byte-order mark is ignored. A file that isn't UTF-8 is faulted at its first bad byte.
 - A file of 1 GiB or more can't be checked, which is exit code 2. Reading stops at that limit.
 - The report shows the first 200 bytes of a quoted string and the last 24 steps of a pointer, and

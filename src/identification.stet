@@ -1,5 +1,7 @@
 // The versions and hashes by which a reader recognizes a product are unambiguous.
+import unicode
 import ./findings { Finding, quoted }
+import ./formats
 import ./located { Value }
 import ./repeats
 import ./structure { Advisory }
@@ -23,9 +25,11 @@ fn check_version_name(branch: Value) -> Finding? {
 
 // Only a whole word counts, so that a version such as "2.0-small" or "after-eight" passes.
 fn is_range(name: Str) -> Bool {
-  name.has('<') or name.has('>') or name.lower_ascii().words().any(word => {
-    word is "after" | "all" | "before" | "earlier" | "later" | "prior" | "versions"
-  })
+  name.has('<')
+    or name.has('>')
+    or unicode.split_where(name.lower_ascii(), formats.is_whitespace).any(word => {
+      word is "after" | "all" | "before" | "earlier" | "later" | "prior" | "versions"
+    })
 }
 
 fn find_repeated_algorithms(hashes: Value) -> List<Finding> {
