@@ -1004,3 +1004,53 @@ test "a range is no version, even if it's pasted with unusual spaces" with scena
       == CommandResult { exit_code: 1, stdout: report }
   })
 }
+
+// What standard error says of these tests, if --warn names them and they still give errors.
+fn left_errors(numbers: [Str]) -> Text {
+  numbers
+    .map(number => "csaf-validate: --warn {number} left errors that must never pass\n")
+    .join("")
+}
+
+// An advisory whose history has only versions 1 and 3.
+fn with_gap() -> Text {
+  third = `{"date": "2026-03-09T10:00:00Z", "number": "3", "summary": "Fixed."}`
+  of_category("csaf_base")
+    .replace(`"version": "1"`, `"version": "3"`)
+    .replace(`"First."}`, `"First."}, ` + third)
+}
+
+test "--warn says so when it can't lower a test's errors" with scenarios {
+  report = """
+    gap.json:1:467: error: the revision history skips version 2, before "3" [6.1.21]
+      at /document/tracking/revision_history/1/number
+    gap.json: invalid, 1 error
+    good.json: valid
+
+    """
+
+  with_tool(() => {
+    write_file("gap.json", with_gap())
+    write_file("good.json", of_category("csaf_base"))
+    expect run_command("--warn 6.1.31 --warn 6.1.21 gap.json good.json") == CommandResult {
+      exit_code: 1,
+      stdout: report,
+      stderr: "csaf-validate: --warn 6.1.21 left errors that must never pass\n",
+    }
+  })
+}
+
+test "it says so once for each test, in the order first named, after the last file" with scenarios {
+  options = "--warn 6.1.1 --warn 6.1.6 --warn 6.1.21 --warn 6.1.1"
+  files = "gap undefined gap lost"
+  lost = "csaf-validate: \"lost\": no such file or folder\n"
+  with_tool(() => {
+    write_file("gap", with_gap())
+    write_file("undefined", about_gateway([`{"product_status": {"fixed": ["A", "B"]}}`]))
+    stdout = run_command(files).stdout
+    expect run_command("{options} {files}")
+      == CommandResult { exit_code: 2, stdout, stderr: lost + left_errors(["6.1.1", "6.1.21"]) }
+    expect run_command("{options} {files} --strict")
+      == CommandResult { exit_code: 2, stdout, stderr: lost }
+  })
+}
