@@ -1,6 +1,7 @@
 // These tests run the real main on a simulated machine.
 import json
 import server/scenarios { CommandResult, run_command, write_file }
+import ./model { Plan }
 import ./samples { laid_out, note }
 
 const valid: Str = embed "../examples/valid.json"
@@ -780,7 +781,9 @@ test "--warn passes no file that breaks a rule that must always hold" with scena
   with_tool(() => {
     run = run_command("{warn_of_all()} -", input: input)
     expect run.exit_code == 1 and run.stdout.contains("[{label}]")
-    expect run == run_command("-", input: input)
+    plain = run_command("-", input: input)
+    expect run
+      == CommandResult { ..plain, stderr: left_errors(failed_in(plain.stdout, test_numbers())) }
   })
 }
 
@@ -789,10 +792,13 @@ test "under --profile, --warn passes no file that breaks a row of it" with scena
     expect run_command("--profile csaf_security_advisory {warn_of_all()} b.json") == CommandResult {
       exit_code: 1,
       stdout: b_findings("error") + "b.json: invalid, 1 error, 1 warning\n",
+      stderr: left_errors(["6.1.27.5"]),
     }
 
-    expect run_command("--profile csaf_vex {warn_of_all()} e.json")
-      == run_command("--profile csaf_vex e.json")
+    expect run_command("--profile csaf_vex {warn_of_all()} e.json") == CommandResult {
+      ..run_command("--profile csaf_vex e.json"),
+      stderr: left_errors(["6.1.27.11"]),
+    }
   })
 }
 
@@ -1006,7 +1012,7 @@ test "a range is no version, even if it's pasted with unusual spaces" with scena
 }
 
 // What standard error says of these tests, if --warn names them and they still give errors.
-fn left_errors(numbers: [Str]) -> Text {
+fn left_errors(numbers: [Text]) -> Text {
   numbers
     .map(number => "csaf-validate: --warn {number} left errors that must never pass\n")
     .join("")
@@ -1052,5 +1058,34 @@ test "it says so once for each test, in the order first named, after the last fi
       == CommandResult { exit_code: 2, stdout, stderr: lost + left_errors(["6.1.1", "6.1.21"]) }
     expect run_command("{options} {files} --strict")
       == CommandResult { exit_code: 2, stdout, stderr: lost }
+  })
+}
+
+// Those of the tests for which the report has an error.
+fn failed_in(report: Str, numbers: [Text]) -> List<Text> {
+  errors = report.lines().filter(line => line.contains(": error: "))
+  numbers.filter(number => errors.any(line => line.ends_with(" [{number}]")))
+}
+
+test "every error that's left of a named test is explained, and nothing else is" (
+  first: Plan,
+  second: Plan,
+  picks: List<u8>,
+  is_strict: Bool,
+  profile: Profile?,
+) with scenarios {
+  // A plan seldom breaks a test that's picked, so all but one of the tests are named after those.
+  numbers = test_numbers()
+  named = picks.map(pick => numbers[pick % numbers.size]) + numbers.filter(n => n != "6.1.2")
+  var options = named.map(number => "--warn {number}")
+  if is_strict { options.push("--strict") }
+  if profile is some(required) { options.push("--profile {required.name}") }
+
+  with_tool(() => {
+    write_file("first", first.written())
+    write_file("second", second.written())
+    run = run_command("{options.join(" ")} first second")
+    expect run.stderr
+      == if is_strict { "" } else { left_errors(failed_in(run.stdout, Set.of(named).keys())) }
   })
 }

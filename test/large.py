@@ -42,8 +42,11 @@ def processor_time():
     return usage.ru_utime + usage.ru_stime
 
 
-def measure(name, text, errors, warnings=0, warned=()):
-    """Returns the processor time that it took for each byte of the file."""
+def measure(name, text, errors, warnings=0, warned=(), left=()):
+    """Returns the processor time that it took for each byte of the file.
+
+    `left` has the warned tests whose errors stay.
+    """
     with open(name, "w") as file:
         file.write(text)
     start = processor_time()
@@ -53,12 +56,13 @@ def measure(name, text, errors, warnings=0, warned=()):
     summary = f"{name}: invalid, {count}" if errors else f"{name}: valid"
     summary += f", {warnings:,} warnings" if warnings else ""
     actual = (run.returncode, run.stderr, run.stdout.splitlines()[-1:])
-    assert actual == (1 if errors else 0, "", [summary]), actual
+    notes = [f"csaf-validate: --warn {test} left errors that must never pass\n" for test in left]
+    assert actual == (1 if errors else 0, "".join(notes), [summary]), actual
     return (processor_time() - start) / len(text)
 
 
-def check(name, text, errors, warnings=0, warned=()):
-    ratio = measure(name, text, errors, warnings, warned) / plain_pace
+def check(name, text, errors, warnings=0, warned=(), left=()):
+    ratio = measure(name, text, errors, warnings, warned, left) / plain_pace
     assert ratio < 25, f"{name} took {ratio:.0f} times as long for each byte as a plain advisory"
 
 
@@ -223,7 +227,7 @@ def history(version, numbers):
 # Long histories with a blemish in each revision, which --warn waives unless it hides a disorder.
 candidates = [f"1.0.0-rc.{n}" for n in reversed(range(COUNT))] + ["1.0.0-rc.5" + ".1" * length]
 check("candidates", history("1.0.0", candidates + ["1.0.0"]), 0, COUNT + 1, ["6.1.19"])
-check("candidates-only", history("1.0.0", candidates), COUNT + 1, 0, ["6.1.19"])
+check("candidates-only", history("1.0.0", candidates), COUNT + 1, 0, ["6.1.19"], ["6.1.19"])
 mixed = [f"{n + 1}.0.0" for n in range(COUNT)] + [f"{COUNT + 1}"]
 check("mixed", history(mixed[-1], mixed), 0, COUNT, ["6.1.30"])
-check("mixed-gap", history(mixed[-1], mixed[1:]), COUNT - 1, 0, ["6.1.30"])
+check("mixed-gap", history(mixed[-1], mixed[1:]), COUNT - 1, 0, ["6.1.30"], ["6.1.30"])
