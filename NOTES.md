@@ -1,12 +1,11 @@
 # Notes
 
 ## Open questions about the spec
-- **Should `--warn` be able to pass a file that breaks one of the rules that must always hold?** Its
-  ticket takes any numbered test, but doesn't lift those rules. So they win: the option accepts such
-  a test, but its findings stay errors. They're listed under "Other rules".
 - The text of the standard wasn't at hand. The schema and the test numbers are from memory.
 
 ## Rules that must always hold
+`--warn` lifts none of these.
+
 1. Without `--strict`, a valid advisory passes, whatever warnings it gets, unless `--profile` names a
    profile that it doesn't declare. A product may have several statuses of one group, may be
    recommended whatever else it is, and may have different statuses for different vulnerabilities.
@@ -43,6 +42,9 @@
   | 6.1.9 | always | 8 |
   | 6.1.27.9, 6.1.27.10 | always | 9 |
   | the rest of 6.1.27 | with `--profile` | 10 |
+- After the last file, standard error gets a line for each named test that still gave an error in any
+  file, once in a run, in the order first named. There are none under `--strict`, or if the run stops
+  because its report can't be written. They change neither the report nor the exit code.
 - 6.1.14, 6.1.16 and 6.1.21 ignore pre-release parts, and skip a history with two kinds of number.
   Rule 5 does neither. For it, the integer 2 ranks as 2.0.0, and pre-releases rank as in SemVer. The
   version has to be of the same kind as a highest revision, and outside a draft have its pre-release

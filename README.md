@@ -65,6 +65,11 @@ prints, for a file with a version named `all versions`,
   sign of it.
 - A product that a VEX doesn't cover (6.1.27.9, 6.1.27.10), and with `--profile`, all of 6.1.27.
 
+If that happens, the run ends with a line on standard error for each such test, except under
+`--strict`:
+
+    csaf-validate: --warn 6.1.21 left errors that must never pass
+
 ## What it checks
 
 | Area | Tests | |
@@ -160,7 +165,8 @@ has one. That means at least one finding, and not one for each place.
   - Which categories are look-alikes, which profile a misspelled one matches, and which have
     a fault of structure.
   - How the command line is read, including which words `--profile` and `--warn` take.
-- That `--warn` does turn errors into warnings, apart from those listed above as staying.
+- That `--warn` does turn errors into warnings, apart from those listed above as staying, and that
+  standard error names just the tests whose errors stayed.
 - That `--warn` passes no history whose pre-release parts are out of order or disagree with the
   version, or whose latest revision is a different kind of number from the version. A plain model
   checks that.

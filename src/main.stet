@@ -73,29 +73,36 @@ fn main() -> u8 {
 fn check_files(files: [cli.FileOrDash], policy: Policy) -> u8 {
   // It's 0 only if every file was checked, and found to be valid.
   claim if result == 0 {
-    every file in files { check_file(file, policy) returned :valid }
+    every file in files { check_file(file, policy, _) returned :valid }
   }
 
   claim (result == 0)
-    == (check_file never failed and every check_file(_, _) returned verdict { verdict is :valid })
+    == (check_file never failed
+      and every check_file(_, _, _) returned verdict { verdict is :valid })
 
   // No file is judged more strictly than was asked, or less.
-  claim before check_file(_, applied) { applied == policy }
+  claim before check_file(_, applied, _) { applied == policy }
 
-  var exit_code: u8 = 0
+  var exit_code: u8 = 0, left_as_errors = Set<Check>()
   for file in files {
-    verdict = check_file(file, policy) catch e {
+    verdict = check_file(file, policy, edit left_as_errors) catch e {
       return io.report(2, "csaf-validate: output was lost: {e}")
     }
 
     exit_code = max(exit_code, verdict.exit_code)
   }
 
+  for check in Set.of(policy.warned) {
+    if left_as_errors.has(check) {
+      Log.line("csaf-validate: --warn {check} left errors that must never pass")
+    }
+  }
+
   exit_code
 }
 
-// Fails only if the report can't be written.
-fn check_file(file: cli.FileOrDash, policy: Policy) -> Verdict {
+// Adds each test whose errors --warn couldn't lower. Fails only if the report can't be written.
+fn check_file(file: cli.FileOrDash, policy: Policy, edit left_as_errors: Set<Check>) -> Verdict {
   // Without --warn, a file is only valid if all of it was read, and it's JSON that keeps the rules.
   claim if succeeds and result is :valid and policy.warned.is_empty() {
     any io.Reader.read_all(_, _) returned contents {
@@ -153,6 +160,7 @@ fn check_file(file: cli.FileOrDash, policy: Policy) -> Verdict {
   }
 
   print_report(if file.path() is none { "<stdin>" } else { file.text() }, found, policy)
+  left_as_errors.extend(report.left_as_errors(found, policy))
   report.verdict(found, policy)
 }
 

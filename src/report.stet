@@ -42,6 +42,15 @@ fn error_count(found: [Finding], policy: Policy) -> Int {
   found.count(finding => counts_as_error(finding, policy))
 }
 
+// The tests that --warn names, but that have an error here which must never pass. There are none
+// under --strict, since that's reason enough for any error.
+pub fn left_as_errors(found: [Finding], policy: Policy) -> List<Check> {
+  if policy.is_strict { return [] }
+  policy.warned.filter(
+    check => found.any(finding => finding.check == check and counts_as_error(finding, policy))
+  )
+}
+
 pub fn describe(file_name: Str, finding: Finding, policy: Policy) -> Text {
   Finding { check, place, message, related, hides_disorder: _ } = finding
   severity = if counts_as_error(finding, policy) { "error" } else { "warning" }
