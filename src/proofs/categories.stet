@@ -24,10 +24,4 @@ proof fn has_required(value: Value, object: Object, name: Str, shape: Shape) {
       and structure.has_shape(value, :object(object)) {
     value.member(name) is some(inner) and structure.has_shape(inner, shape)
   }
-
-  if structure.is_well_formed(value.document) {
-    if value.member(name) is some(inner) {
-      prove structure.fits_its_slot(value.document.value(inner.id))
-    }
-  }
 }

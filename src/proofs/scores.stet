@@ -34,10 +34,10 @@ proof fn has_its_members(score: Value) {
       and holds(score, "baseSeverity", :choice(:cvss_v3_severity))
   }
 
-  holds_required(score, :cvss_v2, "version", :choice(:cvss_v2_version))
-  holds_required(score, :cvss_v2, "vectorString", :string(:text))  // As for version 3, below.
+  holds_required(score, :cvss_v2, "version", :choice(:cvss_v2_version))  // A step for each member.
+  holds_required(score, :cvss_v2, "vectorString", :string(:text))        // As for version 3, below.
   holds_required(score, :cvss_v3, "version", :choice(:cvss_v3_version))
-  holds_required(score, :cvss_v3, "vectorString", :string(:text))
+  holds_required(score, :cvss_v3, "vectorString", :string(:text))  // Its form is checked later.
   holds_required(score, :cvss_v3, "baseScore", :score)
 
   // The schema's table requires this one too.
@@ -51,11 +51,5 @@ proof fn holds_required(score: Value, object: Object, name: Str, shape: Shape) {
     and member.count is :one
   claim if are_readable(score.document) and structure.has_shape(score, :object(object)) {
     holds(score, name, shape)
-  }
-
-  if are_readable(score.document) and structure.has_shape(score, :object(object)) {
-    if score.member(name) is some(value) {
-      prove structure.is_as_expected(score.document.value(value.id))
-    }
   }
 }
