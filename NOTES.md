@@ -66,9 +66,9 @@
   | .9 | VEX | each `known_not_affected` item | cover by a flag or an impact threat |
   | .10 | VEX | each `known_affected` item | cover by a remediation |
   | .11 | security, VEX | the outermost object | `vulnerabilities` |
-- A flag, remediation or threat covers a product only within its own vulnerability, by naming it or
-  one of its groups. Cover doesn't pass between a relationship and its parts. An undefined product
-  still needs cover, and an undefined group gives none.
+- A flag, remediation or threat covers a product only within its own item of `vulnerabilities`, by
+  naming it or one of its groups. Cover doesn't pass between a relationship and its parts. An
+  undefined product still needs cover, and an undefined group gives none.
 - A group has the products of all its definitions, for cover and for 6.1.33. A product that's in
   several of them still gets just one flag from a flag on that group.
 - For rows 3 to 8 and 11, a malformed member counts as present. Other malformed values are passed

@@ -162,8 +162,8 @@ has one. That means at least one finding, and not one for each place.
 - These, for which the proofs use the same functions as the command:
   - Which texts are versions and dates, and what they stand for.
   - Which severity fits a score. That's tested for every hundredth from 0 to 10, in several spellings.
-  - Which categories are look-alikes, which profile a misspelled one matches, and which have
-    a fault of structure.
+  - Which categories are look-alikes, which profile a misspelled one matches, and which have a fault
+    of structure.
   - How the command line is read, including which words `--profile` and `--warn` take.
 - That `--warn` does turn errors into warnings, apart from those listed above as staying, and that
   standard error names just the tests whose errors stayed.

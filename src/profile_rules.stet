@@ -1,6 +1,6 @@
 // What it is for a document to keep a profile, in the words of NOTES.md. Like rules.stet, this is
 // only for claims, and has to be kept apart from the checks. It shares just their tests of which
-// categories are look-alikes, and of which profile.
+// categories are look-alikes, and of which profile each one matches.
 import ./categories
 import ./located { Document, Value }
 import ./places

@@ -214,7 +214,8 @@ check("vex-repeated", vex(paired, [repeated]), 2 * half - 1)
 category = "v" + " " * length + "ex"
 check("long-category", advisory(flat, fixed=ids[:1]).replace("csaf_base", category), 3)
 
-version = {"category": "product_version", "name": "4\u00a0" * length + "all", "product": product("P")}
+name = "4\u00a0" * length + "all"
+version = {"category": "product_version", "name": name, "product": product("P")}
 check("long-version", advisory({"branches": [version]}, fixed=["P"]), 1)
 
 
