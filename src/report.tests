@@ -1,7 +1,7 @@
 import ./findings { Place }
 import ./located { Position }
 
-// The table in NOTES.md, by the labels that are printed. history.tests has its row for 6.1.19.
+// The list in README.md, by the labels that are printed. history.tests has the part about 6.1.19.
 fn stays_an_error(label: Str, has_profile: Bool) -> Bool {
   label is "json" | "schema" | "profile" | "6.1.1" | "6.1.2" | "6.1.3" | "6.1.6" | "6.1.9"
     or label is "6.1.14" | "6.1.16" | "6.1.21" | "6.1.27.9" | "6.1.27.10"
