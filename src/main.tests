@@ -1,11 +1,29 @@
-// These tests run the real main on a simulated machine.
-import json
+// Tests of the command as a whole: its files, its exit code, its report and --strict.
+//
+// A rule's tests are beside the module that checks it, as in statuses.tests, and those of --warn
+// are in warn.tests. To test what's found, change the sample with `samples.faults`. To test what's
+// printed, write a file with `advisories.advisory` and give it to `run`.
 import server/scenarios { CommandResult, run_command, write_file }
+import ./advisories { advisory, products }
 import ./model { Plan }
 import ./samples { laid_out, note }
 
 const valid: Str = embed "../examples/valid.json"
 const faulty: Str = embed "../examples/faulty.json"
+
+// Runs the real main on a simulated machine that has just these files, each a name and its
+// contents.
+pub fn run(arguments: Str, files: [(Text, Text)] = [], input: Str = "") -> CommandResult {
+  var outcome: CommandResult? = none
+  scenarios.run(main, autostart: false, () => {
+    for (name, contents) in files { write_file(name, contents) }
+    outcome = run_command(arguments, input: input)
+  })
+
+  outcome else panic("the scene always runs")
+}
+
+const good_and_cut: List<(Text, Text)> = [("good", valid), ("cut", "\{\n  \"a\": ]")]
 
 fn with_tool(scene: fn()) {
   scenarios.run(main, autostart: false, files: [("good", valid), ("cut", "\{\n  \"a\": ]")], scene)
@@ -18,29 +36,23 @@ const cut_report = """
   """
 
 test "a valid advisory passes, from a file or from standard input" with scenarios {
-  with_tool(() => {
-    expect run_command("good") == CommandResult { stdout: "good: valid\n" }
-    expect run_command("-", input: valid) == CommandResult { stdout: "<stdin>: valid\n" }
-  })
+  expect run("good", good_and_cut) == CommandResult { stdout: "good: valid\n" }
+  expect run("-", input: valid) == CommandResult { stdout: "<stdin>: valid\n" }
 }
 
 test "every file is checked, and the worst verdict is the exit code" with scenarios {
-  with_tool(() => {
-    expect run_command("cut good")
-      == CommandResult { exit_code: 1, stdout: cut_report + "good: valid\n" }
-    expect run_command("lost cut good") == CommandResult {
-      exit_code: 2,
-      stdout: cut_report + "good: valid\n",
-      stderr: "csaf-validate: \"lost\": no such file or folder\n",
-    }
-  })
+  expect run("cut good", good_and_cut)
+    == CommandResult { exit_code: 1, stdout: cut_report + "good: valid\n" }
+  expect run("lost cut good", good_and_cut) == CommandResult {
+    exit_code: 2,
+    stdout: cut_report + "good: valid\n",
+    stderr: "csaf-validate: \"lost\": no such file or folder\n",
+  }
 }
 
 test "naming no file is a mistake, and not a pass" with scenarios {
-  with_tool(() => {
-    expect run_command("").exit_code == 2
-    expect run_command("--help").stdout.contains("Profiles")
-  })
+  expect run("").exit_code == 2
+  expect run("--help").stdout.contains("Profiles")
 }
 
 test "the report locates and explains each finding, in the file's order" with scenarios {
@@ -56,120 +68,51 @@ test "the report locates and explains each finding, in the file's order" with sc
 
     """
 
-  with_tool(() => {
-    expect run_command("-", input: faulty) == CommandResult { exit_code: 1, stdout: report }
-  })
+  expect run("-", input: faulty) == CommandResult { exit_code: 1, stdout: report }
 }
 
 test "a warning doesn't fail an advisory, and can't forge a line or an escape" with scenarios {
-  input = valid.replace(`"lang"`, `"\u001b[2J\u009b\nx: valid"`)
-  with_tool(() => {
-    run = run_command("-", input: input)
-    expect run.exit_code == 0
-    expect run.stdout.lines().size == 3 and run.stdout.ends_with("<stdin>: valid, 1 warning\n")
-    expect not run.stdout.chars.any(c => c != '\n' and c.is_unsafe_to_print())
-  })
-}
-
-fn about_gateway(vulnerabilities: [Text]) -> Text {
-  laid_out([`{"name": "Gateway 1.0", "product_id": "GW"}`], vulnerabilities)
+  CommandResult { exit_code, stdout, .. } =
+    run("-", input: valid.replace(`"lang"`, `"\u001b[2J\u009b\nx: valid"`))
+  expect exit_code == 0
+  expect stdout.lines().size == 3 and stdout.ends_with("<stdin>: valid, 1 warning\n")
+  expect not stdout.chars.any(c => c != '\n' and c.is_unsafe_to_print())
 }
 
 test "a misspelled member is a warning, and under --strict an error" with scenarios {
-  typo = about_gateway([`{"product_status": {"known_afected": ["GW"], "fixed": ["GW"]}}`])
+  typo = advisory(tree: [products(["GW"])], vulnerabilities: [
+    `{"product_status": {"known_afected": ["GW"], "fixed": ["GW"]}}`,
+  ])
+
   finding = """
     CSAF 2.0 has no "known_afected" here, so its contents aren't checked [schema]
       at /vulnerabilities/0/product_status/known_afected
     """
 
-  with_tool(() => {
-    write_file("typo", typo)
-    expect run_command("-", input: typo)
-      == CommandResult { stdout: "<stdin>:6:38: warning: {finding}\n<stdin>: valid, 1 warning\n" }
-    expect run_command("--strict typo good") == CommandResult {
-      exit_code: 1,
-      stdout: "typo:6:38: error: {finding}\ntypo: invalid, 1 error\ngood: valid\n",
-    }
+  expect run("-", input: typo)
+    == CommandResult { stdout: "<stdin>:4:38: warning: {finding}\n<stdin>: valid, 1 warning\n" }
 
-    expect run_command("good typo --strict").exit_code == 1
-  })
+  files: List<(Text, Text)> = [("typo", typo), ("good", valid)]
+  expect run("--strict typo good", files) == CommandResult {
+    exit_code: 1,
+    stdout: "typo:4:38: error: {finding}\ntypo: invalid, 1 error\ngood: valid\n",
+  }
+
+  expect run("good typo --strict", files).exit_code == 1
 }
 
 test "--strict counts warnings with the errors, and changes nothing else" with scenarios {
-  with_tool(() => {
-    report = run_command("-", input: faulty).stdout
-      .replace("warning:", "error:")
-      .replace("2 errors, 1 warning", "3 errors")
-    expect run_command("--strict -", input: faulty)
-      == CommandResult { exit_code: 1, stdout: report }
-    files = each("good", "cut good", "good lost", "")
-    expect run_command("--strict {files}".trim()) == run_command(files)
-    expect run_command("--help").stdout.contains("--strict")
-  })
+  report = run("-", input: faulty).stdout
+    .replace("warning:", "error:")
+    .replace("2 errors, 1 warning", "3 errors")
+  expect run("--strict -", input: faulty) == CommandResult { exit_code: 1, stdout: report }
+  names = each("good", "cut good", "good lost", "")
+  expect run("--strict {names}".trim(), good_and_cut) == run(names, good_and_cut)
+  expect run("--help").stdout.contains("--strict")
 }
 
-// An advisory with a product for each of these CPEs, and then for each package URL.
-fn identified_by(cpes: [Str], purls: [Str]) -> Text {
-  var products = List<Text>()
-  for at, (name, text) in cpes.map(cpe => ("cpe", cpe)) + purls.map(purl => ("purl", purl)) {
-    helper = "\"product_identification_helper\": \{\"{name}\": {json.quote(text)}}"
-    products.push("\{\"name\": \"n\", \"product_id\": \"P{at}\", {helper}}")
-  }
-
-  laid_out(products, [])
-}
-
-test "a broken CPE or package URL is reported at its string" with scenarios {
-  cpes = [
-    "cpe:2.3:a:example:gateway:1.0",
-    "cpe:2.3:a:example:web gateway:1.0:*:*:*:*:*:*:*",
-    "cpe:2.3:a:example:c++:1.0:*:*:*:*:*:*:*",
-    "cpe:2.3:a:example:gateway:1.0:*:*:english:*:*:*:*",
-    "cpe:2.3:a:example:gateway:1.*.3:*:*:*:*:*:*:*",
-    "cpe:2.3:a:example:gateway:1.0:*:*:*:*:*:*:*:*",
-    "cpe:/a:example:gateway:1:2:3:en:x",
-    "gateway",
-  ]
-
-  purls = ["pkg:maven/@1.3.4", "pkg:npm/?arch=x86/64"]
-  var report = ""
-  for at, text in cpes[..] + purls {
-    (name, column, form) = if at < cpes.size {
-      ("cpe", 76, "a well-formed CPE 2.2 or 2.3 name")
-    } else {
-      ("purl", 77, "a package URL such as pkg:npm/example@1.0")
-    }
-
-    report += "<stdin>:{at + 3}:{column}: error: \"{name}\" must be {form}, not \"{text}\" [schema]\n"
-    report += "  at /product_tree/full_product_names/{at}/product_identification_helper/{name}\n"
-  }
-
-  with_tool(() => {
-    expect run_command("-", input: identified_by(cpes, purls))
-      == CommandResult { exit_code: 1, stdout: report + "<stdin>: invalid, 10 errors\n" }
-  })
-}
-
-test "well-formed CPEs and package URLs have no findings" with scenarios {
-  cpes = [
-    "cpe:2.3:a:example:gateway:1.0:*:*:*:*:*:*:*",
-    `cpe:2.3:a:example:c\+\+\:lib:1.*:-:*:en-US:*:node.js:??64:*`,
-    `cpe:2.3:h:example:back\\:-:*:*:es-419:*:*:*:*`,
-    "cpe:/a:redhat:enterprise_linux:9::appstream",
-    "cpe:/O:example:os%21:1:2:~~x~~~:en",
-    "cpe:/",
-  ]
-
-  purls = [
-    "pkg:npm/%40example/core@1.0",
-    "pkg:npm/@example/core@1.0",
-    "pkg:rpm/example/gateway/?arch=x86_64#a/@b",
-  ]
-
-  with_tool(() => {
-    expect run_command("--strict -", input: identified_by(cpes, purls))
-      == CommandResult { stdout: "<stdin>: valid\n" }
-  })
+fn about_gateway(vulnerabilities: [Text]) -> Text {
+  laid_out([`{"name": "Gateway 1.0", "product_id": "GW"}`], vulnerabilities)
 }
 
 // A vulnerability with one score. One for CVSS 2.0 has no severity.
@@ -180,99 +123,6 @@ fn scored(version: Str, vector: Str, score: Str, severity: Str = "CRITICAL") -> 
 }
 
 const worst_vector = "CVSS:3.1/AV:N/AC:L/PR:N/UI:N/S:U/C:H/I:H/A:H"
-
-test "a broken vector is reported at its string, with its version" with scenarios {
-  vectors = [
-    ("3.1", "hello"),
-    ("3.1", "AV:N/AC:L/PR:N/UI:N/S:U/C:H/I:H/A:H"),
-    ("3.0", worst_vector),
-    ("3.1", "CVSS:3.1/AV:N/AC:L/PR:N/UI:N/S:U/C:H/I:H"),
-    ("3.1", "CVSS:3.1/AV:N/AC:L/PR:N/UI:N/S:U/C:H/I:H/A:H/AV:N"),
-    ("3.1", "CVSS:3.1/AV:N/AC:L/PR:N/UI:N/S:U/C:H/I:H/A:H/"),
-    ("3.1", "CVSS:3.1/AV:X/AC:L/PR:N/UI:N/S:U/C:H/I:H/A:H"),
-    ("2.0", "(AV:N/AC:L/Au:N/C:C/I:C/A:C)"),
-    ("2.0", "AV:N/AC:L/AU:N/C:C/I:C/A:C"),
-    ("2.0", "AV:N/AC:L/Au:N/C:C/I:C/A:C/E:X"),
-  ]
-
-  var report = ""
-  for at, (version, vector) in vectors {
-    report += "<stdin>:{at + 6}:80: error: \"vectorString\" must be a CVSS {version} vector, "
-    report += "not \"{vector}\" [schema]\n"
-    report += "  at /vulnerabilities/{at}/scores/0/cvss_v{version[..1]}/vectorString\n"
-  }
-
-  input = about_gateway(vectors.map(((version, vector)) => scored(version, vector, "9.8")))
-  with_tool(() => {
-    expect run_command("-", input: input)
-      == CommandResult { exit_code: 1, stdout: report + "<stdin>: invalid, 10 errors\n" }
-  })
-}
-
-test "well-formed scores have no findings" with scenarios {
-  input = about_gateway([
-    scored("3.0", "CVSS:3.0/A:H/I:H/C:H/S:U/UI:N/PR:N/AC:L/AV:N", "9.8"),
-    scored("3.1", "{worst_vector}/E:P/RL:O/RC:C/CR:X/MAV:P/MS:X/MA:N", "9.8"),
-    scored("2.0", "AV:N/AC:L/Au:N/C:C/I:C/A:C/E:POC/RL:OF/RC:ND/CDP:LM/TD:H/AR:ND", "10"),
-    scored("3.1", "CVSS:3.1/AV:N/AC:L/PR:N/UI:N/S:U/C:N/I:N/A:N", "0.0", "NONE"),
-    scored("3.1", "CVSS:3.1/AV:N/AC:H/PR:H/UI:R/S:U/C:L/I:L/A:L", "3.9", "LOW"),
-    scored("3.1", "CVSS:3.1/AV:N/AC:H/PR:N/UI:N/S:C/C:L/I:N/A:N", "4.0", "MEDIUM"),
-    scored("3.1", "CVSS:3.1/AV:N/AC:L/PR:H/UI:R/S:C/C:H/I:L/A:N", "6.9", "MEDIUM"),
-    scored("3.1", "CVSS:3.1/AV:N/AC:H/PR:N/UI:N/S:U/C:H/I:L/A:L", "7", "HIGH"),
-    scored("3.1", "CVSS:3.1/AV:N/AC:L/PR:L/UI:R/S:C/C:H/I:H/A:L", "8.9", "HIGH"),
-    scored("3.1", "CVSS:3.1/AV:N/AC:L/PR:L/UI:R/S:C/C:H/I:H/A:H", "9.0"),
-    scored("3.1", "CVSS:3.1/AV:N/AC:L/PR:N/UI:N/S:C/C:H/I:H/A:H", "10"),
-  ])
-
-  with_tool(() => {
-    expect run_command("-", input: input) == CommandResult { stdout: "<stdin>: valid\n" }
-  })
-}
-
-test "a wrong severity is reported at its string, with the right one" with scenarios {
-  scores = [
-    (worst_vector, "9.8", "LOW", "CRITICAL"),
-    ("CVSS:3.1/AV:N/AC:L/PR:N/UI:N/S:U/C:N/I:N/A:N", "0.0", "LOW", "NONE"),
-    ("CVSS:3.1/AV:N/AC:H/PR:N/UI:N/S:C/C:L/I:N/A:N", "4.0", "LOW", "MEDIUM"),
-    ("CVSS:3.1/AV:N/AC:L/PR:L/UI:R/S:C/C:H/I:H/A:L", "8.9", "CRITICAL", "HIGH"),
-  ]
-
-  var report = "", vulnerabilities = List<Text>()
-  for at, (vector, score, given, right) in scores {
-    vulnerabilities.push(scored("3.1", vector, score, given))
-    report += "<stdin>:{at + 6}:162: error: \"baseSeverity\" must be \"{right}\" for this score, "
-    report += "not \"{given}\" [6.1.9]\n  at /vulnerabilities/{at}/scores/0/cvss_v3/baseSeverity\n"
-  }
-
-  with_tool(() => {
-    expect run_command("-", input: about_gateway(vulnerabilities))
-      == CommandResult { exit_code: 1, stdout: report + "<stdin>: invalid, 4 errors\n" }
-  })
-}
-
-test "a check of a score is skipped only if a member that it reads is at fault" with scenarios {
-  input = about_gateway([
-    scored("3.1", "", "19.8", "LOW"),
-    scored("3.1", "hello", "9.8", "HIGH").replace(`"version": "3.1", `, ""),
-  ])
-
-  report = """
-    <stdin>:6:80: error: "vectorString" must be a string that isn't empty, not "" [schema]
-      at /vulnerabilities/0/scores/0/cvss_v3/vectorString
-    <stdin>:6:97: error: "baseScore" must be a score from 0 to 10, not 19.8 [schema]
-      at /vulnerabilities/0/scores/0/cvss_v3/baseScore
-    <stdin>:7:45: error: "cvss_v3" must have "version" [schema]
-      at /vulnerabilities/1/scores/0/cvss_v3
-    <stdin>:7:105: error: "baseSeverity" must be "CRITICAL" for this score, not "HIGH" [6.1.9]
-      at /vulnerabilities/1/scores/0/cvss_v3/baseSeverity
-    <stdin>: invalid, 4 errors
-
-    """
-
-  with_tool(() => {
-    expect run_command("-", input: input) == CommandResult { exit_code: 1, stdout: report }
-  })
-}
 
 // An advisory with this category. `more` goes on its first line, as more members of its document,
 // and each section starts a line.
