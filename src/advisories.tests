@@ -44,6 +44,11 @@ pub fn advisory(
 pub fn member(name: Str, written: Str) -> Text { "\"{name}\": {written}" }
 pub fn text(name: Str, value: Str) -> Text { member(name, json.quote(value)) }
 pub fn list(name: Str, items: [Text]) -> Text { member(name, "[" + items.join(", ") + "]") }
+
+pub fn texts(name: Str, values: [Str]) -> Text {
+  list(name, values.map(value => json.quote(value)))
+}
+
 pub fn object(members: [Text]) -> Text { "\{" + members.join(", ") + "}" }
 fn object_in_lines(members: [Text]) -> Text { "\{" + members.join(",\n") + "}" }
 
@@ -51,6 +56,15 @@ fn object_in_lines(members: [Text]) -> Text { "\{" + members.join(",\n") + "}" }
 
 pub fn revision(number: Str, date: Str, summary: Str = "Change.") -> Text {
   object([text("date", date), text("number", number), text("summary", summary)])
+}
+
+// A document's or a vulnerability's notes, one of each of these categories.
+pub fn notes(categories: [Str] = ["description"]) -> Text {
+  list("notes", categories.map(category => note(category)))
+}
+
+pub fn note(category: Str) -> Text {
+  object([text("category", category), text("text", "Path traversal.")])
 }
 
 // Parts of the tree.
@@ -61,10 +75,33 @@ pub fn product(id: Str, more: [Text] = []) -> Text {
 
 pub fn products(ids: [Str]) -> Text { list("full_product_names", ids.map(id => product(id))) }
 
+pub fn relationship(id: Str, component: Str, host: Str) -> Text {
+  object([
+    text("category", "installed_on"),
+    member("full_product_name", product(id)),
+    text("product_reference", component),
+    text("relates_to_product_reference", host),
+  ])
+}
+
+pub fn group(id: Str, ids: [Str]) -> Text {
+  object([text("group_id", id), texts("product_ids", ids)])
+}
+
 // Parts of a vulnerability.
 
 // Each member starts a line.
 pub fn vulnerability(members: [Text]) -> Text { object_in_lines(members) }
+
+pub fn cve(number: Int) -> Text { text("cve", "CVE-2026-{number}") }
+
+// Takes the members as they're written, such as `"fixed": ["GW"]`.
+pub fn product_status(members: Str) -> Text { member("product_status", object([members])) }
+
+// Takes its references as they're written, such as `"group_ids": ["OLD"]`.
+pub fn remediation(references: Str) -> Text {
+  object([text("category", "vendor_fix"), text("details", "Update."), references])
+}
 
 pub const worst_vector = "CVSS:3.1/AV:N/AC:L/PR:N/UI:N/S:U/C:H/I:H/A:H"
 
@@ -82,8 +119,5 @@ pub fn score(
     member("baseScore", number),
   ]
   if version != "2.0" { cvss.push(text("baseSeverity", severity)) }
-  object([
-    list("products", ids.map(id => json.quote(id))),
-    member("cvss_v{version[..1]}", object(cvss)),
-  ])
+  object([texts("products", ids), member("cvss_v{version[..1]}", object(cvss))])
 }

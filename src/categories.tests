@@ -1,3 +1,8 @@
+import server/scenarios { CommandResult }
+import ./advisories {
+  advisory, cve, list, notes, product_status, products, remediation, vulnerability,
+}
+import ./main { run }
 import ./model { Plan }
 import ./samples { declared, faults, faults_in, sample }
 import ./validate { validate }
@@ -108,4 +113,89 @@ test "apart from its category, an advisory gets the same findings however that's
   }
 
   expect said_of(plan, spelled, required) == said_of(plan, profile.name, required)
+}
+
+test "a look-alike of a profile's name is reported at the category" with scenarios {
+  matching = [
+    ("a", "Security Advisory", "csaf_security_advisory"),
+    ("b", "CSAF-VEX", "csaf_vex"),
+    ("c", "V_eX", "csaf_vex"),
+  ]
+
+  others = [
+    ("d", "Csaf_notice"),
+    ("e", "CSAF Base"),
+    ("f", "Example Security Advisory"),
+    ("g", "csaf_vex "),
+  ]
+
+  var report = ""
+  for (name, category, profile) in matching {
+    report += """
+      {name}.json:1:1: error: {profile} needs "product_tree" [6.1.27.4]
+      {name}.json:1:1: error: {profile} needs "vulnerabilities" [6.1.27.11]
+      {name}.json:1:27: error: category "{category}" is reserved, but isn't a profile's exact name [6.1.26]
+        at /document/category
+      {name}.json: invalid, 3 errors
+
+      """
+  }
+
+  report += """
+    d.json:1:27: error: category "Csaf_notice" is reserved, but isn't a profile's exact name [6.1.26]
+      at /document/category
+    d.json: invalid, 1 error
+    e.json: valid
+    f.json: valid
+    g.json:1:27: error: "category" must be one line with no whitespace, hyphen, underscore or dot at either end, not "csaf_vex " [schema]
+      at /document/category
+    g.json: invalid, 1 error
+
+    """
+
+  names = matching.map(((name, category, _)) => (name, category))[..] + others
+  files: List<(Text, Text)> = names.map(((name, category)) => ("{name}.json", advisory(category)))
+  expect run("a.json b.json c.json d.json e.json f.json g.json", files)
+    == CommandResult { exit_code: 1, stdout: report }
+}
+
+test "a misspelled category is checked against the profile that it matches" with scenarios {
+  bare: List<Text> = [cve(1000), product_status(`"known_affected": ["P1"]`)]
+  remedied = list("remediations", [remediation(`"product_ids": ["P1"]`)])
+  cases: List<(Text, Text, List<Text>)> = [
+    ("vex.json", "CSAF-VEX", bare + [notes()]),
+    ("kept.json", "CSAF_VEX", bare + [notes(), remedied]),
+    ("security.json", "Security Advisory", bare),
+    ("notice.json", "Csaf_notice", bare),
+  ]
+
+  files: List<(Text, Text)> = cases.map(((name, category, members)) => {
+    (
+      name,
+      advisory(category, tree: [products(["P1", "P2"])], vulnerabilities: [vulnerability(members)]),
+    )
+  })
+
+  report = """
+    vex.json:1:27: warning: category "CSAF-VEX" is reserved, but isn't a profile's exact name [6.1.26]
+      at /document/category
+    vex.json:5:39: error: product "P1" needs a remediation [6.1.27.10]
+      at /vulnerabilities/0/product_status/known_affected/0
+    vex.json: invalid, 1 error, 1 warning
+    kept.json:1:27: warning: category "CSAF_VEX" is reserved, but isn't a profile's exact name [6.1.26]
+      at /document/category
+    kept.json: valid, 1 warning
+    security.json:1:27: warning: category "Security Advisory" is reserved, but isn't a profile's exact name [6.1.26]
+      at /document/category
+    security.json:4:1: warning: csaf_security_advisory needs "notes" [6.1.27.5]
+      at /vulnerabilities/0
+    security.json: valid, 2 warnings
+    notice.json:1:27: warning: category "Csaf_notice" is reserved, but isn't a profile's exact name [6.1.26]
+      at /document/category
+    notice.json: valid, 1 warning
+
+    """
+
+  expect run("--warn 6.1.26 --warn 6.1.27.5 vex.json kept.json security.json notice.json", files)
+    == CommandResult { exit_code: 1, stdout: report }
 }

@@ -6,9 +6,8 @@
 import server/scenarios { CommandResult, run_command, write_file }
 import ./advisories { advisory, products }
 import ./model { Plan }
-import ./samples { laid_out, note }
+import ./samples { laid_out, valid }
 
-const valid: Str = embed "../examples/valid.json"
 const faulty: Str = embed "../examples/faulty.json"
 
 // Runs the real main on a simulated machine that has just these files, each a name and its
@@ -146,86 +145,12 @@ fn listing(vulnerabilities: [Text]) -> Text {
   "\"vulnerabilities\": [\n" + vulnerabilities.join(",\n") + "]"
 }
 
-const one_product =
-  `"product_tree": {"full_product_names": [{"name": "GW-1", "product_id": "GW-1"}]}`
-
 const description = `"notes": [{"category": "description", "text": "Path traversal."}]`
-const link = `"summary": "More", "url": "https://example.com/more"`
 
 // A vulnerability with a description, and then these members, a line for each.
 fn described(cve: Str?, members: [Text]) -> Text {
   start = if cve is some(id) { "\"cve\": \"{id}\",\n" } else { "" }
   "\{{start}{description},\n" + members.join(",\n") + "}"
-}
-
-test "a VEX or a security advisory is told what it lacks" with scenarios {
-  bare = `{"title": "Path traversal"}`
-  vague = described("CVE-2026-10001", [
-    `"product_status": {"first_fixed": ["GW-1"], "recommended": ["GW-1"]}`,
-  ])
-
-  report = """
-    empty.json:1:1: error: csaf_vex needs "product_tree" [6.1.27.4]
-    empty.json:1:1: error: csaf_vex needs "vulnerabilities" [6.1.27.11]
-    empty.json: invalid, 2 errors
-    vex.json:4:1: error: csaf_vex needs "notes" [6.1.27.5]
-      at /vulnerabilities/0
-    vex.json:4:1: error: csaf_vex needs a fixed, known_affected, known_not_affected or under_investigation status [6.1.27.7]
-      at /vulnerabilities/0
-    vex.json:4:1: error: csaf_vex needs "cve" or "ids" [6.1.27.8]
-      at /vulnerabilities/0
-    vex.json:5:1: error: csaf_vex needs a fixed, known_affected, known_not_affected or under_investigation status [6.1.27.7]
-      at /vulnerabilities/1
-    vex.json: invalid, 4 errors
-    security.json:1:1: error: csaf_security_advisory needs "product_tree" [6.1.27.4]
-    security.json:3:1: error: csaf_security_advisory needs "notes" [6.1.27.5]
-      at /vulnerabilities/0
-    security.json:3:1: error: csaf_security_advisory needs "product_status" [6.1.27.6]
-      at /vulnerabilities/0
-    security.json: invalid, 3 errors
-
-    """
-
-  with_tool(() => {
-    write_file("empty.json", of_category("csaf_vex"))
-    write_file("vex.json", of_category("csaf_vex", [one_product, listing([bare, vague])]))
-    write_file("security.json", of_category("csaf_security_advisory", [listing([bare])]))
-    expect run_command("empty.json vex.json security.json")
-      == CommandResult { exit_code: 1, stdout: report }
-  })
-}
-
-test "so is an informational advisory or an incident response" with scenarios {
-  info = of_category("csaf_informational_advisory", [
-    listing([described(none, ["\"references\": [\{{link}}]"])]),
-  ])
-
-  incident = of_category("csaf_security_incident_response", more: [
-    "\"notes\": [{note("legal_disclaimer")}]",
-    "\"references\": [\{\"category\": \"self\", {link}}]",
-  ])
-
-  report = """
-    info.json:1:14: error: csaf_informational_advisory needs a description, details, general or summary note [6.1.27.1]
-      at /document
-    info.json:1:14: error: csaf_informational_advisory needs an external reference [6.1.27.2]
-      at /document
-    info.json:2:20: error: csaf_informational_advisory can't have "vulnerabilities" [6.1.27.3]
-      at /vulnerabilities
-    info.json: invalid, 3 errors
-    incident.json:1:14: error: csaf_security_incident_response needs a description, details, general or summary note [6.1.27.1]
-      at /document
-    incident.json:1:14: error: csaf_security_incident_response needs an external reference [6.1.27.2]
-      at /document
-    incident.json: invalid, 2 errors
-
-    """
-
-  with_tool(() => {
-    write_file("info.json", info)
-    write_file("incident.json", incident)
-    expect run_command("info.json incident.json") == CommandResult { exit_code: 1, stdout: report }
-  })
 }
 
 const four_products = [
@@ -256,217 +181,6 @@ fn sound_vex() -> Text {
       `"flags": [{"label": "component_not_present", "group_ids": ["OLD"]}]}`,
     ].join(",\n"),
   ])
-}
-
-// An advisory with an affected product and no remediation.
-fn unremedied(category: Str) -> Text {
-  affected = described(none, [`"product_status": {"known_affected": ["GW-1"]}`])
-  of_category(category, [one_product, listing([affected])])
-}
-
-test "an advisory that keeps its profile passes" with scenarios {
-  info = of_category("csaf_informational_advisory", more: [
-    "\"notes\": [{note("faq")}, {note("summary")}]",
-    "\"references\": [\{\"category\": \"self\", {link}}, \{{link}}]",
-  ])
-
-  incident = of_category(
-    "csaf_security_incident_response",
-    [listing([`{"title": "Breach"}`])],
-    ["\"notes\": [{note("general")}]", "\"references\": [\{\"category\": \"external\", {link}}]"],
-  )
-
-  with_tool(() => {
-    write_file("vex.json", sound_vex())
-    write_file("security.json", unremedied("csaf_security_advisory"))
-    write_file("info.json", info)
-    write_file("incident.json", incident)
-    expect run_command("vex.json security.json info.json incident.json") == CommandResult {
-      stdout: "vex.json: valid\nsecurity.json: valid\ninfo.json: valid\nincident.json: valid\n",
-    }
-  })
-}
-
-test "a product that a VEX doesn't cover is reported where it's listed" with scenarios {
-  input = vex([
-    described("CVE-2026-10001", [
-      `"product_status": {"known_affected": ["GW-1", "GW-1:OS"], "known_not_affected": ["GW-3", "OS"]}`,
-      `"remediations": [{` + update + `, "group_ids": ["OLD"], "product_ids": ["OS"]}]`,
-      `"threats": [{"category": "exploit_status", "details": "Not reachable.", "product_ids": ["GW-3"]}, {"category": "impact", "details": "Not reachable."}]`,
-    ]),
-    described("CVE-2026-10002", [
-      `"product_status": {"known_affected": ["GW-2"], "known_not_affected": ["GW-1", "GW-1:OS"]}`,
-      `"flags": [{"label": "component_not_present", "product_ids": ["GW-1:OS", "GW-2"]}]`,
-    ]),
-  ])
-
-  report = """
-    vex.json:8:47: error: product "GW-1:OS" needs a remediation [6.1.27.10]
-      at /vulnerabilities/0/product_status/known_affected/1
-    vex.json:8:82: error: product "GW-3" needs a flag or an impact threat [6.1.27.9]
-      at /vulnerabilities/0/product_status/known_not_affected/0
-    vex.json:8:90: error: product "OS" needs a flag or an impact threat [6.1.27.9]
-      at /vulnerabilities/0/product_status/known_not_affected/1
-    vex.json:13:39: error: product "GW-2" needs a remediation [6.1.27.10]
-      at /vulnerabilities/1/product_status/known_affected/0
-    vex.json:13:71: error: product "GW-1" needs a flag or an impact threat [6.1.27.9]
-      at /vulnerabilities/1/product_status/known_not_affected/0
-    vex.json: invalid, 5 errors
-
-    """
-
-  with_tool(() => {
-    write_file("vex.json", input)
-    expect run_command("vex.json") == CommandResult { exit_code: 1, stdout: report }
-  })
-}
-
-test "a lack of cover is reported beside a VEX's other faults, and after them" with scenarios {
-  input = vex([
-    [
-      `{"cve": "CVE-2026-10001"`,
-      `"notes": []`,
-      `"product_status": {"known_affected": ["GW-9", "GW-1", 7]}`,
-      `"remediations": [{"category": "vendor_fix", "details": "Update.", "group_ids": ["NEW"]}]}`,
-    ].join(",\n"),
-    described("CVE-2026-10002", [
-      `"product_status": {"known_affected": ["GW-2"], "fixed": ["GW-2"]}`,
-      `"remediation": [{` + update + `, "product_ids": ["GW-2"]}]`,
-    ]),
-  ])
-
-  report = """
-    vex.json:7:10: error: "notes" must have at least 1 item [schema]
-      at /vulnerabilities/0/notes
-    vex.json:8:39: error: product "GW-9" isn't defined [6.1.1]
-      at /vulnerabilities/0/product_status/known_affected/0
-    vex.json:8:39: error: product "GW-9" needs a remediation [6.1.27.10]
-      at /vulnerabilities/0/product_status/known_affected/0
-    vex.json:8:47: error: product "GW-1" needs a remediation [6.1.27.10]
-      at /vulnerabilities/0/product_status/known_affected/1
-    vex.json:8:55: error: this item must be a string, not a number [schema]
-      at /vulnerabilities/0/product_status/known_affected/2
-    vex.json:9:81: error: group "NEW" isn't defined [6.1.4]
-      at /vulnerabilities/0/remediations/0/group_ids/0
-    vex.json:12:39: error: product "GW-2" needs a remediation [6.1.27.10]
-      at /vulnerabilities/1/product_status/known_affected/0
-    vex.json:12:58: error: product "GW-2" is both known_affected and fixed for one vulnerability [6.1.6]
-      at /vulnerabilities/1/product_status/fixed/0
-      see /vulnerabilities/1/product_status/known_affected/0 (12:39)
-    vex.json:13:16: warning: CSAF 2.0 has no "remediation" here, so its contents aren't checked [schema]
-      at /vulnerabilities/1/remediation
-    vex.json: invalid, 8 errors, 1 warning
-
-    """
-
-  with_tool(() => {
-    write_file("vex.json", input)
-    expect run_command("vex.json") == CommandResult { exit_code: 1, stdout: report }
-  })
-}
-
-test "a look-alike of a profile's name is reported at the category" with scenarios {
-  matching = [
-    ("a", "Security Advisory", "csaf_security_advisory"),
-    ("b", "CSAF-VEX", "csaf_vex"),
-    ("c", "V_eX", "csaf_vex"),
-  ]
-
-  others = [
-    ("d", "Csaf_notice"),
-    ("e", "CSAF Base"),
-    ("f", "Example Security Advisory"),
-    ("g", "csaf_vex "),
-  ]
-  var report = ""
-  for (name, category, profile) in matching {
-    report += """
-      {name}.json:1:1: error: {profile} needs "product_tree" [6.1.27.4]
-      {name}.json:1:1: error: {profile} needs "vulnerabilities" [6.1.27.11]
-      {name}.json:1:27: error: category "{category}" is reserved, but isn't a profile's exact name [6.1.26]
-        at /document/category
-      {name}.json: invalid, 3 errors
-
-      """
-  }
-
-  report += """
-    d.json:1:27: error: category "Csaf_notice" is reserved, but isn't a profile's exact name [6.1.26]
-      at /document/category
-    d.json: invalid, 1 error
-    e.json: valid
-    f.json: valid
-    g.json:1:27: error: "category" must be one line with no whitespace, hyphen, underscore or dot at either end, not "csaf_vex " [schema]
-      at /document/category
-    g.json: invalid, 1 error
-
-    """
-
-  with_tool(() => {
-    for (name, category, _) in matching { write_file("{name}.json", of_category(category)) }
-    for (name, category) in others { write_file("{name}.json", of_category(category)) }
-    expect run_command("a.json b.json c.json d.json e.json f.json g.json")
-      == CommandResult { exit_code: 1, stdout: report }
-  })
-}
-
-test "--profile checks every file against that profile instead of its own" with scenarios {
-  misspelled = described("CVE-2026-10001", [
-    `"product_status": {"fixed": ["GW-1"]}`,
-    `"titel": "Path traversal"`,
-  ])
-
-  report = """
-    vex.json: valid
-    base.json:1:27: error: category must be "csaf_vex", not "csaf_base" [profile]
-      at /document/category
-    base.json:4:1: error: csaf_vex needs "cve" or "ids" [6.1.27.8]
-      at /vulnerabilities/0
-    base.json:5:39: error: product "GW-1" needs a remediation [6.1.27.10]
-      at /vulnerabilities/0/product_status/known_affected/0
-    base.json: invalid, 3 errors
-    info.json:1:1: error: csaf_vex needs "product_tree" [6.1.27.4]
-    info.json:1:1: error: csaf_vex needs "vulnerabilities" [6.1.27.11]
-    info.json:1:27: error: category must be "csaf_vex", not "csaf_informational_advisory" [profile]
-      at /document/category
-    info.json: invalid, 3 errors
-    alike.json:1:27: error: category "VEX" is reserved, but isn't a profile's exact name [6.1.26]
-      at /document/category
-    alike.json:1:27: error: category must be "csaf_vex", not "VEX" [profile]
-      at /document/category
-    alike.json:7:10: error: CSAF 2.0 has no "titel" here, so its contents aren't checked [schema]
-      at /vulnerabilities/0/titel
-    alike.json: invalid, 3 errors
-
-    """
-
-  with_tool(() => {
-    write_file("vex.json", sound_vex())
-    write_file("base.json", unremedied("csaf_base"))
-    write_file("info.json", of_category("csaf_informational_advisory"))
-    write_file("alike.json", of_category("VEX", [one_product, listing([misspelled])]))
-    expect run_command("--strict --profile csaf_vex vex.json base.json info.json alike.json")
-      == CommandResult { exit_code: 1, stdout: report }
-  })
-}
-
-test "--profile takes each of the four categories, which --help lists" with scenarios {
-  name = each(Profile.all).name
-  with_tool(() => {
-    run = run_command("good --profile {name}")
-    expect run.exit_code == 1 and run.stdout.contains("must be \"{name}\", not \"csaf_base\"")
-    help = run_command("--help").stdout
-    expect help.contains("--profile NAME") and help.contains(name)
-  })
-}
-
-test "anything else after --profile is a wrong command line" with scenarios {
-  rest = each(" vex", " csaf_base", " CSAF_VEX", " csaf-vex", "=", "", " csaf_vex --profile vex")
-  with_tool(() => {
-    write_file("vex.json", sound_vex())
-    run = run_command("vex.json --profile{rest}")
-    expect run.exit_code == 2 and run.stdout.is_empty() and run.stderr.contains("--profile")
-  })
 }
 
 // A tree with a version of each name. Its products are P1, P2 and so on.
@@ -761,41 +475,6 @@ test "items with one CVE may agree, and nothing but a CVE joins items" with scen
     write_file("agree.json", about_p1_and_p2("csaf_base", agree))
     write_file("apart.json", about_p1_and_p2("csaf_base", apart))
     expect run_command("--warn 6.1.23 agree.json apart.json") == CommandResult { stdout: report }
-  })
-}
-
-test "a misspelled category is checked against the profile that it matches" with scenarios {
-  files = [
-    ("vex.json", "CSAF-VEX", cve_item(1000, p1_affected, [overflow])),
-    ("kept.json", "CSAF_VEX", cve_item(1000, p1_affected, [overflow, p1_remedied])),
-    ("security.json", "Security Advisory", cve_item(1000, p1_affected)),
-    ("notice.json", "Csaf_notice", cve_item(1000, p1_affected)),
-  ]
-
-  report = """
-    vex.json:1:27: warning: category "CSAF-VEX" is reserved, but isn't a profile's exact name [6.1.26]
-      at /document/category
-    vex.json:5:39: error: product "P1" needs a remediation [6.1.27.10]
-      at /vulnerabilities/0/product_status/known_affected/0
-    vex.json: invalid, 1 error, 1 warning
-    kept.json:1:27: warning: category "CSAF_VEX" is reserved, but isn't a profile's exact name [6.1.26]
-      at /document/category
-    kept.json: valid, 1 warning
-    security.json:1:27: warning: category "Security Advisory" is reserved, but isn't a profile's exact name [6.1.26]
-      at /document/category
-    security.json:4:1: warning: csaf_security_advisory needs "notes" [6.1.27.5]
-      at /vulnerabilities/0
-    security.json: valid, 2 warnings
-    notice.json:1:27: warning: category "Csaf_notice" is reserved, but isn't a profile's exact name [6.1.26]
-      at /document/category
-    notice.json: valid, 1 warning
-
-    """
-
-  with_tool(() => {
-    for (name, category, item) in files { write_file(name, about_p1_and_p2(category, [item])) }
-    expect run_command("--warn 6.1.26 --warn 6.1.27.5 vex.json kept.json security.json notice.json")
-      == CommandResult { exit_code: 1, stdout: report }
   })
 }
 

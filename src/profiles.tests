@@ -1,7 +1,18 @@
-import ./samples { declared, faults, note }
+import server/scenarios { CommandResult }
+import ./advisories {
+  advisory, cve, list, note, notes, object, product_status, products, text, vulnerability,
+}
+import ./cover { sound_vex }
+import ./main { run }
+import ./samples { declared, faults, valid }
 
 const first = "/vulnerabilities/0"
 const reference = `{"summary": "More", "url": "https://example.com"}`
+const unremedied = vulnerability([notes(), product_status(`"known_affected": ["GW-1"]`)])
+
+fn reference_of(category: Str) -> Text {
+  object([text("category", category), text("summary", "More"), text("url", "https://example.com")])
+}
 
 // The findings of the sample, once it has all that an incident response needs and then the changes.
 fn incident_faults(changes: [(Text, Text)]) -> List<Text> {
@@ -118,4 +129,158 @@ test "a mistyped vulnerability is passed over, and a mistyped product_status has
   expect faults_as("csaf_vex", [(first, "7")]) == ["schema {first}"]
   expect faults_as("csaf_vex", [("{first}/product_status", `["fixed"]`)])
     == ["6.1.27.7 {first}", "schema {first}/product_status"]
+}
+
+test "a VEX or a security advisory is told what it lacks" with scenarios {
+  bare = `{"title": "Path traversal"}`
+  vague = vulnerability([
+    cve(10001),
+    notes(),
+    product_status(`"first_fixed": ["GW-1"], "recommended": ["GW-1"]`),
+  ])
+
+  files: List<(Text, Text)> = [
+    ("empty.json", advisory("csaf_vex")),
+    ("vex.json", advisory("csaf_vex", tree: [products(["GW-1"])], vulnerabilities: [bare, vague])),
+    ("security.json", advisory("csaf_security_advisory", vulnerabilities: [bare])),
+  ]
+
+  report = """
+    empty.json:1:1: error: csaf_vex needs "product_tree" [6.1.27.4]
+    empty.json:1:1: error: csaf_vex needs "vulnerabilities" [6.1.27.11]
+    empty.json: invalid, 2 errors
+    vex.json:4:1: error: csaf_vex needs "notes" [6.1.27.5]
+      at /vulnerabilities/0
+    vex.json:4:1: error: csaf_vex needs a fixed, known_affected, known_not_affected or under_investigation status [6.1.27.7]
+      at /vulnerabilities/0
+    vex.json:4:1: error: csaf_vex needs "cve" or "ids" [6.1.27.8]
+      at /vulnerabilities/0
+    vex.json:5:1: error: csaf_vex needs a fixed, known_affected, known_not_affected or under_investigation status [6.1.27.7]
+      at /vulnerabilities/1
+    vex.json: invalid, 4 errors
+    security.json:1:1: error: csaf_security_advisory needs "product_tree" [6.1.27.4]
+    security.json:3:1: error: csaf_security_advisory needs "notes" [6.1.27.5]
+      at /vulnerabilities/0
+    security.json:3:1: error: csaf_security_advisory needs "product_status" [6.1.27.6]
+      at /vulnerabilities/0
+    security.json: invalid, 3 errors
+
+    """
+
+  expect run("empty.json vex.json security.json", files)
+    == CommandResult { exit_code: 1, stdout: report }
+}
+
+test "so is an informational advisory or an incident response" with scenarios {
+  info = advisory("csaf_informational_advisory", vulnerabilities: [
+    vulnerability([notes(), list("references", [reference])]),
+  ])
+
+  incident = advisory("csaf_security_incident_response", document: [
+    notes(["legal_disclaimer"]),
+    list("references", [reference_of("self")]),
+  ])
+
+  report = """
+    info.json:1:14: error: csaf_informational_advisory needs a description, details, general or summary note [6.1.27.1]
+      at /document
+    info.json:1:14: error: csaf_informational_advisory needs an external reference [6.1.27.2]
+      at /document
+    info.json:2:20: error: csaf_informational_advisory can't have "vulnerabilities" [6.1.27.3]
+      at /vulnerabilities
+    info.json: invalid, 3 errors
+    incident.json:1:14: error: csaf_security_incident_response needs a description, details, general or summary note [6.1.27.1]
+      at /document
+    incident.json:1:14: error: csaf_security_incident_response needs an external reference [6.1.27.2]
+      at /document
+    incident.json: invalid, 2 errors
+
+    """
+
+  expect run("info.json incident.json", [("info.json", info), ("incident.json", incident)])
+    == CommandResult { exit_code: 1, stdout: report }
+}
+
+test "an advisory that keeps its profile passes" with scenarios {
+  info = advisory("csaf_informational_advisory", document: [
+    notes(["faq", "summary"]),
+    list("references", [reference_of("self"), reference]),
+  ])
+
+  incident = advisory(
+    "csaf_security_incident_response",
+    document: [notes(["general"]), list("references", [reference_of("external")])],
+    vulnerabilities: [`{"title": "Breach"}`],
+  )
+
+  security =
+    advisory("csaf_security_advisory", tree: [products(["GW-1"])], vulnerabilities: [unremedied])
+  files: List<(Text, Text)> = [
+    ("vex.json", sound_vex),
+    ("security.json", security),
+    ("info.json", info),
+    ("incident.json", incident),
+  ]
+
+  expect run("vex.json security.json info.json incident.json", files) == CommandResult {
+    stdout: "vex.json: valid\nsecurity.json: valid\ninfo.json: valid\nincident.json: valid\n",
+  }
+}
+
+test "--profile checks every file against that profile instead of its own" with scenarios {
+  misspelled = vulnerability([
+    cve(10001),
+    notes(),
+    product_status(`"fixed": ["GW-1"]`),
+    `"titel": "Path traversal"`,
+  ])
+
+  files: List<(Text, Text)> = [
+    ("vex.json", sound_vex),
+    ("base.json", advisory(tree: [products(["GW-1"])], vulnerabilities: [unremedied])),
+    ("info.json", advisory("csaf_informational_advisory")),
+    ("alike.json", advisory("VEX", tree: [products(["GW-1"])], vulnerabilities: [misspelled])),
+  ]
+
+  report = """
+    vex.json: valid
+    base.json:1:27: error: category must be "csaf_vex", not "csaf_base" [profile]
+      at /document/category
+    base.json:4:1: error: csaf_vex needs "cve" or "ids" [6.1.27.8]
+      at /vulnerabilities/0
+    base.json:5:39: error: product "GW-1" needs a remediation [6.1.27.10]
+      at /vulnerabilities/0/product_status/known_affected/0
+    base.json: invalid, 3 errors
+    info.json:1:1: error: csaf_vex needs "product_tree" [6.1.27.4]
+    info.json:1:1: error: csaf_vex needs "vulnerabilities" [6.1.27.11]
+    info.json:1:27: error: category must be "csaf_vex", not "csaf_informational_advisory" [profile]
+      at /document/category
+    info.json: invalid, 3 errors
+    alike.json:1:27: error: category "VEX" is reserved, but isn't a profile's exact name [6.1.26]
+      at /document/category
+    alike.json:1:27: error: category must be "csaf_vex", not "VEX" [profile]
+      at /document/category
+    alike.json:7:10: error: CSAF 2.0 has no "titel" here, so its contents aren't checked [schema]
+      at /vulnerabilities/0/titel
+    alike.json: invalid, 3 errors
+
+    """
+
+  expect run("--strict --profile csaf_vex vex.json base.json info.json alike.json", files)
+    == CommandResult { exit_code: 1, stdout: report }
+}
+
+test "--profile takes each of the four categories, which --help lists" with scenarios {
+  name = each(Profile.all).name
+  outcome = run("- --profile {name}", input: valid)
+  expect outcome.exit_code == 1 and outcome.stdout.contains("must be \"{name}\", not \"csaf_base\"")
+  help = run("--help").stdout
+  expect help.contains("--profile NAME") and help.contains(name)
+}
+
+test "anything else after --profile is a wrong command line" with scenarios {
+  rest = each(" vex", " csaf_base", " CSAF_VEX", " csaf-vex", "=", "", " csaf_vex --profile vex")
+  outcome = run("vex.json --profile{rest}", [("vex.json", sound_vex)])
+  expect outcome.exit_code == 2 and outcome.stdout.is_empty()
+  expect outcome.stderr.contains("--profile")
 }

@@ -3,7 +3,7 @@ import json
 import ./profiles { Profile }
 import ./validate { validate }
 
-const valid: Str = embed "../examples/valid.json"
+pub const valid: Str = embed "../examples/valid.json"
 pub const complete: Str = embed "../examples/complete.json"
 
 // Each change is a JSON Pointer and the JSON to put there, or "" to remove what's there. A pointer
@@ -28,10 +28,6 @@ pub fn sample(changes: [(Text, Text)]) -> Text {
 
 // The change that gives the sample another category.
 pub fn declared(category: Str) -> (Text, Text) { ("/document/category", json.quote(category)) }
-
-pub fn note(category: Str) -> Text {
-  "\{\"category\": \"{category}\", \"text\": \"Path traversal.\"}"
-}
 
 // An advisory as the ticket's cases lay it out. Its products start on line 3, a line for each, and
 // its vulnerabilities follow two lines after them.
