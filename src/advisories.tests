@@ -75,6 +75,11 @@ pub fn product(id: Str, more: [Text] = []) -> Text {
 
 pub fn products(ids: [Str]) -> Text { list("full_product_names", ids.map(id => product(id))) }
 
+// A branch for one version, with its product.
+pub fn version_branch(name: Str, id: Str) -> Text {
+  object([text("category", "product_version"), text("name", name), member("product", product(id))])
+}
+
 pub fn relationship(id: Str, component: Str, host: Str) -> Text {
   object([
     text("category", "installed_on"),
@@ -101,6 +106,10 @@ pub fn product_status(members: Str) -> Text { member("product_status", object([m
 // Takes its references as they're written, such as `"group_ids": ["OLD"]`.
 pub fn remediation(references: Str) -> Text {
   object([text("category", "vendor_fix"), text("details", "Update."), references])
+}
+
+pub fn flag(references: Str, label: Str = "component_not_present") -> Text {
+  object([text("label", label), references])
 }
 
 pub const worst_vector = "CVSS:3.1/AV:N/AC:L/PR:N/UI:N/S:U/C:H/I:H/A:H"

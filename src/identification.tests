@@ -1,4 +1,7 @@
+import server/scenarios { CommandResult }
+import ./advisories { advisory, list, version_branch }
 import ./categories
+import ./main { run }
 import ./samples { faults }
 
 const branch = "/product_tree/branches/0/branches/0/branches/0"
@@ -33,4 +36,30 @@ test "a file has one hash for each algorithm" {
   expect faults([two_files]) == []
   expect faults([two_files, ("{helper}/hashes/1/file_hashes/-", md5.replace("d41", "000"))])
     == ["6.1.25 {helper}/hashes/1/file_hashes/1/algorithm"]
+}
+
+test "a range is no version, even if it's pasted with unusual spaces" with scenarios {
+  names = [
+    ("a.json", "all\u{A0}versions", true),
+    ("b.json", "4.2 and\u{3000}earlier", true),
+    ("c.json", "4.2\u{A0}small", false),
+    ("d.json", "4.2\u{202F}Prior", true),
+  ]
+
+  var report = "", files = List<(Text, Text)>()
+  for (file, name, is_range) in names {
+    files.push((file, advisory(tree: [list("branches", [version_branch(name, "P1")])])))
+    report += if is_range {
+      """
+        {file}:2:71: error: "{name}" is a range, so its category must be "product_version_range" [6.1.31]
+          at /product_tree/branches/0/name
+        {file}: invalid, 1 error
+
+        """
+    } else {
+      "{file}: valid\n"
+    }
+  }
+
+  expect run("a.json b.json c.json d.json", files) == CommandResult { exit_code: 1, stdout: report }
 }

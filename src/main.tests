@@ -366,180 +366,6 @@ test "under --profile, --warn passes no file that breaks a row of it" with scena
   })
 }
 
-// The start of a tree with these products, which lacks its closing brace.
-fn gateways(ids: [Str]) -> Text {
-  products = ids.map(id => "\{\"name\": \"Gateway\", \"product_id\": \"{id}\"}")
-  `"product_tree": {"full_product_names": [` + products.join(", ") + "]"
-}
-
-fn about_p1_and_p2(category: Str, vulnerabilities: [Text]) -> Text {
-  of_category(category, [gateways(["P1", "P2"]) + "}", listing(vulnerabilities)])
-}
-
-// A vulnerability with a CVE, these statuses and any more members, a line for each.
-fn cve_item(number: Int, statuses: Str, more: [Text] = []) -> Text {
-  start = "\{\"cve\": \"CVE-2026-{number}\",\n\"product_status\": \{{statuses}}"
-  start + more.map(member => ",\n{member}").join("") + "}"
-}
-
-const p1_affected = `"known_affected": ["P1"]`
-const overflow = `"notes": [{"category": "summary", "text": "Overflow."}]`
-const p1_remedied = `"remediations": [{` + update + `, "product_ids": ["P1"]}]`
-
-test "items with one CVE share their statuses, but not their cover" with scenarios {
-  split = [cve_item(1000, p1_affected), cve_item(1000, `"known_not_affected": ["P1"]`)]
-  cover = [
-    cve_item(1000, p1_affected, [overflow, p1_remedied]),
-    cve_item(1000, p1_affected, [overflow]),
-  ]
-  report = """
-    split.json:6:9: warning: "CVE-2026-1000" is used by more than one vulnerability [6.1.23]
-      at /vulnerabilities/1/cve
-      see /vulnerabilities/0/cve (4:9)
-    split.json:7:43: error: product "P1" is both known_affected and known_not_affected for one vulnerability [6.1.6]
-      at /vulnerabilities/1/product_status/known_not_affected/0
-      see /vulnerabilities/0/product_status/known_affected/0 (5:39)
-    split.json: invalid, 1 error, 1 warning
-    cover.json:8:9: warning: "CVE-2026-1000" is used by more than one vulnerability [6.1.23]
-      at /vulnerabilities/1/cve
-      see /vulnerabilities/0/cve (4:9)
-    cover.json:9:39: error: product "P1" needs a remediation [6.1.27.10]
-      at /vulnerabilities/1/product_status/known_affected/0
-    cover.json: invalid, 1 error, 1 warning
-
-    """
-
-  with_tool(() => {
-    write_file("split.json", about_p1_and_p2("csaf_base", split))
-    write_file("cover.json", about_p1_and_p2("csaf_vex", cover))
-    expect run_command("--warn 6.1.23 split.json cover.json")
-      == CommandResult { exit_code: 1, stdout: report }
-  })
-}
-
-test "a listing is compared with its product's first for that CVE, in any item" with scenarios {
-  items = [
-    cve_item(1000, `"recommended": ["P1"], "fixed": ["P2"]`),
-    cve_item(2000, `"fixed": ["P1"], "known_affected": ["P2"]`),
-    cve_item(1000, `"first_affected": ["P1"], "first_fixed": ["P2"]`),
-    cve_item(1000, `"under_investigation": ["P2", "P1"], "last_affected": ["P1"]`),
-  ]
-
-  report = """
-    a.json:8:9: error: "CVE-2026-1000" is used by more than one vulnerability [6.1.23]
-      at /vulnerabilities/2/cve
-      see /vulnerabilities/0/cve (4:9)
-    a.json:10:9: error: "CVE-2026-1000" is used by more than one vulnerability [6.1.23]
-      at /vulnerabilities/3/cve
-      see /vulnerabilities/0/cve (4:9)
-    a.json:11:44: error: product "P2" is both fixed and under_investigation for one vulnerability [6.1.6]
-      at /vulnerabilities/3/product_status/under_investigation/0
-      see /vulnerabilities/0/product_status/fixed/0 (5:53)
-    a.json:11:50: error: product "P1" is both first_affected and under_investigation for one vulnerability [6.1.6]
-      at /vulnerabilities/3/product_status/under_investigation/1
-      see /vulnerabilities/2/product_status/first_affected/0 (9:39)
-    a.json: invalid, 4 errors
-
-    """
-
-  with_tool(() => {
-    write_file("a.json", about_p1_and_p2("csaf_base", items))
-    expect run_command("a.json") == CommandResult { exit_code: 1, stdout: report }
-  })
-}
-
-test "items with one CVE may agree, and nothing but a CVE joins items" with scenarios {
-  agree = [
-    cve_item(1000, `"known_affected": ["P1"], "fixed": ["P2"]`),
-    cve_item(1000, `"last_affected": ["P1"], "recommended": ["P1", "P2"]`),
-  ]
-
-  ids = `"ids": [{"system_name": "Tracker", "text": "7"}]`
-  apart = [
-    "\{\"product_status\": \{{p1_affected}},\n{ids}}",
-    "\{\"product_status\": \{\"known_not_affected\": [\"P1\"]},\n{ids}}",
-    "\{{p1_fixed}}",
-    cve_item(1000, `"under_investigation": ["P1"]`),
-  ]
-
-  report = """
-    agree.json:6:9: warning: "CVE-2026-1000" is used by more than one vulnerability [6.1.23]
-      at /vulnerabilities/1/cve
-      see /vulnerabilities/0/cve (4:9)
-    agree.json: valid, 1 warning
-    apart.json: valid
-
-    """
-
-  with_tool(() => {
-    write_file("agree.json", about_p1_and_p2("csaf_base", agree))
-    write_file("apart.json", about_p1_and_p2("csaf_base", apart))
-    expect run_command("--warn 6.1.23 agree.json apart.json") == CommandResult { stdout: report }
-  })
-}
-
-// G is defined as A and B, and again as these products. One flag names G, and another the product.
-fn flagged_beside_g(again: Str, product: Str) -> Text {
-  groups = `"product_groups": [{"group_id": "G", "product_ids": ["A", "B"]}, `
-    + "\{\"group_id\": \"G\", \"product_ids\": [{again}]}]}"
-  flags = `{"flags": [{"label": "component_not_present", "group_ids": ["G"]}, `
-    + "\{\"label\": \"vulnerable_code_not_present\", \"product_ids\": [\"{product}\"]}]}"
-  of_category("csaf_base", [gateways(["A", "B", "C", "D"]), groups, listing([flags])])
-}
-
-test "a flag on a group flags the products of all its definitions, once each" with scenarios {
-  report = """
-    two.json:3:79: warning: group "G" is defined more than once [6.1.5]
-      at /product_tree/product_groups/1/group_id
-      see /product_tree/product_groups/0/group_id (3:33)
-    two.json:5:125: error: product "A" has more than one flag [6.1.33]
-      at /vulnerabilities/0/flags/1/product_ids/0
-      see /vulnerabilities/0/flags/0/group_ids/0 (5:61)
-    two.json: invalid, 1 error, 1 warning
-    one.json:3:79: warning: group "G" is defined more than once [6.1.5]
-      at /product_tree/product_groups/1/group_id
-      see /product_tree/product_groups/0/group_id (3:33)
-    one.json: valid, 1 warning
-
-    """
-
-  with_tool(() => {
-    write_file("two.json", flagged_beside_g(`"C", "D"`, "A"))
-    write_file("one.json", flagged_beside_g(`"B", "C"`, "D"))
-    expect run_command("--warn 6.1.5 two.json one.json")
-      == CommandResult { exit_code: 1, stdout: report }
-  })
-}
-
-test "a range is no version, even if it's pasted with unusual spaces" with scenarios {
-  names = [
-    ("a.json", "all\u{A0}versions", true),
-    ("b.json", "4.2 and\u{3000}earlier", true),
-    ("c.json", "4.2\u{A0}small", false),
-    ("d.json", "4.2\u{202F}Prior", true),
-  ]
-
-  with_tool(() => {
-    var report = ""
-    for (file, name, is_range) in names {
-      write_file(file, of_category("csaf_base", [versions([name])]))
-      report += if is_range {
-        """
-          {file}:2:71: error: "{name}" is a range, so its category must be "product_version_range" [6.1.31]
-            at /product_tree/branches/0/name
-          {file}: invalid, 1 error
-
-          """
-      } else {
-        "{file}: valid\n"
-      }
-    }
-
-    expect run_command("a.json b.json c.json d.json")
-      == CommandResult { exit_code: 1, stdout: report }
-  })
-}
-
 // What standard error says of these tests, if --warn names them and they still give errors.
 fn left_errors(numbers: [Text]) -> Text {
   numbers

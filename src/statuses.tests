@@ -1,3 +1,8 @@
+import server/scenarios { CommandResult }
+import ./advisories {
+  advisory, cve, list, notes, product_status, products, remediation, vulnerability,
+}
+import ./main { run }
 import ./samples { faults, faults_in, messages, sample }
 
 const statuses = "/vulnerabilities/0/product_status"
@@ -73,4 +78,101 @@ test "an item's second product_status is checked by itself" {
   twice = `{"fixed": ["OS"]}, "product_status": {"known_affected": ["OS"], "first_fixed": ["OS"]}`
   expect faults_in(sample([(statuses, `"HERE"`)]).replace(`"HERE"`, twice))
     == ["schema {statuses}", "6.1.6 {statuses}/first_fixed/0"]
+}
+
+const tree: List<Text> = [products(["P1", "P2"])]
+
+test "items with one CVE share their statuses, but not their cover" with scenarios {
+  affected: List<Text> = [cve(1000), product_status(`"known_affected": ["P1"]`)]
+  split = advisory(tree: tree, vulnerabilities: [
+    vulnerability(affected),
+    vulnerability([cve(1000), product_status(`"known_not_affected": ["P1"]`)]),
+  ])
+
+  remedied = list("remediations", [remediation(`"product_ids": ["P1"]`)])
+  cover = advisory("csaf_vex", tree: tree, vulnerabilities: [
+    vulnerability(affected + [notes(), remedied]),
+    vulnerability(affected + [notes()]),
+  ])
+
+  report = """
+    split.json:6:9: warning: "CVE-2026-1000" is used by more than one vulnerability [6.1.23]
+      at /vulnerabilities/1/cve
+      see /vulnerabilities/0/cve (4:9)
+    split.json:7:43: error: product "P1" is both known_affected and known_not_affected for one vulnerability [6.1.6]
+      at /vulnerabilities/1/product_status/known_not_affected/0
+      see /vulnerabilities/0/product_status/known_affected/0 (5:39)
+    split.json: invalid, 1 error, 1 warning
+    cover.json:8:9: warning: "CVE-2026-1000" is used by more than one vulnerability [6.1.23]
+      at /vulnerabilities/1/cve
+      see /vulnerabilities/0/cve (4:9)
+    cover.json:9:39: error: product "P1" needs a remediation [6.1.27.10]
+      at /vulnerabilities/1/product_status/known_affected/0
+    cover.json: invalid, 1 error, 1 warning
+
+    """
+
+  expect run("--warn 6.1.23 split.json cover.json", [("split.json", split), ("cover.json", cover)])
+    == CommandResult { exit_code: 1, stdout: report }
+}
+
+test "a listing is compared with its product's first for that CVE, in any item" with scenarios {
+  file = advisory(tree: tree, vulnerabilities: [
+    vulnerability([cve(1000), product_status(`"recommended": ["P1"], "fixed": ["P2"]`)]),
+    vulnerability([cve(2000), product_status(`"fixed": ["P1"], "known_affected": ["P2"]`)]),
+    vulnerability([cve(1000), product_status(`"first_affected": ["P1"], "first_fixed": ["P2"]`)]),
+    vulnerability([
+      cve(1000),
+      product_status(`"under_investigation": ["P2", "P1"], "last_affected": ["P1"]`),
+    ]),
+  ])
+
+  report = """
+    a.json:8:9: error: "CVE-2026-1000" is used by more than one vulnerability [6.1.23]
+      at /vulnerabilities/2/cve
+      see /vulnerabilities/0/cve (4:9)
+    a.json:10:9: error: "CVE-2026-1000" is used by more than one vulnerability [6.1.23]
+      at /vulnerabilities/3/cve
+      see /vulnerabilities/0/cve (4:9)
+    a.json:11:44: error: product "P2" is both fixed and under_investigation for one vulnerability [6.1.6]
+      at /vulnerabilities/3/product_status/under_investigation/0
+      see /vulnerabilities/0/product_status/fixed/0 (5:53)
+    a.json:11:50: error: product "P1" is both first_affected and under_investigation for one vulnerability [6.1.6]
+      at /vulnerabilities/3/product_status/under_investigation/1
+      see /vulnerabilities/2/product_status/first_affected/0 (9:39)
+    a.json: invalid, 4 errors
+
+    """
+
+  expect run("a.json", [("a.json", file)]) == CommandResult { exit_code: 1, stdout: report }
+}
+
+test "items with one CVE may agree, and nothing but a CVE joins items" with scenarios {
+  agree = advisory(tree: tree, vulnerabilities: [
+    vulnerability([cve(1000), product_status(`"known_affected": ["P1"], "fixed": ["P2"]`)]),
+    vulnerability([
+      cve(1000),
+      product_status(`"last_affected": ["P1"], "recommended": ["P1", "P2"]`),
+    ]),
+  ])
+
+  ids = `"ids": [{"system_name": "Tracker", "text": "7"}]`
+  apart = advisory(tree: tree, vulnerabilities: [
+    vulnerability([product_status(`"known_affected": ["P1"]`), ids]),
+    vulnerability([product_status(`"known_not_affected": ["P1"]`), ids]),
+    vulnerability([product_status(`"fixed": ["P1"]`)]),
+    vulnerability([cve(1000), product_status(`"under_investigation": ["P1"]`)]),
+  ])
+
+  report = """
+    agree.json:6:9: warning: "CVE-2026-1000" is used by more than one vulnerability [6.1.23]
+      at /vulnerabilities/1/cve
+      see /vulnerabilities/0/cve (4:9)
+    agree.json: valid, 1 warning
+    apart.json: valid
+
+    """
+
+  expect run("--warn 6.1.23 agree.json apart.json", [("agree.json", agree), ("apart.json", apart)])
+    == CommandResult { stdout: report }
 }

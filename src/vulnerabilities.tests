@@ -1,21 +1,26 @@
-import ./samples { faults, harmless_cvss, messages }
+import ./advisories { flag }
+import ./samples { faults, harmless_cvss }
 
 const first = "/vulnerabilities/0"
 
-fn list(name: Str, items: [Text]) -> (Text, Text) {
+// The change that gives the sample's vulnerability this list.
+fn with_list(name: Str, items: [Text]) -> (Text, Text) {
   ("{first}/{name}", "[" + items.join(",") + "]")
 }
 
-fn score(version: Str, product: Str) -> Text {
+fn harmless_score(version: Str, product: Str) -> Text {
   "\{\"products\": [\"{product}\"], \"cvss_v{version[..1]}\": {harmless_cvss(version)}}"
 }
 
-fn flag(references: Str) -> Text { "\{\"label\": \"component_not_present\", {references}}" }
-
 test "a product has one score for each CVSS version" {
-  scores = [score("2.0", "OS"), score("3.0", "OS"), score("3.1", "OS"), score("3.1", "GW-1.0")]
-  expect faults([list("scores", scores)]) == []
-  expect faults([list("scores", scores + [scores[each(0..4)]])])
+  scores = [
+    harmless_score("2.0", "OS"),
+    harmless_score("3.0", "OS"),
+    harmless_score("3.1", "OS"),
+    harmless_score("3.1", "GW-1.0"),
+  ]
+  expect faults([with_list("scores", scores)]) == []
+  expect faults([with_list("scores", scores + [scores[each(0..4)]])])
     == ["6.1.7 {first}/scores/4/products/0"]
 }
 
@@ -28,32 +33,24 @@ test "a CVE is used once" {
 test "a party has one involvement at any one time" {
   open = `{"party": "vendor", "status": "open", "date": "2026-03-02T10:00:00Z"}`
   done = `{"party": "vendor", "status": "completed", "date": "2026-03-02T11:00:00+01:00"}`
-  expect faults([list("involvements", [open, done])]) == ["6.1.24 {first}/involvements/1/party"]
-  expect faults([list("involvements", [open, done.replace("+01", "-01")])]) == []
-  expect faults([list("involvements", [open, done.replace("vendor", "user")])]) == []
+  expect faults([with_list("involvements", [open, done])])
+    == ["6.1.24 {first}/involvements/1/party"]
+  expect faults([with_list("involvements", [open, done.replace("+01", "-01")])]) == []
+  expect faults([with_list("involvements", [open, done.replace("vendor", "user")])]) == []
 
   undated = `{"party": "vendor", "status": "open"}`
-  expect faults([list("involvements", [undated, undated.replace("open", "disputed")])]) == []
+  expect faults([with_list("involvements", [undated, undated.replace("open", "disputed")])]) == []
 }
 
 test "a remediation or a flag names products, but a threat needn't" {
   expect faults([("{first}/remediations/0/group_ids", "")]) == ["6.1.29 {first}/remediations/0"]
-  expect faults([list("flags", [`{"label": "component_not_present"}`])])
+  expect faults([with_list("flags", [`{"label": "component_not_present"}`])])
     == ["6.1.32 {first}/flags/0"]
-  expect faults([list("threats", [`{"category": "impact", "details": "d"}`])]) == []
-}
-
-test "a product has one flag, counting the flags of its groups" {
-  both_ways = flag(`"product_ids": ["GW-1.0"], "group_ids": ["OLD"]`)
-  expect faults([list("flags", [both_ways, flag(`"product_ids": ["OS"]`)])]) == []
-  expect faults([list("flags", [both_ways, flag(`"product_ids": ["OS", "GW-1.0:OS"]`)])])
-    == ["6.1.33 {first}/flags/1/product_ids/1"]
-  expect messages([list("flags", [both_ways, flag(`"group_ids": ["OLD"]`)])])
-    == [`product "GW-1.0" has more than one flag`]
+  expect faults([with_list("threats", [`{"category": "impact", "details": "d"}`])]) == []
 }
 
 test "another vulnerability may score and flag the same product" {
-  (scored, flagged) = (score("3.1", "OS"), flag(`"product_ids": ["OS"]`))
+  (scored, flagged) = (harmless_score("3.1", "OS"), flag(`"product_ids": ["OS"]`))
   second = ("/vulnerabilities/-", "\{\"scores\": [{scored}], \"flags\": [{flagged}]}")
-  expect faults([list("scores", [scored]), list("flags", [flagged]), second]) == []
+  expect faults([with_list("scores", [scored]), with_list("flags", [flagged]), second]) == []
 }
