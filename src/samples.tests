@@ -29,19 +29,6 @@ pub fn sample(changes: [(Text, Text)]) -> Text {
 // The change that gives the sample another category.
 pub fn declared(category: Str) -> (Text, Text) { ("/document/category", json.quote(category)) }
 
-// An advisory as the ticket's cases lay it out. Its products start on line 3, a line for each, and
-// its vulnerabilities follow two lines after them.
-pub fn laid_out(products: [Text], vulnerabilities: [Text]) -> Text {
-  document = json.parse(valid).at("document").json()
-  var text = `{"document": ` + document + ",\n"
-  text += `"product_tree": {"full_product_names": [` + "\n" + products.join(",\n") + "\n]}"
-  if not vulnerabilities.is_empty() {
-    text += ",\n\"vulnerabilities\": [\n" + vulnerabilities.join(",\n") + "\n]"
-  }
-
-  text + "}\n"
-}
-
 // A CVSS object with no findings.
 pub fn harmless_cvss(version: Str) -> Text {
   start = if version == "2.0" { "AV:N/AC:L/Au:N" } else { "CVSS:{version}/AV:N/AC:L/PR:N/UI:N/S:U" }
