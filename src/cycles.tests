@@ -1,17 +1,13 @@
-import json
+import server/scenarios { CommandResult }
+import ./advisories { advisory, list, object, products, relationship, version_branch }
+import ./main { run }
 import ./samples { faults, messages }
 
 const relationships = "/product_tree/relationships"
 
 // A change that adds a relationship, which defines `product`.
 fn relate(product: Str, component: Str, host: Str) -> (Text, Text) {
-  written = json.object()
-    .put("category", "installed_on")
-    .put("full_product_name", Map.of_pairs([("name", "n"), ("product_id", product)]))
-    .put("product_reference", component)
-    .put("relates_to_product_reference", host)
-    .finish()
-  ("{relationships}/-", written)
+  ("{relationships}/-", relationship(product, component, host))
 }
 
 test "a product can't be either of its own parts" {
@@ -55,4 +51,46 @@ fn leads_to(parts: [[Int; 2]], start: Int, goal: Int, steps: Int) -> Bool {
   steps > 0
     and start < parts.size
     and parts[start].any(next => leads_to(parts, next, goal, steps - 1))
+}
+
+test "a cycle is reported at each of its references, beside a second definition" with scenarios {
+  gateway = object([
+    `"category": "product_name", "name": "Gateway"`,
+    list("branches", [version_branch("1.0", "GW")]),
+  ])
+
+  vendor = object([`"category": "vendor", "name": "Example"`, list("branches", [gateway])])
+  file = advisory(tree: [
+    list("branches", [vendor]),
+    products(["OS", "GW"]),
+    list("relationships", [
+      relationship("A", "B", "OS"),
+      relationship("B", "OS", "A"),
+      relationship("C", "A", "OS"),
+      relationship("D", "D", "OS"),
+    ]),
+  ])
+
+  report = """
+    tree.json:3:99: error: product "GW" is defined more than once [6.1.2]
+      at /product_tree/full_product_names/1/product_id
+      see /product_tree/branches/0/branches/0/branches/0/product/product_id (2:239)
+    tree.json:4:130: error: product "A" is defined in terms of itself, by way of "B" [6.1.3]
+      at /product_tree/relationships/0/product_reference
+    tree.json:4:323: error: product "B" is defined in terms of itself, by way of "A" [6.1.3]
+      at /product_tree/relationships/1/relates_to_product_reference
+    tree.json:4:595: error: product "D" is defined in terms of itself [6.1.3]
+      at /product_tree/relationships/3/product_reference
+    tree.json: invalid, 4 errors
+
+    """
+
+  stderr = """
+    csaf-validate: --warn 6.1.3 left errors that must never pass
+    csaf-validate: --warn 6.1.2 left errors that must never pass
+
+    """
+
+  expect run("--warn 6.1.3 --warn 6.1.2 tree.json", [("tree.json", file)])
+    == CommandResult { exit_code: 1, stdout: report, stderr }
 }

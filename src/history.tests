@@ -1,15 +1,15 @@
 import time
+import server/scenarios { CommandResult }
+import ./advisories { advisory, revision }
 import ./findings { Check }
+import ./main { run }
 import ./report { Policy }
 import ./samples { faults, faults_and_causes_in, messages, sample }
 import ./validate { validate }
 
 // The changes that give the sample this status, version, and revisions with numbers and dates.
 fn tracking(status: Str, current: Str, revisions: [(Text, Text)]) -> List<(Text, Text)> {
-  items = revisions.map(((number, date)) => {
-    "\{\"number\": \"{number}\", \"date\": \"{date}\", \"summary\": \"s\"}"
-  })
-
+  items = revisions.map(((number, date)) => revision(number, date))
   [
     ("/document/tracking/status", "\"{status}\""),
     ("/document/tracking/version", "\"{current}\""),
@@ -19,11 +19,11 @@ fn tracking(status: Str, current: Str, revisions: [(Text, Text)]) -> List<(Text,
 
 fn day(n: Int) -> Text { "2026-03-{(n + 1).zero_pad(2)}T00:00:00Z" }
 
-// The sample, with revisions that are a day apart.
+// An advisory with revisions that are a day apart.
 fn daily(status: Str, current: Str, numbers: Str) -> Text {
-  var revisions = List<(Text, Text)>()
-  for at, number in numbers.words().list() { revisions.push((number, day(at))) }
-  sample(tracking(status, current, revisions))
+  var revisions = List<Text>()
+  for at, number in numbers.words().list() { revisions.push(revision(number, day(at))) }
+  advisory(status: status, version: current, revisions: revisions)
 }
 
 fn labels(status: Str, current: Str, numbers: Str) -> List<Text> {
@@ -31,8 +31,8 @@ fn labels(status: Str, current: Str, numbers: Str) -> List<Text> {
 }
 
 // Whether it's valid when --warn names every test.
-fn can_pass(advisory: Str) -> Bool {
-  report.verdict(validate(advisory), Policy { warned: Check.all }) is :valid
+fn can_pass(file: Str) -> Bool {
+  report.verdict(validate(file), Policy { warned: Check.all }) is :valid
 }
 
 test "valid histories pass" {
@@ -46,7 +46,7 @@ test "each rule has its own finding" {
   expect labels("final", "3", "2 1 3") == ["6.1.14"]
   expect labels("final", "1.0.1", "1.0.0") == ["6.1.16"]
   expect labels("draft", "2.0.0-rc", "1.0.0") == ["6.1.16"]
-  expect labels("final", "0.9.0", "0.9.0") == ["6.1.18", "6.1.17"]
+  expect labels("final", "0.9.0", "0.9.0") == ["6.1.17", "6.1.18"]
   expect labels("interim", "1", "0 1") == ["6.1.18"]
   expect labels("draft", "1.0.0", "1.0.0-rc 1.0.0") == ["6.1.19"]
   expect labels("interim", "1.0.0-rc", "1.0.0") == ["6.1.20"]
@@ -129,6 +129,157 @@ test "every history of up to three revisions matches the standard's rules" {
     changes = tracking(if is_draft { "draft" } else { "final" }, "{current}", written)
     expect faults(changes).is_empty() == is_valid
   }
+}
+
+test "each finding about a history is explained, and those at one place keep their order"
+    with scenarios {
+  zones = advisory(version: "2", revisions: [
+    revision("1", "2026-03-01T23:00:00Z"),
+    revision("2", "2026-03-02T01:00:00+05:00"),
+  ])
+
+  files: List<(Text, Text)> = [
+    ("zones.json", zones),
+    ("early.json", daily("interim", "0.9.0", "0.9.0")),
+    ("all.json", daily("final", "1", "0.1.0-rc 0.1.0-rc 1")),
+    ("draft.json", daily("draft", "1.0.0-rc.1", "0.9.0 1.0.0")),
+  ]
+
+  report = """
+    zones.json:1:232: error: the version is "2", but the latest revision is "1" [6.1.16]
+      at /document/tracking/version
+      see /document/tracking/revision_history/0/number (1:397)
+    zones.json:1:397: error: revision "1" is dated after the higher revision "2" [6.1.14]
+      at /document/tracking/revision_history/0/number
+      see /document/tracking/revision_history/1/number (1:473)
+    zones.json: invalid, 2 errors
+    early.json:1:234: error: only a draft may have version "0.9.0", which is before version 1 [6.1.17]
+      at /document/tracking/version
+    early.json:1:403: error: only a draft may list revision "0.9.0", which is before version 1 [6.1.18]
+      at /document/tracking/revision_history/0/number
+    early.json: invalid, 2 errors
+    all.json:1:397: error: the revision history can't list the pre-release "0.1.0-rc" [6.1.19]
+      at /document/tracking/revision_history/0/number
+    all.json:1:397: error: only a draft may list revision "0.1.0-rc", which is before version 1 [6.1.18]
+      at /document/tracking/revision_history/0/number
+    all.json:1:397: error: "0.1.0-rc" is a semantic version, but "1" is an integer [6.1.30]
+      at /document/tracking/revision_history/0/number
+      see /document/tracking/version (1:232)
+    all.json:1:475: error: revision "0.1.0-rc" is listed more than once [6.1.22]
+      at /document/tracking/revision_history/1/number
+      see /document/tracking/revision_history/0/number (1:397)
+    all.json:1:475: error: the revision history can't list the pre-release "0.1.0-rc" [6.1.19]
+      at /document/tracking/revision_history/1/number
+    all.json:1:475: error: only a draft may list revision "0.1.0-rc", which is before version 1 [6.1.18]
+      at /document/tracking/revision_history/1/number
+    all.json:1:475: error: "0.1.0-rc" is a semantic version, but "1" is an integer [6.1.30]
+      at /document/tracking/revision_history/1/number
+      see /document/tracking/version (1:232)
+    all.json: invalid, 7 errors
+    draft.json: valid
+
+    """
+
+  expect run("zones.json early.json all.json draft.json", files)
+    == CommandResult { exit_code: 1, stdout: report }
+}
+
+const warn_of_three = "--warn 6.1.19 --warn 6.1.20 --warn 6.1.30"
+
+test "--warn lowers 6.1.19, 6.1.20 and 6.1.30 in a history that's in step" with scenarios {
+  files: List<(Text, Text)> = [
+    ("rising.json", daily("final", "1.0.0", "1.0.0-rc.9 1.0.0-rc.10 1.0.0")),
+    ("same.json", daily("final", "1.0.0-rc+b", "1.0.0-rc")),
+    ("kinds.json", daily("final", "2", "1.0.0 2")),
+  ]
+
+  report = """
+    rising.json:1:401: warning: the revision history can't list the pre-release "1.0.0-rc.9" [6.1.19]
+      at /document/tracking/revision_history/0/number
+    rising.json:1:481: warning: the revision history can't list the pre-release "1.0.0-rc.10" [6.1.19]
+      at /document/tracking/revision_history/1/number
+    rising.json: valid, 2 warnings
+    same.json:1:232: warning: only a draft may have the pre-release version "1.0.0-rc+b" [6.1.20]
+      at /document/tracking/version
+    same.json:1:406: warning: the revision history can't list the pre-release "1.0.0-rc" [6.1.19]
+      at /document/tracking/revision_history/0/number
+    same.json: valid, 2 warnings
+    kinds.json:1:397: warning: "1.0.0" is a semantic version, but "2" is an integer [6.1.30]
+      at /document/tracking/revision_history/0/number
+      see /document/tracking/version (1:232)
+    kinds.json: valid, 1 warning
+
+    """
+
+  expect run("{warn_of_three} rising.json same.json kinds.json", files)
+    == CommandResult { stdout: report }
+}
+
+test "those three stay errors where they hide disorder, and 6.1.22 doesn't" with scenarios {
+  files: List<(Text, Text)> = [
+    ("falling.json", daily("final", "1.0.0", "1.0.0-rc.10 1.0.0-rc.9 1.0.0")),
+    ("other.json", daily("final", "1.0.0-rc", "1.0.0")),
+    ("gap.json", daily("final", "3", "1.0.0 3 3")),
+  ]
+
+  report = """
+    falling.json:1:401: error: the revision history can't list the pre-release "1.0.0-rc.10" [6.1.19]
+      at /document/tracking/revision_history/0/number
+    falling.json:1:482: error: the revision history can't list the pre-release "1.0.0-rc.9" [6.1.19]
+      at /document/tracking/revision_history/1/number
+    falling.json: invalid, 2 errors
+    other.json:1:232: error: only a draft may have the pre-release version "1.0.0-rc" [6.1.20]
+      at /document/tracking/version
+    other.json: invalid, 1 error
+    gap.json:1:397: error: "1.0.0" is a semantic version, but "3" is an integer [6.1.30]
+      at /document/tracking/revision_history/0/number
+      see /document/tracking/version (1:232)
+    gap.json:1:543: warning: revision "3" is listed more than once [6.1.22]
+      at /document/tracking/revision_history/2/number
+      see /document/tracking/revision_history/1/number (1:472)
+    gap.json: invalid, 1 error, 1 warning
+
+    """
+
+  stderr = """
+    csaf-validate: --warn 6.1.19 left errors that must never pass
+    csaf-validate: --warn 6.1.20 left errors that must never pass
+    csaf-validate: --warn 6.1.30 left errors that must never pass
+
+    """
+
+  expect run("{warn_of_three} --warn 6.1.22 falling.json other.json gap.json", files)
+    == CommandResult { exit_code: 1, stdout: report, stderr }
+}
+
+test "they're lowered where the disorder has its own finding, or a date is malformed"
+    with scenarios {
+  unread = advisory(version: "3.0.0", revisions: [
+    revision("1.0.0-rc", day(0)),
+    revision("3.0.0", "today"),
+  ])
+
+  files: List<(Text, Text)> = [
+    ("told.json", daily("final", "3.0.0", "1.0.0-rc 3.0.0")),
+    ("unread.json", unread),
+  ]
+
+  report = """
+    told.json:1:401: warning: the revision history can't list the pre-release "1.0.0-rc" [6.1.19]
+      at /document/tracking/revision_history/0/number
+    told.json:1:479: error: the revision history skips version 2, before "3.0.0" [6.1.21]
+      at /document/tracking/revision_history/1/number
+    told.json: invalid, 1 error, 1 warning
+    unread.json:1:401: warning: the revision history can't list the pre-release "1.0.0-rc" [6.1.19]
+      at /document/tracking/revision_history/0/number
+    unread.json:1:445: error: "date" must be an RFC 3339 timestamp such as 2026-03-02T10:00:00Z, not "today" [schema]
+      at /document/tracking/revision_history/1/date
+    unread.json: invalid, 1 error, 1 warning
+
+    """
+
+  expect run("{warn_of_three} told.json unread.json", files)
+    == CommandResult { exit_code: 1, stdout: report }
 }
 
 // The rest of this file is a model, which starts from a valid history and may then make slips in

@@ -43,6 +43,26 @@ test "every file is checked, and the worst verdict is the exit code" with scenar
   }
 }
 
+test "a byte-order mark is ignored, after a missing file and one that isn't JSON" with scenarios {
+  files: List<(Text, Text)> = [
+    ("cut.json", "\{\"document\": \{\n  \"title\": ]}\n"),
+    ("marked.json", "\u{FEFF}" + advisory()),
+  ]
+
+  report = """
+    cut.json:2:12: error: the file must be JSON, but has a syntax error at line 2, column 12 [json]
+    cut.json: invalid, 1 error
+    marked.json: valid
+
+    """
+
+  expect run("lost.json cut.json marked.json", files) == CommandResult {
+    exit_code: 2,
+    stdout: report,
+    stderr: "csaf-validate: \"lost.json\": no such file or folder\n",
+  }
+}
+
 test "naming no file is a mistake, and not a pass" with scenarios {
   expect run("").exit_code == 2
   expect run("--help").stdout.contains("Profiles")

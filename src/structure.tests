@@ -1,3 +1,6 @@
+import server/scenarios { CommandResult }
+import ./advisories { advisory, list, member, object, product }
+import ./main { run }
 import ./samples { complete, faults, faults_in, messages, sample }
 import ./validate { validate }
 
@@ -67,6 +70,26 @@ test "a branch has either branches or a product, and nothing else" {
   expect faults([("{vendor}/branches/-", `{"category": "legacy", "name": "n"}`)])
     == ["schema {vendor}/branches/1"]
   expect faults([("{vendor}/note", "1")]) == ["schema {vendor}", "schema {vendor}/note"]
+}
+
+test "an unknown member of a branch is an error as well as a warning" with scenarios {
+  branch = object([
+    `"category": "product_version", "name": "1.0"`,
+    member("product", product("GW")),
+    `"note": "Old."`,
+  ])
+
+  report = """
+    branch.json:2:31: error: this item must have either "branches" or "product", and otherwise only "category" and "name" [schema]
+      at /product_tree/branches/0
+    branch.json:2:138: warning: CSAF 2.0 has no "note" here, so its contents aren't checked [schema]
+      at /product_tree/branches/0/note
+    branch.json: invalid, 1 error, 1 warning
+
+    """
+
+  expect run("branch.json", [("branch.json", advisory(tree: [list("branches", [branch])]))])
+    == CommandResult { exit_code: 1, stdout: report }
 }
 
 test "a product group has at least two products" {

@@ -1,4 +1,8 @@
-import ./advisories { flag }
+import server/scenarios { CommandResult }
+import ./advisories {
+  advisory, flag, list, member, object, product, score, text, vulnerability, worst_vector,
+}
+import ./main { run }
 import ./samples { faults, harmless_cvss }
 
 const first = "/vulnerabilities/0"
@@ -53,4 +57,47 @@ test "another vulnerability may score and flag the same product" {
   (scored, flagged) = (harmless_score("3.1", "OS"), flag(`"product_ids": ["OS"]`))
   second = ("/vulnerabilities/-", "\{\"scores\": [{scored}], \"flags\": [{flagged}]}")
   expect faults([with_list("scores", [scored]), with_list("flags", [flagged]), second]) == []
+}
+
+test "what's said twice, or of no product, is explained" with scenarios {
+  hashes =
+    ["ab", "cd"].map(pair => object([text("algorithm", "md5"), text("value", pair.repeat(16))]))
+  binary = object([text("filename", "gw.bin"), list("file_hashes", hashes)])
+  hashed =
+    product("GW", [member("product_identification_helper", object([list("hashes", [binary])]))])
+  item = vulnerability([
+    list("scores", [
+      score(["GW"], "3.1", worst_vector),
+      score(["GW"], "3.0", worst_vector.replace("3.1", "3.0")),
+      score(["OS", "GW"], "3.1", worst_vector),
+    ]),
+    list("involvements", [
+      `{"party": "vendor", "status": "open", "date": "2026-03-02T10:00:00Z"}`,
+      `{"party": "vendor", "status": "completed", "date": "2026-03-02T11:00:00+01:00"}`,
+    ]),
+    `"remediations": [{"category": "vendor_fix", "details": "Update."}]`,
+    `"flags": [{"label": "component_not_present"}]`,
+  ])
+
+  file =
+    advisory(tree: [list("full_product_names", [hashed, product("OS")])], vulnerabilities: [item])
+  report = """
+    twice.json:2:246: error: this file has more than one "md5" hash [6.1.25]
+      at /product_tree/full_product_names/0/product_identification_helper/hashes/0/file_hashes/1/algorithm
+      see /product_tree/full_product_names/0/product_identification_helper/hashes/0/file_hashes/0/algorithm (2:179)
+    twice.json:4:359: error: product "GW" has more than one CVSS 3.1 score [6.1.7]
+      at /vulnerabilities/0/scores/2/products/1
+      see /vulnerabilities/0/scores/0/products/0 (4:27)
+    twice.json:5:99: error: party "vendor" has more than one involvement with this date [6.1.24]
+      at /vulnerabilities/0/involvements/1/party
+      see /vulnerabilities/0/involvements/0/party (5:28)
+    twice.json:6:18: error: this applies to no product: add "product_ids" or "group_ids" [6.1.29]
+      at /vulnerabilities/0/remediations/0
+    twice.json:7:11: error: this applies to no product: add "product_ids" or "group_ids" [6.1.32]
+      at /vulnerabilities/0/flags/0
+    twice.json: invalid, 5 errors
+
+    """
+
+  expect run("twice.json", [("twice.json", file)]) == CommandResult { exit_code: 1, stdout: report }
 }
