@@ -19,22 +19,6 @@ test "any value of another type is an error, and upsets none of the later checks
   }
 }
 
-test "a whole advisory has just the findings that a plain model says, in their places" (
-  plan: Plan,
-) {
-  expect faults_and_causes_in(plan.written()).sorted() == plan.expected_faults().sorted()
-}
-
-test "so has one that's crowded with flags, by the plain model" (plan: Plan) {
-  flagged = plan.with_only_flags()
-  expect faults_and_causes_in(flagged.written()).sorted() == flagged.expected_faults().sorted()
-}
-
-test "so has a VEX in which every product needs cover, by the plain model" (plan: Plan) {
-  listed = plan.with_all_listed()
-  expect faults_and_causes_in(listed.written()).sorted() == listed.expected_faults().sorted()
-}
-
 test "a letter that was saved in Latin-1 is reported where it is" {
   (before, after) = complete.cut_text(`"Ann"`)
   found = validate(concat([before, `"J`, [0xFC], `rgen"`, try after]))
@@ -42,16 +26,33 @@ test "a letter that was saved in Latin-1 is reported where it is" {
     == ["4:20 the file must be JSON in UTF-8"]
 }
 
+// The plan's advisory has just the findings that the plain model says, in their places.
+fn expect_as_modeled(plan: Plan) {
+  expect faults_and_causes_in(plan.written()).sorted() == plan.expected_faults().sorted()
+}
+
+test "a whole advisory has just the findings that a plain model says, in their places" (
+  plan: Plan,
+) {
+  expect_as_modeled(plan)
+}
+
+test "so has one that's crowded with flags, by the plain model" (plan: Plan) {
+  expect_as_modeled(plan.with_only_flags())
+}
+
+test "so has a VEX in which every product needs cover, by the plain model" (plan: Plan) {
+  expect_as_modeled(plan.with_all_listed())
+}
+
 test "one vulnerability's flags count for nothing in the next, by the plain model" (plan: Plan) {
-  flagged = plan.with_only_flags().with_echo()
-  expect faults_and_causes_in(flagged.written()).sorted() == flagged.expected_faults().sorted()
+  expect_as_modeled(plan.with_only_flags().with_echo())
 }
 
 test "statuses conflict across just those items that have one CVE, by the plain model" (
   plan: Plan,
 ) {
-  listed = plan.with_common_product()
-  expect faults_and_causes_in(listed.written()).sorted() == listed.expected_faults().sorted()
+  expect_as_modeled(plan.with_common_product())
 }
 
 // This leaves out 6.1.4, since splitting a group with no products leaves it undefined.
