@@ -2,58 +2,62 @@
 import json
 import ./located { Position, Value }
 
-// A numbered label is a mandatory test in section 6.1 of the standard.
-pub table Check               | label: Str | is_error: Bool = true {
-  syntax                      | "json"
-  structure                   | "schema"
-  unknown_member              | "schema"   | false
-  malformed_vector            | "schema"
-  undefined_product           | "6.1.1"
-  redefined_product           | "6.1.2"
-  circular_product            | "6.1.3"
-  undefined_group             | "6.1.4"
-  redefined_group             | "6.1.5"
-  contradicting_status        | "6.1.6"
-  repeated_score              | "6.1.7"
-  wrong_severity              | "6.1.9"
-  unsorted_history            | "6.1.14"
-  missing_source_language     | "6.1.15"
-  not_latest_version          | "6.1.16"
-  should_be_draft             | "6.1.17"
-  unreleased_revision         | "6.1.18"
-  prerelease_revision         | "6.1.19"
-  released_prerelease         | "6.1.20"
-  missing_revision            | "6.1.21"
-  repeated_revision           | "6.1.22"
-  repeated_cve                | "6.1.23"
-  repeated_involvement        | "6.1.24"
-  repeated_hash_algorithm     | "6.1.25"
-  reserved_category           | "6.1.26"
-  wrong_category              | "profile"
-  missing_summary_note        | "6.1.27.1"
-  missing_external_reference  | "6.1.27.2"
-  unwanted_vulnerabilities    | "6.1.27.3"
-  missing_product_tree        | "6.1.27.4"
-  missing_notes               | "6.1.27.5"
-  missing_product_status      | "6.1.27.6"
-  missing_vex_status          | "6.1.27.7"
-  missing_vulnerability_id    | "6.1.27.8"
-  missing_justification       | "6.1.27.9"
-  missing_remediation         | "6.1.27.10"
-  missing_vulnerabilities     | "6.1.27.11"
-  same_language               | "6.1.28"
-  remediation_without_product | "6.1.29"
-  mixed_versioning            | "6.1.30"
-  range_as_version            | "6.1.31"
-  flag_without_product        | "6.1.32"
-  repeated_flag               | "6.1.33"
+// A numbered label is a mandatory test in section 6.1 of the standard. Three tests have a second
+// case, for a finding that's the only sign of a history's disorder (see history.stet).
+pub table Check                   | label: Str | is_error: Bool = true {
+  syntax                          | "json"
+  structure                       | "schema"
+  unknown_member                  | "schema"   | false
+  malformed_vector                | "schema"
+  undefined_product               | "6.1.1"
+  redefined_product               | "6.1.2"
+  circular_product                | "6.1.3"
+  undefined_group                 | "6.1.4"
+  redefined_group                 | "6.1.5"
+  contradicting_status            | "6.1.6"
+  repeated_score                  | "6.1.7"
+  wrong_severity                  | "6.1.9"
+  unsorted_history                | "6.1.14"
+  missing_source_language         | "6.1.15"
+  not_latest_version              | "6.1.16"
+  should_be_draft                 | "6.1.17"
+  unreleased_revision             | "6.1.18"
+  prerelease_revision             | "6.1.19"
+  prerelease_revision_in_disorder | "6.1.19"
+  released_prerelease             | "6.1.20"
+  released_prerelease_in_disorder | "6.1.20"
+  missing_revision                | "6.1.21"
+  repeated_revision               | "6.1.22"
+  repeated_cve                    | "6.1.23"
+  repeated_involvement            | "6.1.24"
+  repeated_hash_algorithm         | "6.1.25"
+  reserved_category               | "6.1.26"
+  wrong_category                  | "profile"
+  missing_summary_note            | "6.1.27.1"
+  missing_external_reference      | "6.1.27.2"
+  unwanted_vulnerabilities        | "6.1.27.3"
+  missing_product_tree            | "6.1.27.4"
+  missing_notes                   | "6.1.27.5"
+  missing_product_status          | "6.1.27.6"
+  missing_vex_status              | "6.1.27.7"
+  missing_vulnerability_id        | "6.1.27.8"
+  missing_justification           | "6.1.27.9"
+  missing_remediation             | "6.1.27.10"
+  missing_vulnerabilities         | "6.1.27.11"
+  same_language                   | "6.1.28"
+  remediation_without_product     | "6.1.29"
+  mixed_versioning                | "6.1.30"
+  mixed_versioning_in_disorder    | "6.1.30"
+  range_as_version                | "6.1.31"
+  flag_without_product            | "6.1.32"
+  repeated_flag                   | "6.1.33"
 }
 
 pub Check is Shown {
   fn text(self) -> Text { @label }
 }
 
-// A command line can name only a numbered test.
+// A command line can name only a numbered test, which is read as its first case.
 pub Check is FromText {
   misfit = "must be the whole number of one test as the report prints it, such as 6.1.27.5"
 
@@ -66,7 +70,8 @@ pub Check is FromText {
 pub spec fn Check.is_about_history(self) -> Bool {
   self is :unsorted_history | :not_latest_version | :should_be_draft | :unreleased_revision
     or self is :prerelease_revision | :released_prerelease | :missing_revision | :repeated_revision
-    or self is :mixed_versioning
+    or self is :mixed_versioning | :mixed_versioning_in_disorder
+    or self is :prerelease_revision_in_disorder | :released_prerelease_in_disorder
 }
 
 pub spec fn Check.is_about_profile(self) -> Bool {
@@ -84,15 +89,7 @@ pub spec fn Check.is_row(self) -> Bool {
 pub data Place { position: Position, pointer: Text }
 
 // Where two values disagree, `place` is the one that's blamed and `related` is the other.
-pub data Finding {
-  check: Check,
-  place: Place,
-  message: Text,
-  related: Place? = none,
-  // It's about a history that's out of order, has a gap or disagrees with its version, though no
-  // finding says so.
-  hides_disorder: Bool = false,
-}
+pub data Finding { check: Check, place: Place, message: Text, related: Place? = none }
 
 pub fn Finding.new(check: Check, value: Value, message: Str, related: Value? = none) -> Finding {
   Finding { check, place: place_of(value), message, related: related.map(other => place_of(other)) }
@@ -107,7 +104,7 @@ pub fn Finding.may_warn(self, is_profile_required: Bool) -> Bool {
     :repeated_involvement | :repeated_hash_algorithm | :reserved_category | :same_language => true
     :remediation_without_product | :range_as_version | :flag_without_product => true
     :repeated_flag => true
-    :prerelease_revision | :released_prerelease | :mixed_versioning => not @hides_disorder
+    :prerelease_revision | :released_prerelease | :mixed_versioning => true
     :missing_summary_note | :missing_external_reference | :unwanted_vulnerabilities
       | :missing_product_tree | :missing_notes | :missing_product_status | :missing_vex_status
       | :missing_vulnerability_id | :missing_vulnerabilities => not is_profile_required

@@ -1,7 +1,11 @@
 // The revision history is in order and complete, and agrees with the document's version and status.
+//
+// A history has two kinds of fault. *Disorder* breaks rule 5 in NOTES.md, and must never pass: the
+// history is out of order, has a gap or disagrees with its version. The others are *blemishes*,
+// which --warn may lower.
 part proofs/history
 
-import ./findings { Finding, has_firm_error, quoted }
+import ./findings { Check, Finding, has_firm_error, quoted }
 import ./instant { Instant }
 import ./located { String, Value }
 import ./places
@@ -14,6 +18,13 @@ import ./version { Number, Version }
 // A version, and where it's written.
 pub data Label { version: Version, written: String }
 pub data Revision { number: Label, date: Instant }
+
+type Disorder =
+  // By 6.1.14, 6.1.16 or 6.1.21.
+  | reported(List<Finding>)
+  // Those three tests ignore pre-release parts, and skip a history with two kinds of number. So all
+  // that shows is the pre-release (6.1.19, 6.1.20) or the mixture (6.1.30).
+  | hidden
 
 pub fn check(advisory: Advisory) -> List<Finding> {
   claim are_about_history(result)
@@ -108,37 +119,55 @@ fn check_history(
       and not all.is_empty()
       and numbers == all.map(revision => revision.number) {
     result.is_empty() == rules.is_sound(label, all, is_released)
-      and (has_firm_error(result, is_profile_required: false) or rules.is_in_step(label, all))
+      and (has_firm_error(result, is_profile_required: false)
+        or rules.is_in_step_by_release(label, all))
   }
 
+  blemishes = find_blemishes(current, numbers, is_released)
+  all = revisions else return blemishes
+  match find_disorder(current, numbers, all, is_released, blemishes) {
+    none => blemishes
+    some(:reported(faults)) => blemishes + faults
+    some(:hidden) => blemishes.map(each => Finding { ..each, check: in_disorder(each.check) })
+  }
+}
+
+// Hidden disorder has no finding of its own, so it has to keep the findings that hide it from
+// becoming warnings. Otherwise --warn could pass a history that breaks rule 5.
+table in_disorder(blemish: Check) -> Check {
+  :prerelease_revision => :prerelease_revision_in_disorder
+  :released_prerelease => :released_prerelease_in_disorder
+  :mixed_versioning    => :mixed_versioning_in_disorder
+  else                 => blemish
+}
+
+fn find_blemishes(current: Label?, numbers: [Label], is_released: Bool) -> List<Finding> {
   var found = find_repeated(numbers) + check_revision_numbers(numbers, is_released)
   if is_released and current is some(label) { found += check_released_version(label) }
-
-  mixed = find_mixed(current, numbers)
-  found += mixed
-  all = revisions else return found
-  disorder = check_order(current, all) + find_gaps(numbers)
-  if mixed.is_empty() and not disorder.is_empty() { return found + disorder }
-
-  // Two kinds of number, or a pre-release, are reported in place of the disorder that they hide.
-  if found.is_empty() { return found }
-  label = current else return found
-  if disorder.is_empty() and is_exact(label.version, all, is_released) { return found }
-  hiding_disorder(found)
+  found + find_mixed(current, numbers)
 }
 
-fn hiding_disorder(found: [Finding]) -> List<Finding> {
-  claim result.size == found.size
-  claim if are_about_history(found) { are_about_history(result) }
-  claim if findings.reports(found, :mixed_versioning) {
-    has_firm_error(result, is_profile_required: false)
-  }
+fn find_disorder(
+  current: Label?,
+  numbers: [Label],
+  revisions: [Revision],
+  is_released: Bool,
+  blemishes: [Finding],
+) -> Disorder? {
+  faults = check_order(current, revisions) + find_gaps(numbers)
+  is_mixed = blemishes.any(blemish => blemish.check is :mixed_versioning)
+  if not faults.is_empty() and not is_mixed { return :reported(faults) }
 
-  found.map(finding => Finding { ..finding, hides_disorder: true })
+  // Only a blemish can hide disorder, so a sound history isn't sorted a second time.
+  is_hidden = not blemishes.is_empty()
+    and current is some(label)
+    and not (faults.is_empty() and is_in_step_by_rank(label.version, revisions, is_released))
+  if is_hidden { :hidden } else { none }
 }
 
-// Checks what `check_order` ignores, which is pre-release parts and the version's kind of number.
-fn is_exact(current: Version, revisions: [Revision], is_released: Bool) -> Bool {
+// Whether the revisions rise to the version, counting what `check_order` ignores: their pre-release
+// parts, and the version's kind of number.
+fn is_in_step_by_rank(current: Version, revisions: [Revision], is_released: Bool) -> Bool {
   by_date = revisions.map(revision => (revision.date, revision.number.version.rank())).sorted()
   ranks = by_date.map(((_, rank)) => rank)
   highest = ranks.last() else return false

@@ -481,8 +481,8 @@ test "a history has just the findings that a plain model says, in their places" 
 
 fn Name.rank(self) -> ((i128, i128, i128), Bool) { (@release, @suffix is not :prerelease) }
 
-// Rule 5 in NOTES.md.
-fn History.is_in_step(self) -> Bool {
+// All of rule 5 in NOTES.md, with its pre-release parts and kinds of number.
+fn History.is_fully_in_step(self) -> Bool {
   names = @entries.map(entry => entry.name)
   majors = names.map(name => name.release.0)
   @entries.all(a => @entries.all(b => not (a.time < b.time and a.name.rank() > b.name.rank())))
@@ -502,7 +502,7 @@ fn History.advisory(self) -> Text {
 test "--warn can pass just the histories that the model says are in step" (story: Story) {
   history = story.history()
   is_spoiled = history.entries.any(entry => entry.has_bad_number or entry.has_bad_date)
-  expect can_pass(history.advisory()) == (history.is_in_step() and not is_spoiled)
+  expect can_pass(history.advisory()) == (history.is_fully_in_step() and not is_spoiled)
 }
 
 test "so it can of every history of two revisions, with ties, pre-releases and both kinds" {
@@ -517,7 +517,7 @@ test "so it can of every history of two revisions, with ties, pre-releases and b
     first = Entry { name, time: 0, offset: :utc, has_bad_number: false, has_bad_date: false }
     for other in names {
       history = History { status, current, entries: [first, Entry { ..first, name: other, time }] }
-      expect can_pass(history.advisory()) == history.is_in_step()
+      expect can_pass(history.advisory()) == history.is_fully_in_step()
     }
   }
 }

@@ -46,13 +46,15 @@ fn error_count(found: [Finding], policy: Policy) -> Int {
 // under --strict, since that's reason enough for any error.
 pub fn left_as_errors(found: [Finding], policy: Policy) -> List<Check> {
   if policy.is_strict { return [] }
-  policy.warned.filter(
-    check => found.any(finding => finding.check == check and counts_as_error(finding, policy))
-  )
+
+  // They're compared by label, since a test may have two cases.
+  policy.warned.filter(named => {
+    found.any(finding => finding.check.label == named.label and counts_as_error(finding, policy))
+  })
 }
 
 pub fn describe(file_name: Str, finding: Finding, policy: Policy) -> Text {
-  Finding { check, place, message, related, hides_disorder: _ } = finding
+  Finding { check, place, message, related } = finding
   severity = if counts_as_error(finding, policy) { "error" } else { "warning" }
   var text = line("{file_name}:{place.position}: {severity}: {message} [{check.label}]")
   if not place.pointer.is_empty() { text += line("  at {place.pointer}") }

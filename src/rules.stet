@@ -224,14 +224,15 @@ pub spec fn is_disordered(tracking: Value) -> Bool {
   opaque
 
   current = label_in(tracking, "version") else return true
-  not is_in_step(
+  not is_in_step_by_release(
     current,
     tracking.items_of("revision_history").filter_map(item => revision_in(item)),
   )
 }
 
-// The part of `is_sound` that --warn can't waive.
-pub spec fn is_in_step(current: Label, revisions: [Revision]) -> Bool {
+// The part of `is_sound` that --warn can't waive. It goes by major, minor and patch alone. Rule 5
+// also counts pre-release parts and kinds of number, which only history.tests checks.
+pub spec fn is_in_step_by_release(current: Label, revisions: [Revision]) -> Bool {
   has_no_gap(revisions.map(revision => revision.number))
     and is_in_order(revisions)
     and is_highest(current, revisions)
