@@ -1,56 +1,75 @@
 // What a check can say about an advisory.
 import json
 import ./located { Position, Value }
+import ./profiles { Profile }
+
+// Why --warn can't lower an error. The numbers are those of the rules in NOTES.md that must always
+// hold, since a file that breaks one could otherwise pass.
+pub type Safeguard =
+  | no_contradiction  // Rule 2.
+  | defined_once      // Rule 3.
+  | no_circle         // Rule 4.
+  | history_in_step   // Rule 5.
+  | sound_scores      // Rule 8.
+  | vex_cover         // Rule 9.
+  | required_profile  // Rule 10, which applies only under --profile.
+  | unnumbered        // It has no number for --warn to name.
 
 // A numbered label is a mandatory test in section 6.1 of the standard. Three tests have a second
 // case, for a finding that's the only sign of a history's disorder (see history.stet).
-pub table Check                   | label: Str | is_error: Bool = true {
-  syntax                          | "json"
-  structure                       | "schema"
-  unknown_member                  | "schema"   | false
-  malformed_vector                | "schema"
-  undefined_product               | "6.1.1"
-  redefined_product               | "6.1.2"
-  circular_product                | "6.1.3"
-  undefined_group                 | "6.1.4"
-  redefined_group                 | "6.1.5"
-  contradicting_status            | "6.1.6"
-  repeated_score                  | "6.1.7"
-  wrong_severity                  | "6.1.9"
-  unsorted_history                | "6.1.14"
-  missing_source_language         | "6.1.15"
-  not_latest_version              | "6.1.16"
-  should_be_draft                 | "6.1.17"
-  unreleased_revision             | "6.1.18"
-  prerelease_revision             | "6.1.19"
-  prerelease_revision_in_disorder | "6.1.19"
-  released_prerelease             | "6.1.20"
-  released_prerelease_in_disorder | "6.1.20"
-  missing_revision                | "6.1.21"
-  repeated_revision               | "6.1.22"
-  repeated_cve                    | "6.1.23"
-  repeated_involvement            | "6.1.24"
-  repeated_hash_algorithm         | "6.1.25"
-  reserved_category               | "6.1.26"
-  wrong_category                  | "profile"
-  missing_summary_note            | "6.1.27.1"
-  missing_external_reference      | "6.1.27.2"
-  unwanted_vulnerabilities        | "6.1.27.3"
-  missing_product_tree            | "6.1.27.4"
-  missing_notes                   | "6.1.27.5"
-  missing_product_status          | "6.1.27.6"
-  missing_vex_status              | "6.1.27.7"
-  missing_vulnerability_id        | "6.1.27.8"
-  missing_justification           | "6.1.27.9"
-  missing_remediation             | "6.1.27.10"
-  missing_vulnerabilities         | "6.1.27.11"
-  same_language                   | "6.1.28"
-  remediation_without_product     | "6.1.29"
-  mixed_versioning                | "6.1.30"
-  mixed_versioning_in_disorder    | "6.1.30"
-  range_as_version                | "6.1.31"
-  flag_without_product            | "6.1.32"
-  repeated_flag                   | "6.1.33"
+pub table Check                   | label: Str  | kept_by: Safeguard? | is_error: Bool = true {
+  syntax                          | "json"      | :unnumbered
+  structure                       | "schema"    | :unnumbered
+  unknown_member                  | "schema"    | :unnumbered         | false
+  malformed_vector                | "schema"    | :unnumbered
+  undefined_product               | "6.1.1"     | :defined_once
+  redefined_product               | "6.1.2"     | :defined_once
+  circular_product                | "6.1.3"     | :no_circle
+  undefined_group                 | "6.1.4"     | none
+  redefined_group                 | "6.1.5"     | none
+  contradicting_status            | "6.1.6"     | :no_contradiction
+  repeated_score                  | "6.1.7"     | none
+  wrong_severity                  | "6.1.9"     | :sound_scores
+  unsorted_history                | "6.1.14"    | :history_in_step
+  missing_source_language         | "6.1.15"    | none
+  not_latest_version              | "6.1.16"    | :history_in_step
+  should_be_draft                 | "6.1.17"    | none
+  unreleased_revision             | "6.1.18"    | none
+  prerelease_revision             | "6.1.19"    | none
+  prerelease_revision_in_disorder | "6.1.19"    | :history_in_step
+  released_prerelease             | "6.1.20"    | none
+  released_prerelease_in_disorder | "6.1.20"    | :history_in_step
+  missing_revision                | "6.1.21"    | :history_in_step
+  repeated_revision               | "6.1.22"    | none
+  repeated_cve                    | "6.1.23"    | none
+  repeated_involvement            | "6.1.24"    | none
+  repeated_hash_algorithm         | "6.1.25"    | none
+  reserved_category               | "6.1.26"    | none
+  wrong_category                  | "profile"   | :unnumbered
+  missing_summary_note            | "6.1.27.1"  | :required_profile
+  missing_external_reference      | "6.1.27.2"  | :required_profile
+  unwanted_vulnerabilities        | "6.1.27.3"  | :required_profile
+  missing_product_tree            | "6.1.27.4"  | :required_profile
+  missing_notes                   | "6.1.27.5"  | :required_profile
+  missing_product_status          | "6.1.27.6"  | :required_profile
+  missing_vex_status              | "6.1.27.7"  | :required_profile
+  missing_vulnerability_id        | "6.1.27.8"  | :required_profile
+  missing_justification           | "6.1.27.9"  | :vex_cover
+  missing_remediation             | "6.1.27.10" | :vex_cover
+  missing_vulnerabilities         | "6.1.27.11" | :required_profile
+  same_language                   | "6.1.28"    | none
+  remediation_without_product     | "6.1.29"    | none
+  mixed_versioning                | "6.1.30"    | none
+  mixed_versioning_in_disorder    | "6.1.30"    | :history_in_step
+  range_as_version                | "6.1.31"    | none
+  flag_without_product            | "6.1.32"    | none
+  repeated_flag                   | "6.1.33"    | none
+}
+
+// Whether --warn can make this a warning. `required` is what --profile names.
+pub fn Check.may_warn(self, required: Profile?) -> Bool {
+  safeguard = @kept_by else return true
+  safeguard is :required_profile and required is none
 }
 
 pub Check is Shown {
@@ -95,23 +114,6 @@ pub fn Finding.new(check: Check, value: Value, message: Str, related: Value? = n
   Finding { check, place: place_of(value), message, related: related.map(other => place_of(other)) }
 }
 
-// Whether --warn can make this a warning. It can't if a file could then pass that breaks one of the
-// rules in NOTES.md that must always hold.
-pub fn Finding.may_warn(self, is_profile_required: Bool) -> Bool {
-  match @check {
-    :undefined_group | :redefined_group | :repeated_score | :missing_source_language => true
-    :should_be_draft | :unreleased_revision | :repeated_revision | :repeated_cve => true
-    :repeated_involvement | :repeated_hash_algorithm | :reserved_category | :same_language => true
-    :remediation_without_product | :range_as_version | :flag_without_product => true
-    :repeated_flag => true
-    :prerelease_revision | :released_prerelease | :mixed_versioning => true
-    :missing_summary_note | :missing_external_reference | :unwanted_vulnerabilities
-      | :missing_product_tree | :missing_notes | :missing_product_status | :missing_vex_status
-      | :missing_vulnerability_id | :missing_vulnerabilities => not is_profile_required
-    else => false
-  }
-}
-
 fn place_of(value: Value) -> Place {
   Place { position: value.position(), pointer: value.pointer() }
 }
@@ -148,9 +150,9 @@ pub spec fn has_error(found: [Finding]) -> Bool {
 }
 
 // Whether --warn leaves an error, even if it names every test.
-pub spec fn has_firm_error(found: [Finding], is_profile_required: Bool) -> Bool {
+pub spec fn has_firm_error(found: [Finding], required: Profile?) -> Bool {
   any finding in found {
-    finding.check.is_error and not finding.may_warn(is_profile_required)
+    finding.check.is_error and not finding.check.may_warn(required)
   }
 }
 

@@ -33,8 +33,7 @@ pub fn check(advisory: Advisory) -> List<Finding> {
   }
 
   claim if structure.is_well_formed(advisory.document) {
-    has_firm_error(result, is_profile_required: false)
-      or not rules.has_disordered_history(advisory.document)
+    has_firm_error(result, required: none) or not rules.has_disordered_history(advisory.document)
   }
 
   trackings = advisory.all(:object(:tracking))
@@ -55,7 +54,7 @@ pub fn check(advisory: Advisory) -> List<Finding> {
     }
 
     invariant if structure.is_well_formed(advisory.document) {
-      has_firm_error(found, is_profile_required: false)
+      has_firm_error(found, required: none)
         or every done in 0..at { not rules.is_disordered(trackings[done]) }
     }
 
@@ -84,7 +83,7 @@ fn check_tracking(tracking: Value) -> List<Finding> {
   claim are_about_history(result)
   claim if is_readable(tracking) { result.is_empty() == rules.has_sound_history(tracking) }
   claim if is_readable(tracking) {
-    has_firm_error(result, is_profile_required: false) or not rules.is_disordered(tracking)
+    has_firm_error(result, required: none) or not rules.is_disordered(tracking)
   }
 
   items = tracking.items_of("revision_history")
@@ -119,8 +118,7 @@ fn check_history(
       and not all.is_empty()
       and numbers == all.map(revision => revision.number) {
     result.is_empty() == rules.is_sound(label, all, is_released)
-      and (has_firm_error(result, is_profile_required: false)
-        or rules.is_in_step_by_release(label, all))
+      and (has_firm_error(result, required: none) or rules.is_in_step_by_release(label, all))
   }
 
   blemishes = find_blemishes(current, numbers, is_released)

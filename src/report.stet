@@ -17,10 +17,9 @@ pub fn verdict(found: [Finding], policy: Policy) -> Verdict {
   claim if policy.is_strict {
     result == if found.is_empty() { :valid } else { :invalid }
   } else {
-    is_failed = findings.has_firm_error(found, policy.required is not none)
-      or any finding in found {
-        finding.check.is_error and not policy.warned.has(finding.check)
-      }
+    is_failed = findings.has_firm_error(found, policy.required) or any finding in found {
+      finding.check.is_error and not policy.warned.has(finding.check)
+    }
 
     result == if is_failed { :invalid } else { :valid }
   }
@@ -34,7 +33,7 @@ fn counts_as_error(finding: Finding, policy: Policy) -> Bool {
     result == (policy.is_strict or finding.check.is_error)
   }
 
-  is_warned = policy.warned.has(finding.check) and finding.may_warn(policy.required is not none)
+  is_warned = policy.warned.has(finding.check) and finding.check.may_warn(policy.required)
   policy.is_strict or (finding.check.is_error and not is_warned)
 }
 

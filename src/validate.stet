@@ -28,7 +28,7 @@ pub data TooLarge {}
 // instead of the file's own.
 pub fn validate(file: [u8], required: Profile? = none) -> List<Finding> {
   // What can't be read never passes.
-  claim if located.parse(file) fails { fails or has_firm_error(result, is_profile_required: false) }
+  claim if located.parse(file) fails { fails or has_firm_error(result, required: none) }
   claim if located.parse(file) returns document { succeeds and judges(result, document) }
   claim if located.parse(file) returns document {
     succeeds and (has_error(result) or rules.are_kept(document))
@@ -107,7 +107,7 @@ pub spec fn judges_rows(found: [Finding], document: Document) -> Bool {
 }
 
 pub spec fn upholds_firm_rules(found: [Finding], document: Document, required: Profile?) -> Bool {
-  has_firm_error(found, required is not none)
+  has_firm_error(found, required)
     or (rules.firm_ones_are_kept(document) and profile_rules.firm_ones_are_kept(document, required))
 }
 
@@ -137,7 +137,7 @@ fn check(document: Document, required: Profile?) -> List<Finding> {
   proof identifiers_are_expected(document)
   prove judges(found, document)
   prove judges_profile(found, document, required)
-  prove if has_error(structural) { has_firm_error(found, required is not none) }
+  prove if has_error(structural) { has_firm_error(found, required) }
   in_file_order(found)
 }
 
@@ -149,7 +149,7 @@ fn check_profile(advisory: Advisory, required: Profile?) -> List<Finding> {
 
   claim required is not none or judges_rows(result, advisory.document)
   claim if categories.is_readable(advisory.document) {
-    has_firm_error(result, required is not none)
+    has_firm_error(result, required)
       or profile_rules.firm_ones_are_kept(advisory.document, required)
   }
 
@@ -158,16 +158,16 @@ fn check_profile(advisory: Advisory, required: Profile?) -> List<Finding> {
   unmet = profiles.check(advisory, profile)
   uncovered = if profile is :csaf_vex { cover.check(advisory) } else { List<Finding>() }
   prove if required is not none and unmet.first() is some(first) {
-    not first.may_warn(true) and has_firm_error(unmet, true)
+    not first.check.may_warn(required) and has_firm_error(unmet, required)
   }
 
   prove if uncovered.first() is some(first) {
-    not first.may_warn(required is not none) and has_firm_error(uncovered, required is not none)
+    not first.check.may_warn(required) and has_firm_error(uncovered, required)
   }
 
   found += unmet
   found += uncovered
-  prove if required is not none and not has_firm_error(found, true) { found.is_empty() }
+  prove if required is not none and not has_firm_error(found, required) { found.is_empty() }
   prove if unmet.first() is some(first) { reports(found, first.check) and reports_row(found) }
   prove if uncovered.first() is some(first) { reports(found, first.check) and reports_row(found) }
   prove reports_row(found) != (unmet.is_empty() and uncovered.is_empty())
@@ -176,8 +176,8 @@ fn check_profile(advisory: Advisory, required: Profile?) -> List<Finding> {
 
 fn in_file_order(take found: List<Finding>) -> List<Finding> {
   claim has_error(result) == has_error(old found)
-  claim every is_required: Bool {
-    has_firm_error(result, is_required) == has_firm_error(old found, is_required)
+  claim every required: Profile? {
+    has_firm_error(result, required) == has_firm_error(old found, required)
   }
 
   claim every label: findings.Check { reports(result, label) == reports(old found, label) }
