@@ -110,6 +110,27 @@ pub spec fn fits_its_slot(value: Value) -> Bool {
   }
 }
 
+// In a well-formed document, an object has each member that the schema requires of it, and that
+// member is well formed too.
+pub proof fn required_members_are_there(value: Value, object: Object) {
+  claim every name: Str {
+    if is_well_formed(value.document)
+        and slot_of(value) == Slot { shape: :object(object) }
+        and object.member(name) is some(member)
+        and member.is_required {
+      value.member(name) is some(found)
+        and slot_of(found) == Slot { shape: member.shape, count: member.count }
+        and fits_its_slot(found)
+        and (is_as_expected(found) or not has_expected_values(value.document))
+    }
+  } by {
+    if is_well_formed(value.document) {
+      prove fits_its_slot(value.document.value(value.id))
+      if value.member(name) is some(found) { prove fits_its_slot(value.document.value(found.id)) }
+    }
+  }
+}
+
 // Each string and number has the form, the choice or the range that the schema gives it.
 pub spec fn has_expected_values(document: Document) -> Bool {
   opaque

@@ -14,34 +14,12 @@ spec fn is_readable(tracking: Value) -> Bool {
     and every item in items { rules.revision_in(item) is not none }
 }
 
-proof fn member_fits(object: Value, name: Str) {
-  require structure.is_well_formed(object.document)
-  claim structure.fits_its_slot(object)
-  claim if object.member(name) is some(member) {
-    structure.fits_its_slot(member) and member.parent() == object
-  }
-}
-
 proof fn revision_is_readable(item: Value) {
   require structure.is_well_formed(item.document)
   require structure.slot_of(item) == structure.Slot { shape: :object(:revision) }
   claim rules.revision_in(item) is not none
 
-  member_fits(item, "number")
-  member_fits(item, "date")
-  required_is_there(item, :revision, "number")
-  required_is_there(item, :revision, "date")
-}
-
-proof fn required_is_there(value: Value, object: schema.Object, name: Str) {
-  require structure.is_well_formed(value.document)
-  require structure.slot_of(value) == structure.Slot { shape: :object(object) }
-  require object.member(name)?.is_required == true
-  claim value.member(name) is some(found)
-    and object.member(name) is some(member)
-    and structure.slot_of(found) == structure.Slot { shape: member.shape, count: member.count }
-
-  member_fits(value, name)
+  structure.required_members_are_there(item, :revision)
 }
 
 proof fn history_is_readable(tracking: Value) {
@@ -49,10 +27,7 @@ proof fn history_is_readable(tracking: Value) {
     structure.has_shape(tracking, :object(:tracking))
   claim is_readable(tracking)
 
-  member_fits(tracking, "version")
-  member_fits(tracking, "revision_history")
-  required_is_there(tracking, :tracking, "version")
-  required_is_there(tracking, :tracking, "revision_history")
+  structure.required_members_are_there(tracking, :tracking)
   prove every item in tracking.items_of("revision_history") {
     rules.revision_in(item) is not none
   } by {

@@ -21,6 +21,7 @@ spec fn holds(score: Value, name: Str, shape: Shape) -> Bool {
     and structure.meets_expectation(member, shape)
 }
 
+// So `faultless_member` finds each member that the checks of a score read.
 proof fn has_its_members(score: Value) {
   claim if are_readable(score.document) and structure.has_shape(score, :object(:cvss_v2)) {
     holds(score, "version", :choice(:cvss_v2_version))
@@ -34,22 +35,6 @@ proof fn has_its_members(score: Value) {
       and holds(score, "baseSeverity", :choice(:cvss_v3_severity))
   }
 
-  holds_required(score, :cvss_v2, "version", :choice(:cvss_v2_version))  // A step for each member.
-  holds_required(score, :cvss_v2, "vectorString", :string(:text))        // As for version 3, below.
-  holds_required(score, :cvss_v3, "version", :choice(:cvss_v3_version))
-  holds_required(score, :cvss_v3, "vectorString", :string(:text))  // Its form is checked later.
-  holds_required(score, :cvss_v3, "baseScore", :score)
-
-  // The schema's table requires this one too.
-  holds_required(score, :cvss_v3, "baseSeverity", :choice(:cvss_v3_severity))
-}
-
-proof fn holds_required(score: Value, object: Object, name: Str, shape: Shape) {
-  require object.member(name) is some(member)
-    and member.is_required
-    and member.shape == shape
-    and member.count is :one
-  claim if are_readable(score.document) and structure.has_shape(score, :object(object)) {
-    holds(score, name, shape)
-  }
+  structure.required_members_are_there(score, :cvss_v2)
+  structure.required_members_are_there(score, :cvss_v3)
 }
