@@ -74,7 +74,10 @@ pub fn profile_matching(category: Str) -> Profile? {
   claim every profile: Profile { category != profile.name or result == profile }
   claim category != "csaf_base" or result is none
 
+  // The comparison below would give an exact name the same answer, but it's only tested. Taking
+  // those names first is what proves the claims above, and so that each selects its own profile.
   if is_exact(category) { return Profile.from_name(category) }
+
   bare = without_separators(category.lower_ascii())
   Profile.all.first_where(profile => {
     name = without_separators(profile.name)

@@ -86,7 +86,8 @@ fn Requirement.is_met_by(self, object: Value) -> Bool {
     :product_tree => object.has("product_tree")
     :notes => object.has("notes")
     :product_status => object.has("product_status")
-    :vex_status => object.member("product_status") is some(lists) and has_vex_status(lists)
+    :vex_status =>
+      object.member("product_status") is some(product_status) and has_vex_status(product_status)
     :identifier => object.has("cve") or object.has("ids")
     :vulnerabilities => object.has("vulnerabilities")
   }
@@ -112,9 +113,9 @@ fn is_external(reference: Value) -> Bool {
   category.text() == "external"
 }
 
-fn has_vex_status(lists: Value) -> Bool {
-  lists.has("fixed")
-    or lists.has("known_affected")
-    or lists.has("known_not_affected")
-    or lists.has("under_investigation")
+fn has_vex_status(product_status: Value) -> Bool {
+  product_status.has("fixed")
+    or product_status.has("known_affected")
+    or product_status.has("known_not_affected")
+    or product_status.has("under_investigation")
 }

@@ -10,9 +10,9 @@ import ./rules { contradict }
 import ./schema { Status }
 import ./structure { Advisory }
 
-type Group = affected | not_affected | fixed | under_investigation
+type StatusGroup = affected | not_affected | fixed | under_investigation
 
-table group_of(status: Status) -> Group? {
+table group_of(status: Status) -> StatusGroup? {
   :first_affected or :known_affected or :last_affected => :affected
   :known_not_affected                                  => :not_affected
   :first_fixed or :fixed                               => :fixed
@@ -23,7 +23,8 @@ table group_of(status: Status) -> Group? {
 // One product in one of a vulnerability's status lists.
 data Listing { status: Status, product: String }
 
-// What a `product_status` is about. One with no CVE stands alone.
+// What a `product_status` is about. It stands alone if its item has no CVE, or if it's the item's
+// second.
 type Subject = cve(Str) | alone(Id)
 
 pub fn check(advisory: Advisory) -> List<Finding> {
@@ -32,37 +33,43 @@ pub fn check(advisory: Advisory) -> List<Finding> {
     reports(result, :contradicting_status) == rules.contradicts_itself(advisory.document)
   }
 
-  vulnerabilities = lists_by_vulnerability(advisory)
+  by_vulnerability = gather_by_vulnerability(advisory)
   var found = List<Finding>()
-  for at, all_lists in vulnerabilities {
-    invariant found.is_empty() == every done in 0..at { not has_conflict(vulnerabilities[done]) }
+  for at, product_statuses in by_vulnerability {
+    invariant found.is_empty() == every done in 0..at { not has_conflict(by_vulnerability[done]) }
 
-    found += check_lists(all_lists)
+    found += check_vulnerability(product_statuses)
   }
 
   proof findings.reports_only(found, :contradicting_status)
   prove if structure.is_well_formed(advisory.document) {
     found.is_empty() != rules.contradicts_itself(advisory.document)
   } by {
-    conflicts_are_in_lists(advisory.document, vulnerabilities)
+    conflicts_are_gathered(advisory.document, by_vulnerability)
   }
 
   found
 }
 
 // For each vulnerability, returns the `product_status` of each of its items, in the file's order.
-fn lists_by_vulnerability(advisory: Advisory) -> List<List<Value>> {
+//
+// This starts from every `product_status`, and not from the items, since an item may have a second
+// one that has to be checked too. But code can't go up from a value to its parent. So the items'
+// CVEs are first put in a map, where `subject_of` looks each `product_status` up.
+fn gather_by_vulnerability(advisory: Advisory) -> List<List<Value>> {
   from advisory
   claim if structure.is_well_formed(advisory.document) { are_gathered(result, advisory.document) }
 
-  cves = cves_by_lists(advisory.all(:object(:vulnerability)))
-  all_lists = advisory.all(:object(:product_status))
-  groups = all_lists.group_by(lists => subject_of(lists, cves))
+  cves = cves_by_product_status(advisory.all(:object(:vulnerability)))
+  product_statuses = advisory.all(:object(:product_status))
+  by_subject = product_statuses.group_by(product_status => subject_of(product_status, cves))
   prove every a: Value {
     every b: Value {
       if structure.is_well_formed(advisory.document) {
         belong_together(a, b, advisory.document)
-          == (all_lists.has(a) and all_lists.has(b) and subject_of(a, cves) == subject_of(b, cves))
+          == (product_statuses.has(a)
+            and product_statuses.has(b)
+            and subject_of(a, cves) == subject_of(b, cves))
       }
     }
   } by {
@@ -70,19 +77,19 @@ fn lists_by_vulnerability(advisory: Advisory) -> List<List<Value>> {
     cve_is_found(b, advisory, cves)
   }
 
-  prove every lists in all_lists {
-    groups.get(subject_of(lists, cves)) is some(group)
-      and groups.values().has(group)
-      and every other in all_lists {
-        subject_of(other, cves) != subject_of(lists, cves) or group.has(other)
+  prove every product_status in product_statuses {
+    by_subject.get(subject_of(product_status, cves)) is some(gathered)
+      and by_subject.values().has(gathered)
+      and every other in product_statuses {
+        subject_of(other, cves) != subject_of(product_status, cves) or gathered.has(other)
       }
   }
 
-  groups.values()
+  by_subject.values()
 }
 
-// Each item's CVE, by the place of its `product_status`.
-fn cves_by_lists(items: [Value]) -> Map<Id, Str> {
+// Each item's CVE, by the place of its first `product_status`.
+fn cves_by_product_status(items: [Value]) -> Map<Id, Str> {
   from items
   claim are_cves_of(result, items)
 
@@ -90,24 +97,24 @@ fn cves_by_lists(items: [Value]) -> Map<Id, Str> {
   for at, item in items {
     invariant are_cves_of(cves, items[..at])
 
-    lists = item.member("product_status") else continue
-    cves[lists.id] = item.member("cve")?.text() else continue
+    product_status = item.member("product_status") else continue
+    cves[product_status.id] = item.member("cve")?.text() else continue
   }
 
   cves
 }
 
-fn subject_of(lists: Value, cves: Map<Id, Str>) -> Subject {
+fn subject_of(product_status: Value, cves: Map<Id, Str>) -> Subject {
   from cves
 
-  if cves.get(lists.id) is some(cve) { :cve(cve) } else { :alone(lists.id) }
+  if cves.get(product_status.id) is some(cve) { :cve(cve) } else { :alone(product_status.id) }
 }
 
-fn check_lists(all_lists: [Value]) -> List<Finding> {
+fn check_vulnerability(product_statuses: [Value]) -> List<Finding> {
   claim every finding in result { finding.check is :contradicting_status }
-  claim result.is_empty() != has_conflict(all_lists)
+  claim result.is_empty() != has_conflict(product_statuses)
 
-  find_contradictions(all_lists.flat_map(lists => listings_in(lists)))
+  find_contradictions(product_statuses.flat_map(product_status => listings_in(product_status)))
 }
 
 // They're in the order that they're written, so that it's the later of two that's blamed.

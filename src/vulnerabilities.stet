@@ -59,12 +59,12 @@ fn find_repeated_involvements(vulnerability: Value) -> List<Finding> {
   })
 }
 
-// For each product, the first score that covers it, and the reference by which it does.
-type Coverage { first: Map<Text, (Id, Value)> = Map() }
+// For each product, the first score that names it, and the reference by which it does.
+type FirstScores { by_product: Map<Text, (Id, Value)> = Map() }
 
-// If another score covers the product already, returns that one's reference.
-fn Coverage.add(edit self, product: Str, score: Value, take reference: Value) -> Value? {
-  (first_score, first_reference) = @first.get_or_insert(product, (score.id, reference))
+// If another score names the product already, returns that one's reference.
+fn FirstScores.add(edit self, product: Str, score: Value, take reference: Value) -> Value? {
+  (first_score, first_reference) = @by_product.get_or_insert(product, (score.id, reference))
   if first_score == score.id { none } else { first_reference }
 }
 
@@ -73,11 +73,11 @@ fn find_repeated_scores(vulnerability: Value) -> List<Finding> {
 
   var found = List<Finding>()
   for (member, version) in [("cvss_v2", "2.0"), ("cvss_v3", "3.0"), ("cvss_v3", "3.1")] {
-    var coverage = Coverage {}
+    var first_scores = FirstScores {}
     for score in vulnerability.items_of("scores") {
       if score.member(member)?.member("version")?.text() != version { continue }
       for product in score.strings_of("products") {
-        earlier = coverage.add(product.text, score, product.value) else continue
+        earlier = first_scores.add(product.text, score, product.value) else continue
         message = "product {quoted(product.text)} has more than one CVSS {version} score"
         found.push(Finding(:repeated_score, product.value, message, earlier))
       }

@@ -8,20 +8,20 @@ spec fn Listing.is_in(self, product_status: Value) -> Bool {
   @product.value.is_item_of(product_status, @status.name) and @product.value.text() == @product.text
 }
 
-spec fn Listing.is_in_any(self, all_lists: [Value]) -> Bool {
-  any lists in all_lists { @is_in(lists) }
+spec fn Listing.is_in_any(self, product_statuses: [Value]) -> Bool {
+  any product_status in product_statuses { @is_in(product_status) }
 }
 
 spec fn Listing.conflicts_with(self, other: Listing) -> Bool {
   @product.text == other.product.text and contradict(@status, other.status)
 }
 
-spec fn has_conflict(all_lists: [Value]) -> Bool {
+spec fn has_conflict(product_statuses: [Value]) -> Bool {
   opaque
 
   any a: Listing {
     any b: Listing {
-      a.is_in_any(all_lists) and b.is_in_any(all_lists) and a.conflicts_with(b)
+      a.is_in_any(product_statuses) and b.is_in_any(product_statuses) and a.conflicts_with(b)
     }
   }
 }
@@ -39,19 +39,21 @@ spec fn belong_together(a: Value, b: Value, document: located.Document) -> Bool 
     and rules.are_one_vulnerability(first, second)
 }
 
-spec fn are_gathered(vulnerabilities: [List<Value>], document: located.Document) -> Bool {
+spec fn are_gathered(by_vulnerability: [List<Value>], document: located.Document) -> Bool {
   every a: Value {
     every b: Value {
-      belong_together(a, b, document)
-        == any lists in vulnerabilities { lists.has(a) and lists.has(b) }
+      belong_together(a, b, document) == any product_statuses in by_vulnerability {
+        product_statuses.has(a) and product_statuses.has(b)
+      }
     }
   }
 }
 
 spec fn are_cves_of(cves: Map<Id, Str>, items: [Value]) -> Bool {
   (every item in items {
-    if item.member("product_status") is some(lists) and item.member("cve")?.text() is not none {
-      cves.has(lists.id)
+    if item.member("product_status") is some(product_status)
+        and item.member("cve")?.text() is not none {
+      cves.has(product_status.id)
     }
   })
     and every id, cve in cves {
@@ -61,37 +63,39 @@ spec fn are_cves_of(cves: Map<Id, Str>, items: [Value]) -> Bool {
     }
 }
 
-proof fn cve_is_found(lists: Value, advisory: Advisory, cves: Map<Id, Str>) {
+proof fn cve_is_found(product_status: Value, advisory: Advisory, cves: Map<Id, Str>) {
   require structure.is_well_formed(advisory.document)
   require are_cves_of(cves, advisory.all(:object(:vulnerability)))
-  claim if lists.document == advisory.document {
-    structure.has_shape(lists, :object(:product_status)) == places.is_product_status(lists)
+  claim if product_status.document == advisory.document {
+    structure.has_shape(product_status, :object(:product_status))
+      == places.is_product_status(product_status)
   }
 
-  claim if lists.document == advisory.document and places.is_product_status(lists) {
-    lists.parent() is some(item)
-      and item.member("product_status") == lists
-      and cves.get(lists.id) == item.member("cve")?.text()
+  claim if product_status.document == advisory.document
+      and places.is_product_status(product_status) {
+    product_status.parent() is some(item)
+      and item.member("product_status") == product_status
+      and cves.get(product_status.id) == item.member("cve")?.text()
   }
 
-  places.schema_agrees(lists)
-  if lists.document == advisory.document
-      and places.is_product_status(lists)
-      and lists.parent() is some(item) {
+  places.schema_agrees(product_status)
+  if product_status.document == advisory.document
+      and places.is_product_status(product_status)
+      and product_status.parent() is some(item) {
     places.containers_agree(item)
     places.lookups_agree(item, "product_status")
-    places.lookups_agree(lists, "")
+    places.lookups_agree(product_status, "")
   }
 }
 
-proof fn conflicts_are_in_lists(document: located.Document, vulnerabilities: [List<Value>]) {
-  require structure.is_well_formed(document) and are_gathered(vulnerabilities, document)
+proof fn conflicts_are_gathered(document: located.Document, by_vulnerability: [List<Value>]) {
+  require structure.is_well_formed(document) and are_gathered(by_vulnerability, document)
   claim rules.contradicts_itself(document)
-    == any all_lists in vulnerabilities { has_conflict(all_lists) }
+    == any product_statuses in by_vulnerability { has_conflict(product_statuses) }
 
-  prove every all_lists in vulnerabilities {
-    every x in all_lists {
-      every y in all_lists {
+  prove every product_statuses in by_vulnerability {
+    every x in product_statuses {
+      every y in product_statuses {
         every a: Listing {
           every b: Listing {
             if a.is_in(x) and b.is_in(y) and a.conflicts_with(b) {
@@ -122,7 +126,7 @@ proof fn conflicts_are_in_lists(document: located.Document, vulnerabilities: [Li
   prove every a: rules.Listing {
     every b: rules.Listing {
       if rules.is_in(document, a) and rules.is_in(document, b) and rules.conflict(a, b) {
-        any all_lists in vulnerabilities { has_conflict(all_lists) }
+        any product_statuses in by_vulnerability { has_conflict(product_statuses) }
       }
     }
   } by {
@@ -136,8 +140,8 @@ proof fn conflicts_are_in_lists(document: located.Document, vulnerabilities: [Li
       spec second = Listing { status: b.status, product: other }
       prove first.is_in(x) and second.is_in(y) and first.conflicts_with(second)
       prove belong_together(x, y, document)
-      prove every all_lists in vulnerabilities {
-        if all_lists.has(x) and all_lists.has(y) { has_conflict(all_lists) }
+      prove every product_statuses in by_vulnerability {
+        if product_statuses.has(x) and product_statuses.has(y) { has_conflict(product_statuses) }
       }
     }
   }
