@@ -72,6 +72,14 @@ pub fn Check.may_warn(self, required: Profile?) -> Bool {
   safeguard is :required_profile and required is none
 }
 
+// The case that a finding takes in a history with hidden disorder.
+pub table Check.in_disorder(self) -> Check {
+  :prerelease_revision => :prerelease_revision_in_disorder
+  :released_prerelease => :released_prerelease_in_disorder
+  :mixed_versioning    => :mixed_versioning_in_disorder
+  else                 => self
+}
+
 pub Check is Shown {
   fn text(self) -> Text { @label }
 }

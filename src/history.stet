@@ -5,7 +5,7 @@
 // which --warn may lower.
 part proofs/history
 
-import ./findings { Check, Finding, has_firm_error, quoted }
+import ./findings { Finding, has_firm_error, quoted }
 import ./instant { Instant }
 import ./located { String, Value }
 import ./places
@@ -23,7 +23,8 @@ type Disorder =
   // By 6.1.14, 6.1.16 or 6.1.21.
   | reported(List<Finding>)
   // Those three tests ignore pre-release parts, and skip a history with two kinds of number. So all
-  // that shows is the pre-release (6.1.19, 6.1.20) or the mixture (6.1.30).
+  // that shows is the pre-release (6.1.19, 6.1.20) or the mixture (6.1.30). Those findings then
+  // have to stay errors, or --warn could pass a history that breaks rule 5.
   | hidden
 
 pub fn check(advisory: Advisory) -> List<Finding> {
@@ -126,17 +127,8 @@ fn check_history(
   match find_disorder(current, numbers, all, is_released, blemishes) {
     none => blemishes
     some(:reported(faults)) => blemishes + faults
-    some(:hidden) => blemishes.map(each => Finding { ..each, check: in_disorder(each.check) })
+    some(:hidden) => blemishes.map(each => Finding { ..each, check: each.check.in_disorder() })
   }
-}
-
-// Hidden disorder has no finding of its own, so it has to keep the findings that hide it from
-// becoming warnings. Otherwise --warn could pass a history that breaks rule 5.
-table in_disorder(blemish: Check) -> Check {
-  :prerelease_revision => :prerelease_revision_in_disorder
-  :released_prerelease => :released_prerelease_in_disorder
-  :mixed_versioning    => :mixed_versioning_in_disorder
-  else                 => blemish
 }
 
 fn find_blemishes(current: Label?, numbers: [Label], is_released: Bool) -> List<Finding> {

@@ -45,10 +45,11 @@ fn error_count(found: [Finding], policy: Policy) -> Int {
 // under --strict, since that's reason enough for any error.
 pub fn left_as_errors(found: [Finding], policy: Policy) -> List<Check> {
   if policy.is_strict { return [] }
-
-  // They're compared by label, since a test may have two cases.
   policy.warned.filter(named => {
-    found.any(finding => finding.check.label == named.label and counts_as_error(finding, policy))
+    second_case = named.in_disorder()
+    found.any(finding => {
+      (finding.check == named or finding.check == second_case) and counts_as_error(finding, policy)
+    })
   })
 }
 
