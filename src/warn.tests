@@ -75,6 +75,19 @@ const gap = advisory(version: "3", revisions: [
 
 // What --warn lowers.
 
+const published: Str = embed "../examples/published.json"
+
+test "README.md's example passes with one warning" with scenarios {
+  report = """
+    <stdin>:19:15: warning: "all versions" is a range, so its category must be "product_version_range" [6.1.31]
+      at /product_tree/branches/0/name
+    <stdin>: valid, 1 warning
+
+    """
+
+  expect run("--warn 6.1.31 -", input: published) == CommandResult { stdout: report }
+}
+
 test "--warn makes a test's errors warnings, and no other test's" with scenarios {
   expect run("--warn 6.1.31 ranged", [("ranged", ranged)])
     == CommandResult { stdout: ranged_report }
