@@ -123,11 +123,6 @@ pub proof fn required_members_are_there(value: Value, object: Object) {
         and fits_its_slot(found)
         and (is_as_expected(found) or not has_expected_values(value.document))
     }
-  } by {
-    if is_well_formed(value.document) {
-      prove fits_its_slot(value.document.value(value.id))
-      if value.member(name) is some(found) { prove fits_its_slot(value.document.value(found.id)) }
-    }
   }
 }
 

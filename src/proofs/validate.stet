@@ -91,7 +91,6 @@ proof fn profile_findings_add_up(
   claim required is none or unmet.is_empty() or has_firm_error(found, required)
   claim not reports(about_category, :wrong_category) or has_firm_error(found, required)
 
-  prove if about_category.first() is some(first) { reports(found, first.check) }
   prove if unmet.first() is some(first) { reports(found, first.check) }
   prove if uncovered.first() is some(first) { reports(found, first.check) }
 }
